@@ -9,7 +9,7 @@ pub const steps: List<Step> = [1, 2, 4, 5, 10, 20, 25, 50]
 // The number of votes for each option.
 pub type Tally = List<Size>
 
-pub data Display { step: Step, percents: List<Int> }
+pub data Display { step: Step, percents: List<Size> }
 
 // Rounds by largest remainder: every share is rounded down, and the steps that are left over go to
 // the options that lost the most. Of two that lost the same, the earlier one is served first.
@@ -17,7 +17,7 @@ pub fn round(tally: [Size], step: Step) -> Display {
   require tally.sum() > 0
 
   voters = tally.sum()
-  var percents = tally.map(votes => 100 * votes / (step * voters) * step)
+  var percents = tally.map(votes => Size(100 * votes / (step * voters) * step))
   var missing = 100 - percents.sum()
   while missing > 0 {
     percents[most_understated(tally, voters, percents)] += step
@@ -27,7 +27,7 @@ pub fn round(tally: [Size], step: Step) -> Display {
   Display { step, percents }
 }
 
-fn most_understated(tally: [Size], voters: Int, percents: [Int]) -> Size {
+fn most_understated(tally: [Size], voters: Int, percents: [Size]) -> Size {
   var found = 0
   for option in 1..tally.size {
     if 100 * tally[option] - percents[option] * voters
