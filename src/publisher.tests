@@ -1,0 +1,47 @@
+fn updates_for(option_count: Size, answers: [Size], policy: Policy = Policy {}) -> List<Update> {
+  var publisher = Publisher(option_count, policy)
+  answers.map(answer => publisher.add_answer(answer))
+}
+
+// Returns the number of voters and the step of each update that's shown.
+fn schedule(updates: [Update]) -> List<(Int, Int)> {
+  var found = List<(Int, Int)>()
+  for at, update in updates {
+    if update is :shown(shown, _) { found.push((at + 1, shown.step)) }
+  }
+
+  found
+}
+
+const class: List<Size> = [0, 1, 0, 0, 1, 0, 1, 1, 0, 0, 1, 0]
+
+test "the first answers are withheld, and the first display is coarse" {
+  updates = updates_for(2, class)
+  expect updates[0] == :withheld(:unsafe(Risk { step: 50, voter: 0 }))
+  expect updates[4] == :shown(Display { step: 50, percents: [50, 50] }, Risk { step: 25, voter: 4 })
+}
+
+test "displays get finer as the class grows" {
+  expect schedule(updates_for(2, class))
+    == [(5, 50), (6, 50), (7, 50), (9, 25), (10, 25), (11, 20), (12, 20)]
+}
+
+test "a batch size spaces the updates out" {
+  updates = updates_for(2, class, Policy { min_batch: 6 })
+  expect updates[4] == :withheld(:small_batch)
+  expect schedule(updates) == [(6, 50), (12, 20)]
+}
+
+test "a limit on the step delays the first display" {
+  expect schedule(updates_for(2, class, Policy { coarsest: 25 }))
+    == [(9, 25), (10, 25), (11, 20), (12, 20)]
+}
+
+test "a safe display at the finest allowed step needs no excuse" {
+  expect updates_for(2, class, Policy { finest: 50 })[4]
+    == :shown(Display { step: 50, percents: [50, 50] }, none)
+}
+
+test "a display isn't replaced by a vaguer one" {
+  expect updates_for(2, [0; 12])[11] == :withheld(:no_improvement(Risk { step: 25, voter: 11 }))
+}
