@@ -1,0 +1,120 @@
+// Plays a student who tries every way that a small class could have answered. None of this uses the
+// program's own reasoning about what the audience knows.
+import ./display { Display }
+import ./publisher { Policy, Publisher, Update }
+
+table Class | option_count: Size | voters: Size {
+  yes_or_no | 2                  | 13
+  three_way | 3                  | 9
+  four_way  | 4                  | 7
+}
+
+const policies: List<Policy> = [
+  Policy {},
+  Policy { min_batch: 3 },
+  Policy { coarsest: 25 },
+  Policy { finest: 50 },
+]
+
+fn every_poll(class: Class) -> List<List<Size>> {
+  var polls: List<List<Size>> = [[]]
+  for _ in 0..class.voters {
+    polls =
+      polls.flat_map(poll => List.filled_by(class.option_count, option => poll + [Size(option)]))
+  }
+
+  polls
+}
+
+fn updates_for(option_count: Size, answers: [Size], policy: Policy) -> List<Update> {
+  var publisher = Publisher(option_count, policy)
+  answers.map(answer => publisher.add_answer(answer))
+}
+
+fn tally_of(option_count: Size, answers: [Size]) -> List<Size> {
+  List.filled_by(option_count, option => Size(answers.count(answer => answer == option)))
+}
+
+// Hands out the steps one at a time, each to the option that's owed the most.
+fn model_percents(tally: [Size], step: Int) -> List<Size> {
+  var percents = List.filled(tally.size, Size(0))
+  for _ in 0..100 / step {
+    owed = List.filled_by(tally.size, at => 100 * tally[at] - percents[at] * tally.sum())
+    most = owed.max() else panic("a poll has options")
+    percents[owed.find(most) else panic("the most is in the list")] += step
+  }
+
+  percents
+}
+
+test "everything that's published fits two answers for each voter" {
+  set_time_limit(120s)
+  class = each(Class.all)
+  policy = each(policies)
+
+  // The steps, the delays and the reasons are all part of what the student sees.
+  alike = every_poll(class).group_by(poll => "{updates_for(class.option_count, poll, policy)}")
+  for _, polls in alike {
+    for voter in 0..class.voters { expect polls.any(poll => poll[voter] != polls[0][voter]) }
+  }
+}
+
+test "the possible tallies are those of the polls that look the same" {
+  set_time_limit(120s)
+  class = each(Class.all)
+  alike = every_poll(class).group_by(poll => "{updates_for(class.option_count, poll, Policy {})}")
+  expect alike.size > 1
+  for _, polls in alike {
+    var publisher = Publisher(class.option_count, Policy {})
+    for answer in polls[0] { _ = publisher.add_answer(answer) }
+    expect Set.of(publisher.audience.possible_tallies())
+      == Set.of(polls.map(poll => tally_of(class.option_count, poll)))
+  }
+}
+
+// Returns every tally of three options that would be shown as `shown`.
+fn tallies_behind(shown: Display, voters: Size) -> List<List<Size>> {
+  var found = List<List<Size>>()
+  for first in 0..=voters {
+    for second in 0..=voters - first {
+      tally: List<Size> = [first, second, voters - first - second]
+      if model_percents(tally, shown.step) == shown.percents { found.push(tally) }
+    }
+  }
+
+  found
+}
+
+// Returns the options that someone who voted between two displays could have chosen.
+fn possible_answers(earlier: [List<Size>], later: [List<Size>]) -> Set<Int> {
+  var found = Set<Int>()
+  for before in earlier {
+    for after in later {
+      if after[0] < before[0] or after[1] < before[1] or after[2] < before[2] { continue }
+      for option in 0..3 {
+        if after[option] > before[option] { found.add(option) }
+      }
+    }
+  }
+
+  found
+}
+
+type Answer = Size where it < 3
+
+// Long runs of one answer are what give a voter away, so the poll is made of runs.
+data Run { answer: Answer, length: RunLength }
+type RunLength = Size where 1 <= it <= 12
+
+test "in a larger class, two displays in a row never settle a new answer" (runs: [Run; 7]) {
+  answers = runs.flat_map(run => List.filled(run.length, Size(run.answer)))
+  var earlier: List<List<Size>> = [[0, 0, 0]]
+  for at, update in updates_for(3, answers, Policy {}) {
+    :shown(shown, _) = update else continue
+    expect shown.percents == model_percents(tally_of(3, answers[..at + 1]), shown.step)
+
+    later = tallies_behind(shown, at + 1)
+    expect possible_answers(earlier, later).size >= 2
+    earlier = later
+  }
+}
