@@ -1,0 +1,42 @@
+// Reads a poll's options, and its answers.
+import unicode
+
+// The options are declared and not collected from the answers, since listing an option would then
+// show that somebody had chosen it.
+pub type Ballot { pub readonly labels: List<Text> }
+  claim @labels.size >= 2
+
+pub table BadOptions | message: LogLine {
+  too_few            | "--options needs at least two options, with commas between them"
+  blank              | "--options has a blank option"
+  repeated           | "--options has the same option twice"
+}
+
+// This leaves out the line's text, which is somebody's answer.
+pub data UnknownAnswer { line_number: Int }
+
+// Reads a list such as "yes, no".
+pub fn Ballot.parse(list: Str) -> Ballot {
+  var labels = List<Text>()
+  for part in list.split(',') {
+    label = unicode.trim(part)
+    if label.is_empty() { fail BadOptions.blank }
+    if labels.has(label) { fail BadOptions.repeated }
+    labels.push(label)
+  }
+
+  if labels.size < 2 { fail BadOptions.too_few }
+  Ballot { labels }
+}
+
+// Returns the option that each line names, and skips blank lines.
+pub fn Ballot.read_answers(self, lines: [List<u8>]) -> List<Size> {
+  var answers = List<Size>()
+  for index, line in lines {
+    unknown = UnknownAnswer { line_number: index + 1 }
+    label = unicode.trim(line.utf8() else fail unknown)
+    if not label.is_empty() { answers.push(@labels.find(label) else fail unknown) }
+  }
+
+  answers
+}

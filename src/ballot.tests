@@ -1,0 +1,26 @@
+fn answers_in(lines: [Str]) -> List<Size> {
+  Ballot.parse("yes,no,not sure").read_answers(lines.map(line => copy line.bytes))
+}
+
+test "options are split at commas and trimmed" {
+  expect Ballot.parse(" sí , no,not sure").labels == ["sí", "no", "not sure"]
+}
+
+test "a poll needs two different options" {
+  expect Ballot.parse("yes") fails BadOptions.too_few
+  expect Ballot.parse(each("", "yes,", "yes, ,no")) fails BadOptions.blank
+  expect Ballot.parse("yes,no, yes") fails BadOptions.repeated
+}
+
+test "each line that isn't blank is an answer" {
+  expect answers_in(["no", "", " not sure\t", "  ", "yes"]) == [1, 2, 0]
+  expect answers_in([]) == []
+}
+
+test "any other line is refused" {
+  expect answers_in(["yes", "", each("maybe", "Yes", "yes,no")]) fails UnknownAnswer {
+    line_number: 3,
+  }
+
+  expect Ballot.parse("a,b").read_answers([[0xff]]) fails UnknownAnswer { line_number: 1 }
+}
