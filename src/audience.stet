@@ -31,7 +31,7 @@ pub fn Audience.add_voter(edit self) {
     for option in 0..@option_count {
       var next = copy tally
       next[option] += 1
-      add_case(edit grown, next, certain + [Vote { voter: @voters, option }])
+      add_case(edit grown, next, copy certain + [Vote { voter: @voters, option }])
     }
   }
 

@@ -6,7 +6,7 @@ import ./display { Display, Step, Tally }
 pub data Policy {
   finest: Step = 1,
   coarsest: Step = 50,
-  min_batch: Size = 1,  // the fewest new answers that an update may have
+  min_batch: Int = 1,  // the fewest new answers that an update may have
 } where finest <= coarsest
 
 // A display with this step could make this voter's answer certain.
