@@ -24,19 +24,22 @@ pub fn Audience.new(option_count: Size) -> Audience {
 // Returns the tallies that fit everything that has been shown.
 pub fn Audience.possible_tallies(self) -> List<Tally> { @tallies.keys() }
 
-// One more person votes, and as far as the audience knows it could be for any option.
-pub fn Audience.add_voter(edit self) {
+// One more person votes, and as far as the audience knows it could be for any option. Returns
+// false, and changes nothing, if the tallies would then have more than `max_counts` counts in all.
+pub fn Audience.add_voter(edit self, max_counts: Int) -> Bool {
   var grown = Map<Tally, List<Vote>>()
   for tally, certain in @tallies {
     for option in 0..@option_count {
       var next = copy tally
       next[option] += 1
       add_case(edit grown, next, copy certain + [Vote { voter: @voters, option }])
+      if grown.size > max_counts / @option_count { return false }
     }
   }
 
   @tallies = grown
   @voters += 1
+  true
 }
 
 // Returns a voter whose answer would be certain after one of the displays that could now be shown

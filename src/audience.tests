@@ -1,11 +1,18 @@
 fn after_voters(option_count: Size, voters: Size) -> Audience {
   var audience = Audience(option_count)
-  for _ in 0..voters { audience.add_voter() }
+  for _ in 0..voters { expect audience.add_voter(1000) }
   audience
 }
 
 test "before any display, every tally is possible" {
   expect after_voters(2, 3).possible_tallies().sorted() == [[0, 3], [1, 2], [2, 1], [3, 0]]
+}
+
+test "a voter who would make too many counts isn't added" {
+  var audience = after_voters(2, 3)
+  expect not audience.add_voter(9)
+  expect audience == after_voters(2, 3)
+  expect audience.add_voter(10)
 }
 
 test "a display leaves the tallies that round to it" {
@@ -26,7 +33,7 @@ test "a first display is safe once 100% no longer means everyone" {
 test "after an exact 40%, a move to 45% could give a latecomer away" {
   var audience = after_voters(2, 10)
   audience.see(Display { step: 5, percents: [40, 60] })
-  audience.add_voter()
+  expect audience.add_voter(1000)
   expect audience.voter_at_risk(5) == 10
   expect audience.voter_at_risk(10) == 10
   expect audience.voter_at_risk(50) is none
@@ -35,9 +42,9 @@ test "after an exact 40%, a move to 45% could give a latecomer away" {
 test "a later display can settle what two earlier ones left open" {
   var audience = after_voters(2, 10)
   audience.see(Display { step: 5, percents: [40, 60] })
-  audience.add_voter()
+  expect audience.add_voter(1000)
   audience.see(Display { step: 50, percents: [50, 50] })
-  audience.add_voter()
+  expect audience.add_voter(1000)
   audience.see(Display { step: 1, percents: [33, 67] })
   expect audience.tallies.values()
     == [[Vote { voter: 10, option: 1 }, Vote { voter: 11, option: 1 }]]

@@ -15,12 +15,17 @@ data Arguments {
   options: Text,          // all that a voter can choose, with commas between, as in yes,no
   finest: Step = 1,       // the smallest step to round to, in percentage points
   coarsest: Step = 50,    // the largest step to round to
-  batch: Batch = 1,       // wait for at least N new answers before each display
+  batch: Positive = 1,    // wait for at least N new answers before each display
+  // give up beyond N possible counts, to save memory
+  max_counts: Positive = publisher.default_max_counts,
 } where finest <= coarsest, "--finest is above --coarsest"
 
-type Batch = Int where it >= 1
+type Positive = Int where it >= 1
 
 Arguments is cli.Cli { file as "FILE", options as "--options LIST" }
+
+// The report was printed, but its last updates were withheld without being checked.
+type GaveUp {}
 
 fn read_lines(file: cli.FileOrDash?) -> List<List<u8>> {
   var lines = List<List<u8>>()
@@ -35,6 +40,7 @@ fn run(arguments: Arguments) {
     finest: arguments.finest,
     coarsest: arguments.coarsest,
     min_batch: arguments.batch,
+    max_counts: arguments.max_counts,
   }
 
   var live = Publisher(poll.labels.size, policy), sequence = Report(poll.labels)
@@ -44,6 +50,7 @@ fn run(arguments: Arguments) {
   }
 
   io.with_stdout(add => add(sequence.text()))
+  if live.has_given_up { fail GaveUp {} }
 }
 
 fn main() -> u8 {
@@ -53,6 +60,8 @@ fn main() -> u8 {
       BadOptions(problem) => cli.report(cli.invalid("poll-protect", problem.message))
       UnknownAnswer(answer) =>
         io.report(1, "poll-protect: line {answer.line_number} isn't one of the options")
+      GaveUp(_) =>
+        io.report(3, "poll-protect: gave up checking. Try fewer options or a higher --max-counts")
       io.Error(reason) => io.report(2, "poll-protect: {reason}")
     }
   }

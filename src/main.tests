@@ -77,6 +77,24 @@ test "a bad answer prints no displays" with scenarios {
   })
 }
 
+test "giving up prints the report so far, and exits with 3" with scenarios {
+  expected = """
+    answers  step  a  b  reason
+          1              withheld: even a step of 50 could reveal answer 1
+          2              withheld: there are too many possible counts to check
+
+    Nothing can be shown yet for 2 answers.
+
+    """
+  with_tool(() => {
+    expect run_command("--options a,b --max-counts 4", input: "a\nb\n") == CommandResult {
+      exit_code: 3,
+      stdout: expected,
+      stderr: "poll-protect: gave up checking. Try fewer options or a higher --max-counts\n",
+    }
+  })
+}
+
 table Mistake   | arguments: Str                        | message: Str {
   no_options    | "class"                               | "--options is needed"
   one_option    | "--options yes class"                 | "--options needs at least two options"

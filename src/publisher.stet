@@ -2,11 +2,16 @@
 import ./audience { Audience }
 import ./display { Display, Step, Tally }
 
+// The number of possible tallies grows very fast with the number of options. This many counts take
+// up to about a gigabyte.
+pub const default_max_counts = 20_000_000
+
 // The lecturer's choices.
 pub data Policy {
   finest: Step = 1,
   coarsest: Step = 50,
-  min_batch: Int = 1,  // the fewest new answers that an update may have
+  min_batch: Int = 1,                    // the fewest new answers that an update may have
+  max_counts: Int = default_max_counts,  // over all the tallies that could be the real one
 } where finest <= coarsest
 
 // A display with this step could make this voter's answer certain.
@@ -15,6 +20,7 @@ pub data Risk { step: Step, voter: Size }
 // Why an update isn't shown.
 pub type Obstacle =
   | small_batch
+  | too_many_counts
   | unsafe(Risk)          // at every step, of which this is the coarsest
   | no_improvement(Risk)  // at every step up to this one, and coarser ones aren't worth showing
 
@@ -33,6 +39,8 @@ pub type Publisher {
   tally: Tally,
   pub readonly audience: Audience,
   screen: Screen? = none,
+  // once the audience misses a voter, nothing can be checked
+  pub readonly has_given_up: Bool = false,
 }
 
 pub fn Publisher.new(option_count: Size, policy: Policy) -> Publisher {
@@ -42,8 +50,12 @@ pub fn Publisher.new(option_count: Size, policy: Policy) -> Publisher {
 pub fn Publisher.add_answer(edit self, option: Size) -> Update {
   require option < @tally.size
 
+  if @has_given_up or not @audience.add_voter(@policy.max_counts) {
+    @has_given_up = true
+    return :withheld(:too_many_counts)
+  }
+
   @tally[option] += 1
-  @audience.add_voter()
   match plan(@audience, @screen, @policy) {
     :withhold(obstacle) => :withheld(obstacle)
     :show(step, finer) => {

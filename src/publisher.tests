@@ -45,3 +45,12 @@ test "a safe display at the finest allowed step needs no excuse" {
 test "a display isn't replaced by a vaguer one" {
   expect updates_for(2, [0; 12])[11] == :withheld(:no_improvement(Risk { step: 25, voter: 11 }))
 }
+
+test "once there are too many counts to check, everything is withheld" {
+  updates = updates_for(2, class, Policy { max_counts: 12 })
+  expect schedule(updates) == [(5, 50), (6, 50), (7, 50), (9, 25), (10, 25), (11, 20), (12, 20)]
+
+  stopped = updates_for(2, class, Policy { max_counts: 11 })
+  expect stopped[..4] == updates[..4]
+  expect stopped[4..].all(update => update == :withheld(:too_many_counts))
+}

@@ -68,6 +68,7 @@ fn vote_range(tallies: [Tally], option: Size) -> Text {
 fn explain(obstacle: Obstacle) -> Text {
   match obstacle {
     :small_batch => "waiting for a full batch of new answers"
+    :too_many_counts => "there are too many possible counts to check"
     :unsafe(risk) => "even {describe(risk)}"
     :no_improvement(risk) => "{describe(risk)}, and coarser is too vague"
   }

@@ -14,6 +14,7 @@ const policies: List<Policy> = [
   Policy { min_batch: 3 },
   Policy { coarsest: 25 },
   Policy { finest: 50 },
+  Policy { max_counts: 63 },
 ]
 
 fn every_poll(class: Class) -> List<List<Size>> {

@@ -47,3 +47,10 @@ check_class a 200 a,b,c
 check_class aaabbcd 1000 a,b,c,d
 check_class aabbcde 200 a,b,c,d,e
 check_class aabcdef 40 a,b,c,d,e,f
+
+# A poll with this many options reaches the default limit, and has to stop there.
+answers abcdefghijklmnopqrstuvwxyz 30 > in
+code=0
+"$PROGRAM" --options a,b,c,d,e,f,g,h,i,j,k,l,m,n,o,p,q,r,s,t,u,v,w,x,y,z in > out 2> err || code=$?
+[ "$code" = 3 ]
+grep -q '^ *30 *withheld: there are too many possible counts to check$' out
