@@ -8,9 +8,11 @@ import ./display { Display, Step, Tally, round }
 // A voter's answer. Voters and options are both numbered from 0.
 data Vote { voter: Size, option: Size }
 
+pub data VoteRange { fewest: Size, most: Size }
+
 // This never holds the real answers, so nothing that's decided from it can give them away.
 pub type Audience {
-  pub readonly option_count: Size,
+  option_count: Size,
   pub readonly voters: Size = 0,
   tallies: Map<Tally, List<Vote>>,
 }
@@ -21,8 +23,15 @@ pub fn Audience.new(option_count: Size) -> Audience {
   Audience { option_count, tallies }
 }
 
-// Returns the tallies that fit everything that has been shown.
-pub fn Audience.possible_tallies(self) -> List<Tally> { @tallies.keys() }
+// Returns the range of each option's votes, over the tallies that fit everything that has been
+// shown.
+pub fn Audience.vote_ranges(self) -> List<VoteRange> {
+  List.filled_by(@option_count, option => {
+    votes = @tallies.map((tally, _) => tally[option])
+    (some(fewest), some(most)) = (votes.min(), votes.max()) else panic("the real tally is possible")
+    VoteRange { fewest, most }
+  })
+}
 
 // One more person votes, and as far as the audience knows it could be for any option. Returns
 // false, and changes nothing, if the tallies would then have more than `max_counts` counts in all.

@@ -5,7 +5,7 @@ fn after_voters(option_count: Size, voters: Size) -> Audience {
 }
 
 test "before any display, every tally is possible" {
-  expect after_voters(2, 3).possible_tallies().sorted() == [[0, 3], [1, 2], [2, 1], [3, 0]]
+  expect after_voters(2, 3).tallies.keys().sorted() == [[0, 3], [1, 2], [2, 1], [3, 0]]
 }
 
 test "a voter who would make too many counts isn't added" {
@@ -18,7 +18,9 @@ test "a voter who would make too many counts isn't added" {
 test "a display leaves the tallies that round to it" {
   var audience = after_voters(2, 20)
   audience.see(Display { step: 20, percents: [40, 60] })
-  expect audience.possible_tallies().sorted() == [[6, 14], [7, 13], [8, 12], [9, 11]]
+  expect audience.tallies.keys().sorted() == [[6, 14], [7, 13], [8, 12], [9, 11]]
+  expect audience.vote_ranges()
+    == [VoteRange { fewest: 6, most: 9 }, VoteRange { fewest: 11, most: 14 }]
 }
 
 test "the first voter is at risk at any step" {

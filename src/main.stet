@@ -5,8 +5,8 @@ import cli
 import io
 import ./ballot { BadOptions, Ballot, UnknownAnswer }
 import ./display { Step }
-import ./publisher { Policy, Publisher }
-import ./report { Report }
+import ./publisher { Policy }
+import ./report
 
 // Chooses how coarsely and how often to show a poll's percentages, so that no update gives away
 // anybody's answer.
@@ -43,14 +43,9 @@ fn run(arguments: Arguments) {
     max_counts: arguments.max_counts,
   }
 
-  var live = Publisher(poll.labels.size, policy), sequence = Report(poll.labels)
-  for answer in answers {
-    update = live.add_answer(answer)
-    sequence.add(update, live.audience)
-  }
-
-  io.with_stdout(add => add(sequence.text()))
-  if live.has_given_up { fail GaveUp {} }
+  updates = publisher.publish(answers, poll.labels.size, policy)
+  io.with_stdout(add => add(report.format(poll.labels, updates)))
+  if updates.has(:withheld(:too_many_counts)) { fail GaveUp {} }
 }
 
 fn main() -> u8 {

@@ -1,5 +1,5 @@
 // Decides, after each answer, whether to update the display and how coarsely.
-import ./audience { Audience }
+import ./audience { Audience, VoteRange }
 import ./display { Display, Step, Tally }
 
 // The number of possible tallies grows very fast with the number of options. This many counts take
@@ -24,8 +24,10 @@ pub type Obstacle =
   | unsafe(Risk)          // at every step, of which this is the coarsest
   | no_improvement(Risk)  // at every step up to this one, and coarser ones aren't worth showing
 
+// One that's shown comes with the counts that could lie behind it, and with what was wrong with the
+// next finer step, if the policy allows one.
 pub type Update =
-  | shown(display: Display, finer: Risk?)  // with what was wrong with the next finer step, if any
+  | shown(display: Display, ranges: List<VoteRange>, finer: Risk?)
   | withheld(Obstacle)
 
 // What to do about an update, decided before looking at the answers.
@@ -34,37 +36,29 @@ type Plan = show(step: Step, finer: Risk?) | withhold(Obstacle)
 // The display that's up, and the number of answers that it counts.
 data Screen { step: Step, voters: Size }
 
-pub type Publisher {
-  policy: Policy,
-  tally: Tally,
-  pub readonly audience: Audience,
-  screen: Screen? = none,
-  // once the audience misses a voter, nothing can be checked
-  pub readonly has_given_up: Bool = false,
-}
+// Returns the update that follows each answer. None of them depends on a later answer.
+pub fn publish(answers: [Size], option_count: Size, policy: Policy) -> List<Update> {
+  require option_count >= 2, every answer in answers { answer < option_count }
 
-pub fn Publisher.new(option_count: Size, policy: Policy) -> Publisher {
-  Publisher { policy, tally: List.filled(option_count, 0), audience: Audience(option_count) }
-}
-
-pub fn Publisher.add_answer(edit self, option: Size) -> Update {
-  require option < @tally.size
-
-  if @has_given_up or not @audience.add_voter(@policy.max_counts) {
-    @has_given_up = true
-    return :withheld(:too_many_counts)
-  }
-
-  @tally[option] += 1
-  match plan(@audience, @screen, @policy) {
-    :withhold(obstacle) => :withheld(obstacle)
-    :show(step, finer) => {
-      shown = display.round(@tally, step)
-      @audience.see(shown)
-      @screen = Screen { step, voters: @audience.voters }
-      :shown(shown, finer)
+  var updates = List<Update>(), tally: Tally = List.filled(option_count, 0)
+  var audience = Audience(option_count), screen: Screen? = none
+  for answer in answers {
+    if not audience.add_voter(policy.max_counts) { break }
+    tally[answer] += 1
+    match plan(audience, screen, policy) {
+      :withhold(obstacle) => updates.push(:withheld(obstacle))
+      :show(step, finer) => {
+        shown = display.round(tally, step)
+        audience.see(shown)
+        screen = Screen { step, voters: audience.voters }
+        updates.push(:shown(shown, audience.vote_ranges(), finer))
+      }
     }
   }
+
+  // Once the audience has missed a voter, nothing more can be checked.
+  updates.grow_to(answers.size, :withheld(:too_many_counts))
+  updates
 }
 
 // Chooses the finest step that's safe. It must not be given the real tally: if a step were refused

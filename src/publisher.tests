@@ -1,24 +1,28 @@
 fn updates_for(option_count: Size, answers: [Size], policy: Policy = Policy {}) -> List<Update> {
-  var publisher = Publisher(option_count, policy)
-  answers.map(answer => publisher.add_answer(answer))
+  publish(answers, option_count, policy)
 }
 
 // Returns the number of voters and the step of each update that's shown.
 fn schedule(updates: [Update]) -> List<(Int, Int)> {
   var found = List<(Int, Int)>()
   for at, update in updates {
-    if update is :shown(shown, _) { found.push((at + 1, shown.step)) }
+    if update is :shown(shown, _, _) { found.push((at + 1, shown.step)) }
   }
 
   found
 }
 
+const two_or_three = VoteRange { fewest: 2, most: 3 }
 const class: List<Size> = [0, 1, 0, 0, 1, 0, 1, 1, 0, 0, 1, 0]
 
 test "the first answers are withheld, and the first display is coarse" {
   updates = updates_for(2, class)
   expect updates[0] == :withheld(:unsafe(Risk { step: 50, voter: 0 }))
-  expect updates[4] == :shown(Display { step: 50, percents: [50, 50] }, Risk { step: 25, voter: 4 })
+  expect updates[4]
+    == :shown(Display { step: 50, percents: [50, 50] }, [two_or_three, two_or_three], Risk {
+      step: 25,
+      voter: 4,
+    })
 }
 
 test "displays get finer as the class grows" {
@@ -39,7 +43,7 @@ test "a limit on the step delays the first display" {
 
 test "a safe display at the finest allowed step needs no excuse" {
   expect updates_for(2, class, Policy { finest: 50 })[4]
-    == :shown(Display { step: 50, percents: [50, 50] }, none)
+    == :shown(Display { step: 50, percents: [50, 50] }, [two_or_three, two_or_three], none)
 }
 
 test "a display isn't replaced by a vaguer one" {
@@ -53,4 +57,9 @@ test "once there are too many counts to check, everything is withheld" {
   stopped = updates_for(2, class, Policy { max_counts: 11 })
   expect stopped[..4] == updates[..4]
   expect stopped[4..].all(update => update == :withheld(:too_many_counts))
+}
+
+test "later answers don't change earlier updates" {
+  count = each(0..class.size)
+  expect updates_for(2, class[..count]) == updates_for(2, class)[..count]
 }

@@ -3,66 +3,52 @@
 // Nothing here sees an answer or the real tally, so the report gives away no more than the
 // displays.
 import unicode
-import ./audience { Audience }
-import ./display { Tally }
+import ./audience { VoteRange }
 import ./publisher { Obstacle, Risk, Update }
 
-pub type Report {
-  option_count: Size,
-  rows: List<List<Text>>,
-  answers: Size = 0,
-  displays: Size = 0,
-  answers_shown: Size = 0,  // how many the last display counts
-}
+// There's one update for each answer.
+pub fn format(labels: [Text], updates: [Update]) -> Text {
+  if updates.is_empty() { return "There are no answers yet.\n" }
 
-pub fn Report.new(labels: [Text]) -> Report {
   heading: List<Text> = ["answers", "step"]
-  Report { option_count: labels.size, rows: [heading + labels + ["reason"]] }
+  var rows: List<List<Text>> = [heading + labels + ["reason"]]
+  for at, update in updates { rows.push(row(at + 1, update, labels.size)) }
+  unicode.format_table(rows, [:right, :right]) + "\n{summary(updates)}\n"
 }
 
-// Adds the row for the next answer. `audience` has already seen the update.
-pub fn Report.add(edit self, update: Update, audience: Audience) {
-  @answers += 1
-  var row: List<Text> = ["{@answers}"]
+fn row(answers: Int, update: Update, option_count: Size) -> List<Text> {
+  var cells: List<Text> = ["{answers}"]
   match update {
-    :shown(shown, finer) => {
-      tallies = audience.possible_tallies()
-      row.push("{shown.step}")
+    :shown(shown, ranges, finer) => {
+      cells.push("{shown.step}")
       for option, percent in shown.percents {
-        row.push("{percent}%".pad_start(4) + " ({vote_range(tallies, option)})")
+        cells.push("{percent}%".pad_start(4) + " ({format_range(ranges[option])})")
       }
 
-      row.push(
+      cells.push(
         if finer is some(risk) { "coarsened: {describe(risk)}" } else { "safe at the finest step" }
       )
-      @displays += 1
-      @answers_shown = @answers
     }
     :withheld(obstacle) => {
-      row.grow_by(1 + @option_count, "")
-      row.push("withheld: {explain(obstacle)}")
+      cells.grow_by(1 + option_count, "")
+      cells.push("withheld: {explain(obstacle)}")
     }
   }
 
-  @rows.push(row)
+  cells
 }
 
-pub fn Report.text(self) -> Text {
-  if @answers == 0 { return "There are no answers yet.\n" }
-  unicode.format_table(@rows, [:right, :right]) + "\n{@summary()}\n"
+fn summary(updates: [Update]) -> Text {
+  answers = updates.size.with_noun("answer")
+  last = updates.find_last_where(is_shown) else return "Nothing can be shown yet for {answers}."
+  displays = updates.count(is_shown).with_noun("display")
+  "{displays} for {answers}. The last one counts {(last + 1).with_commas()} of them."
 }
 
-fn Report.summary(self) -> Text {
-  answers = @answers.with_noun("answer")
-  if @displays == 0 { return "Nothing can be shown yet for {answers}." }
-  "{@displays.with_noun("display")} for {answers}. The last one counts {@answers_shown.with_commas()} of them."
-}
+fn is_shown(update: Update) -> Bool { update is :shown(_, _, _) }
 
-// Returns the fewest and the most votes that the option could have, as in "3-5".
-fn vote_range(tallies: [Tally], option: Size) -> Text {
-  votes = tallies.map(tally => tally[option])
-  (some(fewest), some(most)) = (votes.min(), votes.max()) else panic("the real tally is possible")
-  if fewest == most { "{most}" } else { "{fewest}-{most}" }
+fn format_range(range: VoteRange) -> Text {
+  if range.fewest == range.most { "{range.most}" } else { "{range.fewest}-{range.most}" }
 }
 
 fn explain(obstacle: Obstacle) -> Text {

@@ -1,7 +1,7 @@
 // Plays a student who tries every way that a small class could have answered. None of this uses the
 // program's own reasoning about what the audience knows.
 import ./display { Display }
-import ./publisher { Policy, Publisher, Update }
+import ./publisher { Policy, publish }
 
 table Class | option_count: Size | voters: Size {
   yes_or_no | 2                  | 13
@@ -27,11 +27,6 @@ fn every_poll(class: Class) -> List<List<Size>> {
   polls
 }
 
-fn updates_for(option_count: Size, answers: [Size], policy: Policy) -> List<Update> {
-  var publisher = Publisher(option_count, policy)
-  answers.map(answer => publisher.add_answer(answer))
-}
-
 fn tally_of(option_count: Size, answers: [Size]) -> List<Size> {
   List.filled_by(option_count, option => Size(answers.count(answer => answer == option)))
 }
@@ -54,23 +49,29 @@ test "everything that's published fits two answers for each voter" {
   policy = each(policies)
 
   // The steps, the delays and the reasons are all part of what the student sees.
-  alike = every_poll(class).group_by(poll => "{updates_for(class.option_count, poll, policy)}")
+  alike = every_poll(class).group_by(poll => "{publish(poll, class.option_count, policy)}")
   for _, polls in alike {
     for voter in 0..class.voters { expect polls.any(poll => poll[voter] != polls[0][voter]) }
   }
 }
 
-test "the possible tallies are those of the polls that look the same" {
+test "a display's ranges of votes are those of the polls that look the same" {
   set_time_limit(120s)
   class = each(Class.all)
-  alike = every_poll(class).group_by(poll => "{updates_for(class.option_count, poll, Policy {})}")
-  expect alike.size > 1
+  alike = every_poll(class).group_by(poll => "{publish(poll, class.option_count, Policy {})}")
+  var checked = 0
   for _, polls in alike {
-    var publisher = Publisher(class.option_count, Policy {})
-    for answer in polls[0] { _ = publisher.add_answer(answer) }
-    expect Set.of(publisher.audience.possible_tallies())
-      == Set.of(polls.map(poll => tally_of(class.option_count, poll)))
+    :shown(_, ranges, _) =
+      publish(polls[0], class.option_count, Policy {})[class.voters - 1] else continue
+    for option, range in ranges {
+      votes = polls.map(poll => tally_of(class.option_count, poll)[option])
+      expect votes.min() == range.fewest and votes.max() == range.most
+    }
+
+    checked += 1
   }
+
+  expect checked > 0
 }
 
 // Returns every tally of three options that would be shown as `shown`.
@@ -110,8 +111,8 @@ type RunLength = Size where 1 <= it <= 12
 test "in a larger class, two displays in a row never settle a new answer" (runs: [Run; 7]) {
   answers = runs.flat_map(run => List.filled(run.length, Size(run.answer)))
   var earlier: List<List<Size>> = [[0, 0, 0]]
-  for at, update in updates_for(3, answers, Policy {}) {
-    :shown(shown, _) = update else continue
+  for at, update in publish(answers, 3, Policy {}) {
+    :shown(shown, _, _) = update else continue
     expect shown.percents == model_percents(tally_of(3, answers[..at + 1]), shown.step)
 
     later = tallies_behind(shown, at + 1)
