@@ -11,7 +11,7 @@ test "before any display, every tally is possible" {
 test "a voter who would make too many counts isn't added" {
   var audience = after_voters(2, 3)
   expect not audience.add_voter(9)
-  expect audience == after_voters(2, 3)
+  expect audience.voters == 3 and audience.tallies == after_voters(2, 3).tallies
   expect audience.add_voter(10)
 }
 

@@ -1,6 +1,9 @@
 // Decides, after each answer, whether to update the display and how coarsely.
-import ./audience { Audience, VoteRange }
+part proofs/publisher
+
+import ./audience { Audience, Vote, VoteRange, hides_every_vote, is_one_more }
 import ./display { Display, Step, Tally }
+import ./doubt { Poll, fits, showing, tally_of }
 
 // The number of possible tallies grows very fast with the number of options. This many counts take
 // up to about a gigabyte.
@@ -36,34 +39,73 @@ type Plan = show(step: Step, finer: Risk?) | withhold(Obstacle)
 // The display that's up, and the number of answers that it counts.
 data Screen { step: Step, voters: Size }
 
+// What the audience sees after each answer.
+pub spec fn screens_of(updates: [Update]) -> [Display?] {
+  updates.map(update => if update is :shown(shown, _, _) { some(shown) } else { none })
+}
+
 // Returns the update that follows each answer. None of them depends on a later answer.
 pub fn publish(answers: [Size], option_count: Size, policy: Policy) -> List<Update> {
   require option_count >= 2, every answer in answers { answer < option_count }
+  claim result.size == answers.size
+
+  // Each display is the rounding of the answers so far.
+  claim fits(answers, option_count, screens_of(result))
+
+  // Whatever a voter answered, the class could have produced all the same displays without that.
+  claim every voter in 0..answers.size {
+    any other: Poll {
+      fits(other.answers, option_count, screens_of(result))
+        and other.answers[voter] != answers[voter]
+    }
+  }
 
   var updates = List<Update>(), tally: Tally = List.filled(option_count, 0)
   var audience = Audience(option_count), screen: Screen? = none
-  for answer in answers {
+  proof hidden_at_first(option_count)
+  for at, answer in answers {
+    invariant updates.size == at and audience.screens == screens_of(updates)
+    invariant audience.option_count == option_count and audience.allows(tally)
+    invariant tally == tally_of(answers[..at], option_count)
+    invariant is_sound(answers, option_count, screens_of(updates))
+
     if not audience.add_voter(policy.max_counts) { break }
+    spec earlier = tally
     tally[answer] += 1
+    prove is_one_more(earlier, tally)
+    proof doubt.tally_grows(answers[..at], option_count, answer)
+    prove answers[..at + 1] == answers[..at] + [answer]
+    proof sound_after_withholding(answers, option_count, screens_of(updates))
+    spec before = screens_of(updates)
     match plan(audience, screen, policy) {
-      :withhold(obstacle) => updates.push(:withheld(obstacle))
+      :withhold(obstacle) => {
+        updates.push(:withheld(obstacle))
+        prove screens_of(updates) == before + [none]
+      }
       :show(step, finer) => {
         shown = display.round(tally, step)
         audience.see(shown)
         screen = Screen { step, voters: audience.voters }
         updates.push(:shown(shown, audience.vote_ranges(), finer))
+        prove screens_of(updates) == audience.screens
       }
     }
   }
 
   // Once the audience has missed a voter, nothing more can be checked.
+  spec checked = screens_of(updates)
   updates.grow_to(answers.size, :withheld(:too_many_counts))
+  proof sound_at_the_end(answers, option_count, checked, screens_of(updates))
   updates
 }
 
 // Chooses the finest step that's safe. It must not be given the real tally: if a step were refused
 // because of the real answers, the refusal would tell the audience what the display would have.
 fn plan(audience: Audience, screen: Screen?, policy: Policy) -> Plan {
+  claim if result is :show(step, _) {
+    audience.is_safe(step) and policy.finest <= step <= policy.coarsest
+  }
+
   new_voters = audience.voters - (screen?.voters else 0)
   if new_voters < policy.min_batch { return :withhold(:small_batch) }
 

@@ -1,0 +1,64 @@
+// Says what it means for an answer to be in doubt. This is only used by claims and proofs.
+//
+// `screens` has an item for each voter: the display that followed that answer, or none if the
+// update was withheld.
+part proofs/doubt
+
+import ./display { Display, rounds_to }
+
+// One way that the class could have answered.
+pub spec data Poll { answers: List<Int> }
+
+pub spec fn tally_of(answers: [Int], option_count: Size) -> [Int] {
+  claim result.size == option_count
+
+  range_list(0, option_count).map(option => answers.count_of(option))
+}
+
+// These answers round to every one of the displays.
+pub spec fn fits(answers: [Int], option_count: Size, screens: [Display?]) -> Bool {
+  answers.size == screens.size
+    and (every answer in answers { 0 <= answer < option_count })
+    and every at in 0..screens.size {
+      if screens[at] is some(shown) { rounds_to(tally_of(answers[..at + 1], option_count), shown) }
+    }
+}
+
+pub spec fn has_vote(answers: [Int], voter: Int, option: Int) -> Bool {
+  0 <= voter < answers.size and answers[voter] == option
+}
+
+// The displays could have come from a class in which the voter didn't choose that option.
+pub spec fn is_deniable(option_count: Size, screens: [Display?], voter: Int, option: Int) -> Bool {
+  any poll: Poll {
+    fits(poll.answers, option_count, screens) and not has_vote(poll.answers, voter, option)
+  }
+}
+
+// The same, for someone who also knows the latest tally.
+pub spec fn is_deniable_given(
+  tally: [Int],
+  option_count: Size,
+  screens: [Display?],
+  voter: Int,
+  option: Int,
+) -> Bool {
+  any poll: Poll {
+    fits(poll.answers, option_count, screens)
+      and not has_vote(poll.answers, voter, option)
+      and tally_of(poll.answers, option_count) == tally
+  }
+}
+
+pub spec fn with_vote(tally: [Int], option: Int) -> [Int] {
+  require 0 <= option < tally.size
+
+  tally.with_item_at(option, tally[option] + 1)
+}
+
+// The screens after the latest update has been shown.
+pub spec fn showing(screens: [Display?], shown: Display) -> [Display?] {
+  require screens.size > 0
+
+  screens.with_item_at(screens.size - 1, shown)
+}
