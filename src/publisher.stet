@@ -44,6 +44,16 @@ pub spec fn screens_of(updates: [Update]) -> [Display?] {
   updates.map(update => if update is :shown(shown, _, _) { some(shown) } else { none })
 }
 
+pub spec fn is_truthful(update: Update, tally: [Int]) -> Bool {
+  if update is :shown(shown, _, _) {
+    shown.percents.sum() == 100
+      and display.is_within_a_step(tally, shown.percents, shown.step)
+      and display.keeps_order(tally, shown.percents)
+  } else {
+    true
+  }
+}
+
 // Returns the update that follows each answer. None of them depends on a later answer.
 pub fn publish(answers: [Size], option_count: Size, policy: Policy) -> List<Update> {
   require option_count >= 2, every answer in answers { answer < option_count }
@@ -51,6 +61,11 @@ pub fn publish(answers: [Size], option_count: Size, policy: Policy) -> List<Upda
 
   // Each display is the rounding of the answers so far.
   claim fits(answers, option_count, screens_of(result))
+
+  // No display misleads.
+  claim every at, update in result {
+    is_truthful(update, tally_of(answers[..at + 1], option_count))
+  }
 
   // Whatever a voter answered, the class could have produced all the same displays without that.
   claim every voter in 0..answers.size {
@@ -67,6 +82,10 @@ pub fn publish(answers: [Size], option_count: Size, policy: Policy) -> List<Upda
     invariant updates.size == at and audience.screens == screens_of(updates)
     invariant audience.option_count == option_count and audience.allows(tally)
     invariant tally == tally_of(answers[..at], option_count)
+    invariant every done, update in updates {
+      is_truthful(update, tally_of(answers[..done + 1], option_count))
+    }
+
     invariant is_sound(answers, option_count, screens_of(updates))
 
     if not audience.add_voter(policy.max_counts) { break }
