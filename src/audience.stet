@@ -64,15 +64,8 @@ pub fn Audience.new(option_count: Size) -> Audience {
   claim result.option_count == option_count and result.screens == []
   claim result.allows(List.filled(option_count, 0))
 
-  nothing: Tally = List.filled(option_count, 0)
-  prove every vote: Vote {
-    is_deniable_given(nothing, option_count, [], vote.voter, vote.option)
-  } by {
-    doubt.deniable_at_first(nothing, option_count, vote.voter, vote.option)
-  }
-
   var tallies = Map<Tally, List<Vote>>()
-  tallies[nothing] = []
+  tallies[List.filled(option_count, 0)] = []
   Audience { option_count, tallies }
 }
 

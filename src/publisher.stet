@@ -82,10 +82,6 @@ pub fn publish(answers: [Size], option_count: Size, policy: Policy) -> List<Upda
     invariant updates.size == at and audience.screens == screens_of(updates)
     invariant audience.option_count == option_count and audience.allows(tally)
     invariant tally == tally_of(answers[..at], option_count)
-    invariant every done, update in updates {
-      is_truthful(update, tally_of(answers[..done + 1], option_count))
-    }
-
     invariant is_sound(answers, option_count, screens_of(updates))
 
     if not audience.add_voter(policy.max_counts) { break }

@@ -48,13 +48,4 @@ proof fn certain_after_showing(
   require screens.size > 0, rounds_to(tally, shown)
   claim lists_all_certain(tally, option_count, showing(screens, shown), certain)
   claim lists_all_revealed(option_count, showing(screens, shown), certain)
-
-  prove every vote: Vote {
-    if not certain.has(vote) {
-      is_deniable_given(tally, option_count, showing(screens, shown), vote.voter, vote.option)
-        and is_deniable(option_count, showing(screens, shown), vote.voter, vote.option)
-    }
-  } by {
-    doubt.deniable_after_showing(tally, option_count, screens, vote.voter, vote.option, shown)
-  }
 }

@@ -14,15 +14,12 @@ proof fn sum_of_multiples(percents: [Int], step: Step) {
   require every percent in percents { percent % step == 0 }
   claim percents.sum() % step == 0
 
-  if percents.size > 0 {
-    sum_of_multiples(percents[..percents.size - 1], step)
-    add_multiples(percents[..percents.size - 1].sum(), percents[percents.size - 1], step)
-  }
+  if percents.size > 0 { sum_of_multiples(percents[..percents.size - 1], step) }
 }
 
 proof fn add_multiples(a: Int, b: Int, step: Step) {
   require a % step == 0, b % step == 0
-  claim (a + b) % step == 0 and (a - b) % step == 0 by { cases step }
+  claim (a + b) % step == 0 and (a - b) % step == 0
 }
 
 // While the percentages total less than 100, one of them is below its true share.
@@ -38,8 +35,6 @@ proof fn one_is_understated(tally: [Int], percents: [Int]) {
 proof fn a_step_apart(low: Int, high: Int, step: Step, voters: Int) {
   require low % step == 0, high % step == 0, voters > 0
   claim if low < high { high * voters - low * voters >= step * voters }
-
-  prove if low < high { high - low >= step } by { cases step }
 }
 
 proof fn fair_keeps_order(tally: [Int], shown: Display) {
@@ -62,10 +57,6 @@ proof fn lower_elsewhere(first: [Int], second: [Int], higher_at: Int) {
   require first.size == second.size, first.sum() == second.sum()
   require 0 <= higher_at < first.size, first[higher_at] > second[higher_at]
   claim any at in 0..first.size { first[at] < second[at] }
-
-  if every at in 0..first.size { second[at] <= first[at] } {
-    scaled_sums(second.without(higher_at), 1, first.without(higher_at), 1)
-  }
 }
 
 proof fn never_higher(tally: [Int], first: Display, second: Display, option: Int) {

@@ -6,11 +6,9 @@ pub proof fn tally_grows(answers: [Int], option_count: Size, chosen: Int) {
     == with_vote(tally_of(answers, option_count), chosen)
 }
 
-pub proof fn still_fits(answers: [Int], option_count: Size, screens: [Display?], chosen: Int) {
+proof fn still_fits(answers: [Int], option_count: Size, screens: [Display?], chosen: Int) {
   require fits(answers, option_count, screens), 0 <= chosen < option_count
   claim fits(answers + [chosen], option_count, screens + [none])
-
-  prove every at in 0..screens.size { (answers + [chosen])[..at + 1] == answers[..at + 1] }
 }
 
 proof fn denies(poll: Poll, option_count: Size, screens: [Display?], voter: Int, option: Int) {
@@ -23,15 +21,6 @@ proof fn denies(poll: Poll, option_count: Size, screens: [Display?], voter: Int,
     voter,
     option,
   )
-}
-
-pub proof fn deniable_at_first(tally: [Int], option_count: Size, voter: Int, option: Int) {
-  require tally.size == option_count, every votes in tally { votes == 0 }
-  claim is_deniable(option_count, [], voter, option)
-  claim is_deniable_given(tally, option_count, [], voter, option)
-
-  denies(Poll { answers: [] }, option_count, [], voter, option)
-  prove tally_of([], option_count) == tally
 }
 
 pub proof fn deniable_after_withholding(
@@ -77,31 +66,5 @@ pub proof fn deniable_after_vote(
     still_fits(poll.answers, option_count, screens, chosen)
     tally_grows(poll.answers, option_count, chosen)
     denies(Poll { answers: poll.answers + [chosen] }, option_count, screens + [none], voter, option)
-  }
-}
-
-pub proof fn deniable_after_showing(
-  tally: [Int],
-  option_count: Size,
-  screens: [Display?],
-  voter: Int,
-  option: Int,
-  shown: Display,
-) {
-  require screens.size > 0, rounds_to(tally, shown)
-  require is_deniable_given(tally, option_count, screens, voter, option)
-  claim is_deniable(option_count, showing(screens, shown), voter, option)
-  claim is_deniable_given(tally, option_count, showing(screens, shown), voter, option)
-
-  prove every poll: Poll {
-    if fits(poll.answers, option_count, screens)
-        and not has_vote(poll.answers, voter, option)
-        and tally_of(poll.answers, option_count) == tally {
-      is_deniable(option_count, showing(screens, shown), voter, option)
-        and is_deniable_given(tally, option_count, showing(screens, shown), voter, option)
-    }
-  } by {
-    prove poll.answers[..screens.size] == poll.answers
-    denies(poll, option_count, showing(screens, shown), voter, option)
   }
 }

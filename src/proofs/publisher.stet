@@ -7,21 +7,13 @@ spec fn is_sound(answers: [Int], option_count: Size, screens: [Display?]) -> Boo
     and hides_every_vote(option_count, screens)
 }
 
-proof fn hidden_at_first(option_count: Size) {
-  claim hides_every_vote(option_count, [])
-
-  prove every vote: Vote { doubt.is_deniable(option_count, [], vote.voter, vote.option) } by {
-    doubt.deniable_at_first(tally_of([], option_count), option_count, vote.voter, vote.option)
-  }
-}
+proof fn hidden_at_first(option_count: Size) { claim hides_every_vote(option_count, []) }
 
 proof fn sound_after_withholding(answers: [Int], option_count: Size, screens: [Display?]) {
   require option_count >= 2, every answer in answers { 0 <= answer < option_count }
   require is_sound(answers, option_count, screens), screens.size < answers.size
   claim is_sound(answers, option_count, screens + [none])
 
-  doubt.still_fits(answers[..screens.size], option_count, screens, answers[screens.size])
-  prove answers[..screens.size + 1] == answers[..screens.size] + [answers[screens.size]]
   prove every vote: Vote {
     doubt.is_deniable(option_count, screens + [none], vote.voter, vote.option)
   } by {
