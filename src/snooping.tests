@@ -1,7 +1,7 @@
 // Plays a student who tries every way that a small class could have answered. None of this uses the
 // program's own reasoning about what the audience knows.
 import ./display { Display }
-import ./publisher { Policy, publish }
+import ./publisher { Policy, Risk, Update, publish }
 
 table Class | option_count: Size | voters: Size {
   yes_or_no | 2                  | 13
@@ -72,6 +72,30 @@ test "a display's ranges of votes are those of the polls that look the same" {
   }
 
   expect checked > 0
+}
+
+fn risk_in(update: Update) -> Risk? {
+  match update {
+    :shown(_, _, finer) => finer
+    :withheld(:unsafe(risk)) | :withheld(:no_improvement(risk)) => risk
+    :withheld(_) => none
+  }
+}
+
+test "the risk that a reason names is real" {
+  set_time_limit(120s)
+  class = each(Class.all)
+
+  // The polls in a group look the same until the last update.
+  alike = every_poll(class)
+    .group_by(poll => "{publish(poll[..class.voters - 1], class.option_count, Policy {})}")
+  for _, polls in alike {
+    last = publish(polls[0], class.option_count, Policy {})[class.voters - 1]
+    risk = risk_in(last) else panic("a class this small is never safe at a step of 1")
+    by_display =
+      polls.group_by(poll => model_percents(tally_of(class.option_count, poll), risk.step))
+    expect by_display.any((_, same) => same.all(poll => poll[risk.voter] == same[0][risk.voter]))
+  }
 }
 
 // Returns every tally of three options that would be shown as `shown`.
