@@ -20,3 +20,16 @@
 4. Nobody can be certain of my answer from when the display moved, how coarse it was, or the reason.
 5. An update that can't meet those rules is withheld, and the lecturer is told why.
 6. An option with more votes is never shown below one with fewer.
+
+## Other rules
+- Shares are rounded by largest remainder, and a tie goes to the option that's listed first. So two
+  options with the same votes can be shown a step apart, and 0% doesn't mean that nobody chose it.
+- A step isn't used if it's coarser than the display that's up could now be wrong by, which is that
+  display's step plus the share of the voters who came after it. The reason then says "too vague".
+- The poll's end gets no special display, so the last few answers may never be counted in one.
+- An update never depends on a later answer. Running again on a longer file repeats the earlier rows.
+  The protection covers one sequence, so the options and limits mustn't change during a poll.
+- A reason numbers the answers from 1, in the order of the input, and never says what one was.
+- An answer has to match an option exactly, apart from the spaces around it. Blank lines are skipped.
+  Any other line is an error, and then no displays are printed.
+- A poll has at least two options. They can't be blank, repeated or contain a comma.
