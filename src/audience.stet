@@ -6,7 +6,9 @@
 part proofs/audience
 
 import ./display { Display, Step, Tally, round, rounds_to }
-import ./doubt { is_deniable, is_deniable_given, showing, with_vote }
+import ./doubt {
+  Poll, fits, has_vote, is_deniable, is_deniable_given, showing, tally_of, with_vote,
+}
 
 // A voter's answer. Voters and options are both numbered from 0.
 pub data Vote { voter: Size, option: Size }
@@ -25,6 +27,8 @@ pub type Audience {
     lists_all_certain(tally, @option_count, @screens, certain)
   }
 
+  claim covers_every_poll(@tallies, @option_count, @screens)
+
 // Any vote that isn't listed would be in doubt, even for someone who knew the tally.
 spec fn lists_all_certain(
   tally: [Int],
@@ -38,6 +42,39 @@ spec fn lists_all_certain(
       certain.has(vote) or is_deniable_given(tally, option_count, screens, vote.voter, vote.option)
     }
 }
+
+// No poll that fits the displays is left out, and the votes that are listed with its tally are
+// really in it.
+spec fn covers_every_poll(
+  tallies: Map<Tally, List<Vote>>,
+  option_count: Size,
+  screens: [Display?],
+) -> Bool {
+  every poll: Poll {
+    if fits(poll.answers, option_count, screens) {
+      covers(tallies, tally_of(poll.answers, option_count), poll.answers)
+    }
+  }
+}
+
+spec fn covers(outcomes: Map<List<Size>, List<Vote>>, outcome: [Int], answers: [Int]) -> Bool {
+  any key, certain in outcomes {
+    key == outcome and every vote in certain { has_vote(answers, vote.voter, vote.option) }
+  }
+}
+
+// Each range runs from the fewest votes that its option has in any poll that fits the displays, to
+// the most.
+pub spec fn are_exact(ranges: [VoteRange], option_count: Size, screens: [Display?]) -> Bool {
+  ranges.size == option_count and every option, range in ranges {
+    doubt.could_have(option_count, screens, option, range.fewest)
+      and doubt.could_have(option_count, screens, option, range.most)
+      and doubt.must_have(option_count, screens, option, range.fewest, range.most)
+  }
+}
+
+// The display of the latest answer hasn't been chosen yet.
+pub spec fn Audience.is_waiting(self) -> Bool { @voters > 0 and @screens[@voters - 1] is none }
 
 pub spec fn hides_every_vote(option_count: Size, screens: [Display?]) -> Bool {
   every vote: Vote { is_deniable(option_count, screens, vote.voter, vote.option) }
@@ -66,17 +103,34 @@ pub fn Audience.new(option_count: Size) -> Audience {
 
   var tallies = Map<Tally, List<Vote>>()
   tallies[List.filled(option_count, 0)] = []
+  proof covered_at_first(tallies, List.filled(option_count, 0), option_count)
   Audience { option_count, tallies }
 }
 
 // Returns the range of each option's votes, over the tallies that fit everything that has been
 // shown.
 pub fn Audience.vote_ranges(self) -> List<VoteRange> {
-  List.filled_by(@option_count, option => {
-    votes = @tallies.map((tally, _) => tally[option])
-    (some(fewest), some(most)) = (votes.min(), votes.max()) else panic("the real tally is possible")
-    VoteRange { fewest, most }
-  })
+  claim are_exact(result, @option_count, @screens)
+
+  List.filled_by(@option_count, option => @vote_range(option))
+}
+
+fn Audience.vote_range(self, option: Size) -> VoteRange {
+  require option < @option_count
+  claim doubt.could_have(@option_count, @screens, option, result.fewest)
+  claim doubt.could_have(@option_count, @screens, option, result.most)
+  claim doubt.must_have(@option_count, @screens, option, result.fewest, result.most)
+
+  votes = @tallies.map((tally, _) => tally[option])
+  (some(fewest), some(most)) = (votes.min(), votes.max()) else panic("the real tally is possible")
+  prove every tally, certain in @tallies {
+    doubt.could_have(@option_count, @screens, option, tally[option])
+  } by {
+    listed_is_possible(tally, @option_count, @screens, certain)
+  }
+
+  prove every tally, _ in @tallies { fewest <= tally[option] <= most }
+  VoteRange { fewest, most }
 }
 
 // One more person votes, and as far as the audience knows it could be for any option. Returns
@@ -105,8 +159,14 @@ pub fn Audience.add_voter(edit self, max_counts: Int) -> Bool {
       }
     }
 
+    invariant every key, votes in @tallies {
+      _rest.has(key) or has_successors(grown, key, votes, @voters, @option_count)
+    }
+
     spec before = grown
     for option in 0..@option_count {
+      invariant keeps_cases(before, grown)
+      invariant has_successors(grown, tally, certain, @voters, option)
       invariant every key: Tally {
         if before.has(key) { grown.has(key) }
       }
@@ -128,11 +188,23 @@ pub fn Audience.add_voter(edit self, max_counts: Int) -> Bool {
         option,
       })
 
+      spec earlier = grown
       add_case(edit grown, next, copy certain + [Vote { voter: @voters, option }])
+      proof keeps_cases_twice(before, earlier, grown)
+      proof keeps_successors(earlier, grown, tally, certain, @voters, option)
       if grown.size > max_counts / @option_count { return false }
+    }
+
+    prove every key, votes in @tallies {
+      if has_successors(before, key, votes, @voters, @option_count) {
+        has_successors(grown, key, votes, @voters, @option_count)
+      }
+    } by {
+      keeps_successors(before, grown, key, votes, @voters, @option_count)
     }
   }
 
+  proof covered_after_vote(@tallies, grown, @option_count, @screens, @voters)
   @tallies = grown
   @voters += 1
   @screens = proof_only(@screens + [none])
@@ -178,12 +250,25 @@ pub fn Audience.voter_at_risk(self, step: Step) -> Size? {
 // Rules out the tallies that would have been shown differently.
 pub fn Audience.see(edit self, shown: Display) {
   require @voters > 0
+  proved require @is_waiting()
   claim @option_count == old @option_count and @screens == showing(old @screens, shown)
   claim every tally: Tally {
     if (old self).allows(tally) and round(tally, shown.step) == shown { @allows(tally) }
   }
 
+  spec before = @tallies
+  prove every tally, certain in @tallies { tally.sum() == @voters } by {
+    listed_is_possible(tally, @option_count, @screens, certain)
+  }
+
   @tallies.retain((tally, _) => round(tally, shown.step) == shown)
+  prove every tally, certain in before {
+    if rounds_to(tally, shown) { @tallies.get(tally) == certain }
+  } by {
+    display.only_one_rounding(tally, round(tally, shown.step), shown)
+  }
+
+  proof covered_after_showing(before, @tallies, @option_count, @screens, shown)
   prove every tally, certain in @tallies {
     lists_all_certain(tally, @option_count, showing(@screens, shown), certain)
   } by {
@@ -208,6 +293,8 @@ fn add_case(edit outcomes: Map<List<Size>, List<Vote>>, outcome: [Size], certain
     outcomes[outcome].has(vote)
       == (certain.has(vote) and (if (old outcomes).get(outcome) is some(known) { known.has(vote) }))
   }
+
+  claim has_case(outcomes, outcome, certain) and keeps_cases(old outcomes, outcomes)
 
   if edit outcomes.get(outcome) is some(known) {
     known.retain(vote => certain.has(vote))

@@ -50,6 +50,33 @@ pub spec fn is_deniable_given(
   }
 }
 
+// In some poll that fits the displays, the option has this many votes.
+pub spec fn could_have(option_count: Size, screens: [Display?], option: Int, votes: Int) -> Bool {
+  any poll: Poll {
+    fits(poll.answers, option_count, screens) and poll.answers.count_of(option) == votes
+  }
+}
+
+// In every poll that fits the displays, the option's votes are in this range.
+pub spec fn must_have(
+  option_count: Size,
+  screens: [Display?],
+  option: Int,
+  fewest: Int,
+  most: Int,
+) -> Bool {
+  every poll: Poll {
+    if fits(poll.answers, option_count, screens) { fewest <= poll.answers.count_of(option) <= most }
+  }
+}
+
+// Some poll that fits the displays has this tally.
+pub spec fn is_possible(tally: [Int], option_count: Size, screens: [Display?]) -> Bool {
+  any poll: Poll {
+    fits(poll.answers, option_count, screens) and tally_of(poll.answers, option_count) == tally
+  }
+}
+
 pub spec fn with_vote(tally: [Int], option: Int) -> [Int] {
   require 0 <= option < tally.size
 

@@ -1,7 +1,7 @@
 // Decides, after each answer, whether to update the display and how coarsely.
 part proofs/publisher
 
-import ./audience { Audience, Vote, VoteRange, hides_every_vote, is_one_more }
+import ./audience { Audience, Vote, VoteRange, are_exact, hides_every_vote, is_one_more }
 import ./display { Display, Step, Tally }
 import ./doubt { Poll, fits, showing, tally_of }
 
@@ -54,6 +54,11 @@ pub spec fn is_truthful(update: Update, tally: [Int]) -> Bool {
   }
 }
 
+// `screens` ends with this update's.
+pub spec fn has_exact_ranges(update: Update, option_count: Size, screens: [Display?]) -> Bool {
+  if update is :shown(_, ranges, _) { are_exact(ranges, option_count, screens) } else { true }
+}
+
 // Returns the update that follows each answer. None of them depends on a later answer.
 pub fn publish(answers: [Size], option_count: Size, policy: Policy) -> List<Update> {
   require option_count >= 2, every answer in answers { answer < option_count }
@@ -65,6 +70,11 @@ pub fn publish(answers: [Size], option_count: Size, policy: Policy) -> List<Upda
   // No display misleads.
   claim every at, update in result {
     is_truthful(update, tally_of(answers[..at + 1], option_count))
+  }
+
+  // The ranges of votes are neither wider nor narrower than the displays so far allow.
+  claim every at, update in result {
+    has_exact_ranges(update, option_count, screens_of(result)[..at + 1])
   }
 
   // Whatever a voter answered, the class could have produced all the same displays without that.
@@ -83,6 +93,9 @@ pub fn publish(answers: [Size], option_count: Size, policy: Policy) -> List<Upda
     invariant audience.option_count == option_count and audience.allows(tally)
     invariant tally == tally_of(answers[..at], option_count)
     invariant is_sound(answers, option_count, screens_of(updates))
+    invariant every done, update in updates {
+      has_exact_ranges(update, option_count, screens_of(updates)[..done + 1])
+    }
 
     if not audience.add_voter(policy.max_counts) { break }
     spec earlier = tally

@@ -49,3 +49,170 @@ proof fn certain_after_showing(
   claim lists_all_certain(tally, option_count, showing(screens, shown), certain)
   claim lists_all_revealed(option_count, showing(screens, shown), certain)
 }
+
+proof fn listed_is_possible(
+  tally: [Int],
+  option_count: Size,
+  screens: [Display?],
+  certain: [Vote],
+) {
+  require lists_all_certain(tally, option_count, screens, certain), screens.size <= 1 << 56
+  claim doubt.is_possible(tally, option_count, screens) and tally.sum() == screens.size
+
+  nobody = Vote { voter: screens.size, option: 0 }
+  prove is_deniable_given(tally, option_count, screens, nobody.voter, nobody.option)
+  prove every poll: Poll {
+    if fits(poll.answers, option_count, screens) {
+      tally_of(poll.answers, option_count).sum() == screens.size
+    }
+  } by {
+    doubt.tally_adds_up(poll.answers, option_count)
+  }
+}
+
+// `add_case` has recorded this way in which the outcome could come about.
+spec fn has_case(outcomes: Map<List<Size>, List<Vote>>, outcome: [Int], certain: [Vote]) -> Bool {
+  any key, known in outcomes {
+    key == outcome and every vote in known { certain.has(vote) }
+  }
+}
+
+spec fn keeps_cases(
+  before: Map<List<Size>, List<Vote>>,
+  after: Map<List<Size>, List<Vote>>,
+) -> Bool {
+  every key, known in before {
+    after.get(key) is some(left) and every vote in left { known.has(vote) }
+  }
+}
+
+proof fn keeps_cases_twice(
+  first: Map<List<Size>, List<Vote>>,
+  second: Map<List<Size>, List<Vote>>,
+  third: Map<List<Size>, List<Vote>>,
+) {
+  require keeps_cases(first, second), keeps_cases(second, third)
+  claim keeps_cases(first, third)
+}
+
+proof fn keeps_case(
+  before: Map<List<Size>, List<Vote>>,
+  after: Map<List<Size>, List<Vote>>,
+  outcome: [Int],
+  certain: [Vote],
+) {
+  require keeps_cases(before, after), has_case(before, outcome, certain)
+  claim has_case(after, outcome, certain)
+}
+
+// `grown` has a case for the voter's choosing each of the first `options` options after this tally.
+spec fn has_successors(
+  grown: Map<Tally, List<Vote>>,
+  tally: [Int],
+  certain: [Vote],
+  voter: Size,
+  options: Size,
+) -> Bool {
+  options <= tally.size and every option in 0..options {
+    has_case(grown, with_vote(tally, option), certain + [Vote { voter, option }])
+  }
+}
+
+proof fn keeps_successors(
+  before: Map<Tally, List<Vote>>,
+  after: Map<Tally, List<Vote>>,
+  tally: [Int],
+  certain: [Vote],
+  voter: Size,
+  options: Size,
+) {
+  require keeps_cases(before, after), has_successors(before, tally, certain, voter, options)
+  claim has_successors(after, tally, certain, voter, options)
+
+  prove every option in 0..options {
+    has_case(after, with_vote(tally, option), certain + [Vote { voter, option }])
+  } by {
+    keeps_case(before, after, with_vote(tally, option), certain + [Vote { voter, option }])
+  }
+}
+
+proof fn covered_at_first(tallies: Map<Tally, List<Vote>>, zeros: Tally, option_count: Size) {
+  require zeros.size == option_count, every votes in zeros { votes == 0 }
+  require tallies.get(zeros) is some(certain) and certain.size == 0
+  claim covers_every_poll(tallies, option_count, [])
+
+  prove every poll: Poll {
+    if poll.answers.size == 0 { tally_of(poll.answers, option_count) == zeros }
+  }
+}
+
+proof fn case_covers(
+  outcomes: Map<List<Size>, List<Vote>>,
+  outcome: [Int],
+  certain: [Vote],
+  answers: [Int],
+) {
+  require has_case(outcomes, outcome, certain)
+  require every vote in certain { has_vote(answers, vote.voter, vote.option) }
+  claim covers(outcomes, outcome, answers)
+}
+
+proof fn covered_after_vote(
+  tallies: Map<Tally, List<Vote>>,
+  grown: Map<Tally, List<Vote>>,
+  option_count: Size,
+  screens: [Display?],
+  voter: Size,
+) {
+  require covers_every_poll(tallies, option_count, screens), voter == screens.size
+  require every tally, certain in tallies {
+    has_successors(grown, tally, certain, voter, option_count)
+  }
+
+  claim covers_every_poll(grown, option_count, screens + [none])
+
+  prove every poll: Poll {
+    if fits(poll.answers, option_count, screens + [none]) {
+      covers(grown, tally_of(poll.answers, option_count), poll.answers)
+    }
+  } by {
+    earlier = Poll { answers: poll.answers[..voter] }
+    option = poll.answers[voter]
+    doubt.fitted_before_vote(poll.answers, option_count, screens)
+    doubt.tally_grows(earlier.answers, option_count, option)
+    prove poll.answers == earlier.answers + [option]
+    prove covers(tallies, tally_of(earlier.answers, option_count), earlier.answers)
+    prove every tally, certain in tallies {
+      if tally == tally_of(earlier.answers, option_count)
+          and (every vote in certain { has_vote(earlier.answers, vote.voter, vote.option) }) {
+        covers(grown, tally_of(poll.answers, option_count), poll.answers)
+      }
+    } by {
+      case_covers(grown, with_vote(tally, option), certain + [Vote { voter, option }], poll.answers)
+    }
+  }
+}
+
+proof fn covered_after_showing(
+  tallies: Map<Tally, List<Vote>>,
+  kept: Map<Tally, List<Vote>>,
+  option_count: Size,
+  screens: [Display?],
+  shown: Display,
+) {
+  require covers_every_poll(tallies, option_count, screens)
+  require screens.size > 0, screens[screens.size - 1] is none
+  require every tally, certain in tallies {
+    if rounds_to(tally, shown) { kept.get(tally) == certain }
+  }
+
+  claim covers_every_poll(kept, option_count, showing(screens, shown))
+
+  prove every poll: Poll {
+    if fits(poll.answers, option_count, showing(screens, shown)) {
+      covers(kept, tally_of(poll.answers, option_count), poll.answers)
+    }
+  } by {
+    doubt.fitted_before_showing(poll.answers, option_count, screens, shown)
+  }
+}

@@ -68,3 +68,33 @@ pub proof fn deniable_after_vote(
     denies(Poll { answers: poll.answers + [chosen] }, option_count, screens + [none], voter, option)
   }
 }
+
+pub proof fn tally_adds_up(answers: [Int], option_count: Size) {
+  require every answer in answers { 0 <= answer < option_count }
+  claim tally_of(answers, option_count).sum() == answers.size
+
+  if answers.last() is some(last) {
+    earlier = answers[..answers.size - 1]
+    tally_adds_up(earlier, option_count)
+    tally_grows(earlier, option_count, last)
+    prove answers == earlier + [last]
+  }
+}
+
+pub proof fn fitted_before_vote(answers: [Int], option_count: Size, screens: [Display?]) {
+  require fits(answers, option_count, screens + [none])
+  claim fits(answers[..screens.size], option_count, screens)
+}
+
+pub proof fn fitted_before_showing(
+  answers: [Int],
+  option_count: Size,
+  screens: [Display?],
+  shown: Display,
+) {
+  require screens.size > 0, screens[screens.size - 1] is none
+  require fits(answers, option_count, showing(screens, shown))
+  claim fits(answers, option_count, screens) and rounds_to(tally_of(answers, option_count), shown)
+
+  prove answers[..screens.size] == answers
+}
