@@ -215,7 +215,13 @@ pub fn Audience.add_voter(edit self, max_counts: Int) -> Bool {
 // with this step, or none if every one of them would leave every answer in doubt.
 pub fn Audience.voter_at_risk(self, step: Step) -> Size? {
   require @voters > 0
+  proved require @is_waiting()
   claim if result is none { @is_safe(step) }
+  claim if result is some(voter) {
+    doubt.could_reveal(@option_count, @screens, step, voter)
+  } else {
+    not doubt.is_risky(@option_count, @screens, step)
+  }
 
   var displays = Map<List<Size>, List<Vote>>()
   for tally, certain in @tallies {
@@ -229,6 +235,14 @@ pub fn Audience.voter_at_risk(self, step: Step) -> Size? {
       }
     }
 
+    invariant every key, votes in @tallies {
+      _rest.has(key) or has_display_case(displays, key, votes, step)
+    }
+
+    invariant every percents, _ in displays {
+      can_appear(@option_count, @screens, Display { step, percents })
+    }
+
     shown = round(tally, step)
     prove every other: Display {
       if other.step == step and rounds_to(tally, other) { other == shown }
@@ -237,13 +251,24 @@ pub fn Audience.voter_at_risk(self, step: Step) -> Size? {
     }
 
     proof certain_after_showing(tally, @option_count, @screens, certain, shown)
+    proof listed_is_possible(tally, @option_count, @screens, certain)
+    proof rounding_can_appear(tally, @option_count, @screens, shown)
+    spec before = displays
     add_case(edit displays, shown.percents, certain)
+    prove every key, votes in @tallies {
+      if has_display_case(before, key, votes, step) { has_display_case(displays, key, votes, step) }
+    } by {
+      keeps_display_case(before, displays, key, votes, step)
+    }
   }
+
+  proof listed_votes_are_revealed(@tallies, displays, @option_count, @screens, step)
 
   for _, certain in displays {
     if certain.last() is some(vote) { return vote.voter }
   }
 
+  proof safe_is_not_risky(self, step)
   none
 }
 

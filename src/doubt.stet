@@ -50,6 +50,21 @@ pub spec fn is_deniable_given(
   }
 }
 
+// If the latest update were shown with this step, one of the displays that could appear would make
+// this voter's answer certain.
+pub spec fn could_reveal(option_count: Size, screens: [Display?], step: Int, voter: Int) -> Bool {
+  0 <= voter < screens.size and any shown: Display {
+    shown.step == step and any poll: Poll {
+      fits(poll.answers, option_count, showing(screens, shown))
+        and not is_deniable(option_count, showing(screens, shown), voter, poll.answers[voter])
+    }
+  }
+}
+
+pub spec fn is_risky(option_count: Size, screens: [Display?], step: Int) -> Bool {
+  any voter in 0..screens.size { could_reveal(option_count, screens, step, voter) }
+}
+
 // In some poll that fits the displays, the option has this many votes.
 pub spec fn could_have(option_count: Size, screens: [Display?], option: Int, votes: Int) -> Bool {
   any poll: Poll {

@@ -130,6 +130,7 @@ pub fn publish(answers: [Size], option_count: Size, policy: Policy) -> List<Upda
 // Chooses the finest step that's safe. It must not be given the real tally: if a step were refused
 // because of the real answers, the refusal would tell the audience what the display would have.
 fn plan(audience: Audience, screen: Screen?, policy: Policy) -> Plan {
+  proved require audience.is_waiting()
   claim if result is :show(step, _) {
     audience.is_safe(step) and policy.finest <= step <= policy.coarsest
   }

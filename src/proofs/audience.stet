@@ -216,3 +216,118 @@ proof fn covered_after_showing(
     doubt.fitted_before_showing(poll.answers, option_count, screens, shown)
   }
 }
+
+spec fn can_appear(option_count: Size, screens: [Display?], shown: Display) -> Bool {
+  screens.size > 0 and any poll: Poll { fits(poll.answers, option_count, showing(screens, shown)) }
+}
+
+proof fn rounding_can_appear(
+  tally: [Int],
+  option_count: Size,
+  screens: [Display?],
+  shown: Display,
+) {
+  require screens.size > 0, doubt.is_possible(tally, option_count, screens), rounds_to(tally, shown)
+  claim can_appear(option_count, screens, shown)
+}
+
+// `displays` has a case for the way that this tally is shown.
+spec fn has_display_case(
+  displays: Map<List<Size>, List<Vote>>,
+  tally: [Int],
+  certain: [Vote],
+  step: Step,
+) -> Bool {
+  every shown: Display {
+    if shown.step == step and rounds_to(tally, shown) {
+      has_case(displays, shown.percents, certain)
+    }
+  }
+}
+
+proof fn keeps_display_case(
+  before: Map<List<Size>, List<Vote>>,
+  after: Map<List<Size>, List<Vote>>,
+  tally: [Int],
+  certain: [Vote],
+  step: Step,
+) {
+  require keeps_cases(before, after), has_display_case(before, tally, certain, step)
+  claim has_display_case(after, tally, certain, step)
+
+  prove every shown: Display {
+    if shown.step == step and rounds_to(tally, shown) { has_case(after, shown.percents, certain) }
+  } by {
+    keeps_case(before, after, shown.percents, certain)
+  }
+}
+
+proof fn revealed_by(option_count: Size, screens: [Display?], shown: Display, vote: Vote) {
+  require can_appear(option_count, screens, shown)
+  require every poll: Poll {
+    if fits(poll.answers, option_count, showing(screens, shown)) {
+      has_vote(poll.answers, vote.voter, vote.option)
+    }
+  }
+
+  claim doubt.could_reveal(option_count, screens, shown.step, vote.voter)
+}
+
+proof fn listed_votes_are_revealed(
+  tallies: Map<Tally, List<Vote>>,
+  displays: Map<List<Size>, List<Vote>>,
+  option_count: Size,
+  screens: [Display?],
+  step: Step,
+) {
+  require screens.size > 0, screens[screens.size - 1] is none
+  require covers_every_poll(tallies, option_count, screens)
+  require every tally, certain in tallies { has_display_case(displays, tally, certain, step) }
+  require every percents, _ in displays {
+    can_appear(option_count, screens, Display { step, percents })
+  }
+
+  claim every _, revealed in displays {
+    every vote in revealed { doubt.could_reveal(option_count, screens, step, vote.voter) }
+  }
+
+  prove every percents, revealed in displays {
+    every vote in revealed { doubt.could_reveal(option_count, screens, step, vote.voter) }
+  } by {
+    shown = Display { step, percents }
+    prove every poll: Poll {
+      if fits(poll.answers, option_count, showing(screens, shown)) {
+        has_vote(poll.answers, vote.voter, vote.option)
+      }
+    } by {
+      doubt.fitted_before_showing(poll.answers, option_count, screens, shown)
+      prove covers(tallies, tally_of(poll.answers, option_count), poll.answers)
+      prove covers(displays, percents, poll.answers)
+    }
+
+    revealed_by(option_count, screens, shown, vote)
+  }
+}
+
+proof fn safe_is_not_risky(audience: Audience, step: Step) {
+  require audience.is_waiting(), audience.is_safe(step)
+  claim not doubt.is_risky(audience.option_count, audience.screens, step)
+
+  option_count = audience.option_count
+  screens = audience.screens
+  prove every shown: Display {
+    every poll: Poll {
+      every voter in 0..screens.size {
+        if shown.step == step and fits(poll.answers, option_count, showing(screens, shown)) {
+          is_deniable(option_count, showing(screens, shown), voter, poll.answers[voter])
+        }
+      }
+    }
+  } by {
+    doubt.fitted_before_showing(poll.answers, option_count, screens, shown)
+    prove covers(audience.tallies, tally_of(poll.answers, option_count), poll.answers)
+    prove hides_every_vote(option_count, showing(screens, shown))
+    vote = Vote { voter, option: poll.answers[voter] }
+    prove is_deniable(option_count, showing(screens, shown), vote.voter, vote.option)
+  }
+}
