@@ -4,6 +4,7 @@ part proofs/publisher
 import ./audience { Audience, Vote, VoteRange, are_exact, hides_every_vote, is_one_more }
 import ./display { Display, Step, Tally }
 import ./doubt { Poll, fits, showing, tally_of }
+import ./schedule
 
 // The number of possible tallies grows very fast with the number of options. This many counts take
 // up to about a gigabyte.
@@ -77,6 +78,11 @@ pub fn publish(answers: [Size], option_count: Size, policy: Policy) -> List<Upda
     has_exact_ranges(update, option_count, screens_of(result)[..at + 1])
   }
 
+  // An update is shown whenever it can be, at the finest safe step, and every reason is true.
+  claim every at, update in result {
+    schedule.is_justified(update, option_count, screens_of(result)[..at] + [none], policy)
+  }
+
   // Whatever a voter answered, the class could have produced all the same displays without that.
   claim every voter in 0..answers.size {
     any other: Poll {
@@ -95,6 +101,11 @@ pub fn publish(answers: [Size], option_count: Size, policy: Policy) -> List<Upda
     invariant is_sound(answers, option_count, screens_of(updates))
     invariant every done, update in updates {
       has_exact_ranges(update, option_count, screens_of(updates)[..done + 1])
+    }
+
+    invariant is_up(screen, screens_of(updates), policy)
+    invariant every done, update in updates {
+      schedule.is_justified(update, option_count, screens_of(updates)[..done] + [none], policy)
     }
 
     if not audience.add_voter(policy.max_counts) { break }
@@ -130,23 +141,41 @@ pub fn publish(answers: [Size], option_count: Size, policy: Policy) -> List<Upda
 // Chooses the finest step that's safe. It must not be given the real tally: if a step were refused
 // because of the real answers, the refusal would tell the audience what the display would have.
 fn plan(audience: Audience, screen: Screen?, policy: Policy) -> Plan {
-  proved require audience.is_waiting()
+  proved require audience.is_waiting() and is_up(screen, audience.screens, policy)
   claim if result is :show(step, _) {
     audience.is_safe(step) and policy.finest <= step <= policy.coarsest
+  }
+
+  claim match result {
+    :show(step, finer) =>
+      schedule.is_right_step(step, finer, audience.option_count, audience.screens, policy)
+    :withhold(obstacle) => obstacle is not :too_many_counts
+      and schedule.is_real_obstacle(obstacle, audience.option_count, audience.screens, policy)
   }
 
   new_voters = audience.voters - (screen?.voters else 0)
   if new_voters < policy.min_batch { return :withhold(:small_batch) }
 
   var finer: Risk? = none
-  for step in display.steps {
+  for at, step in display.steps {
+    invariant if finer is some(risk) {
+      schedule.rules_out_steps(risk, audience.option_count, audience.screens, policy)
+        and at > 0
+        and risk.step == min(display.steps[at - 1], policy.coarsest)
+    } else {
+      at == 0 or display.steps[at - 1] < policy.finest
+    }
+
+    proof steps_are_in_order(at)
     if step < policy.finest or step > policy.coarsest { continue }
     if finer is some(risk)
         and screen is some(up)
         and not is_worth_showing(step, up, audience.voters) {
+      proof coarser_is_vaguer(audience.screens, step)
       return :withhold(:no_improvement(risk))
     }
 
+    prove not schedule.is_too_vague(audience.screens, step)
     voter = audience.voter_at_risk(step) else return :show(step, finer)
     finer = Risk { step, voter }
   }

@@ -56,3 +56,25 @@ proof fn sound_at_the_end(
     }
   }
 }
+
+// `screen` describes the latest of the displays.
+spec fn is_up(screen: Screen?, screens: [Display?], policy: Policy) -> Bool {
+  up = screen else return schedule.counted(screens) == 0
+  up.voters == schedule.counted(screens) > 0
+    and screens[up.voters - 1] is some(shown)
+    and shown.step == up.step >= policy.finest
+}
+
+proof fn steps_are_in_order(at: Int) {
+  require 0 <= at < display.steps.size
+  claim if at == 0 {
+    display.steps[at] == 1
+  } else {
+    schedule.is_next_step(display.steps[at - 1], display.steps[at])
+  }
+}
+
+proof fn coarser_is_vaguer(screens: [Display?], step: Step) {
+  require schedule.is_too_vague(screens, step)
+  claim every coarser: Step { coarser < step or schedule.is_too_vague(screens, coarser) }
+}

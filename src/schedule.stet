@@ -1,0 +1,97 @@
+// Says when an update has to be shown, at what step, and which reason it has to give. This is only
+// used by claims and proofs, and shares no code with the publisher that it judges.
+//
+// `screens` ends with a none for the update that's being judged.
+import ./display { Display, Step }
+import ./doubt { could_reveal, is_risky }
+import ./publisher { Obstacle, Policy, Risk, Update }
+
+pub spec fn is_justified(
+  update: Update,
+  option_count: Size,
+  screens: [Display?],
+  policy: Policy,
+) -> Bool {
+  match update {
+    :shown(shown, _, finer) => is_right_step(shown.step, finer, option_count, screens, policy)
+    :withheld(obstacle) => is_real_obstacle(obstacle, option_count, screens, policy)
+  }
+}
+
+// The step is the finest safe one that the lecturer allows, and the reason is about the one before.
+pub spec fn is_right_step(
+  step: Int,
+  finer: Risk?,
+  option_count: Size,
+  screens: [Display?],
+  policy: Policy,
+) -> Bool {
+  has_full_batch(screens, policy)
+    and policy.finest <= step <= policy.coarsest
+    and not is_risky(option_count, screens, step)
+    and not is_too_vague(screens, step)
+    and if finer is some(risk) {
+      rules_out_steps(risk, option_count, screens, policy) and is_next_step(risk.step, step)
+    } else {
+      step == policy.finest
+    }
+}
+
+pub spec fn is_real_obstacle(
+  obstacle: Obstacle,
+  option_count: Size,
+  screens: [Display?],
+  policy: Policy,
+) -> Bool {
+  match obstacle {
+    :small_batch => not has_full_batch(screens, policy)
+    :too_many_counts => true
+    :unsafe(risk) => has_full_batch(screens, policy)
+      and rules_out_steps(risk, option_count, screens, policy)
+      and risk.step == policy.coarsest
+    :no_improvement(risk) => has_full_batch(screens, policy)
+      and rules_out_steps(risk, option_count, screens, policy)
+      and risk.step < policy.coarsest
+      and every step: Step { step <= risk.step or is_too_vague(screens, step) }
+  }
+}
+
+// The risk is real and is what stops its step, and no finer step that's allowed is safe either.
+pub spec fn rules_out_steps(
+  risk: Risk,
+  option_count: Size,
+  screens: [Display?],
+  policy: Policy,
+) -> Bool {
+  policy.finest <= risk.step <= policy.coarsest
+    and could_reveal(option_count, screens, risk.step, risk.voter)
+    and not is_too_vague(screens, risk.step)
+    and every step: Step {
+      if policy.finest <= step <= risk.step { is_risky(option_count, screens, step) }
+    }
+}
+
+pub spec fn is_next_step(finer: Int, coarser: Int) -> Bool {
+  finer < coarser and every step: Step { step <= finer or step >= coarser }
+}
+
+pub spec fn has_full_batch(screens: [Display?], policy: Policy) -> Bool {
+  screens.size - counted(screens) >= policy.min_batch
+}
+
+// The step is above that of the display that's up, plus the share of the voters who came after it.
+pub spec fn is_too_vague(screens: [Display?], step: Int) -> Bool {
+  latecomers = screens.size - counted(screens)
+  counted(screens) > 0
+    and screens[counted(screens) - 1] is some(up)
+    and step * screens.size > up.step * screens.size + 100 * latecomers
+}
+
+// The number of answers that the latest display counts, or 0 if there hasn't been one.
+pub spec fn counted(screens: [Display?]) -> Int {
+  claim 0 <= result <= screens.size and (result == 0 or screens[result - 1] is not none)
+  claim every at in result..screens.size { screens[at] is none }
+
+  if screens.size == 0 or screens[screens.size - 1] is not none { return screens.size }
+  counted(screens[..screens.size - 1])
+}
