@@ -37,7 +37,7 @@ spec fn lists_all_certain(
   certain: [Vote],
 ) -> Bool {
   tally.size == option_count
-    and (every vote in certain { vote.voter < screens.size })
+    and (every vote in certain { vote.voter < screens.size and vote.option < option_count })
     and every vote: Vote {
       certain.has(vote) or is_deniable_given(tally, option_count, screens, vote.voter, vote.option)
     }
@@ -146,6 +146,7 @@ pub fn Audience.add_voter(edit self, max_counts: Int) -> Bool {
   }
 
   claim if result { @screens == old @screens + [none] } else { identical(self, old self) }
+  claim result != doubt.has_too_many_counts(@option_count, old @screens + [none], max_counts)
 
   var grown = Map<Tally, List<Vote>>()
   for tally, certain in @tallies {
@@ -163,8 +164,11 @@ pub fn Audience.add_voter(edit self, max_counts: Int) -> Bool {
       _rest.has(key) or has_successors(grown, key, votes, @voters, @option_count)
     }
 
+    invariant grown.size * @option_count <= max(max_counts, 0)
+
     spec before = grown
     for option in 0..@option_count {
+      invariant grown.size * @option_count <= max(max_counts, 0)
       invariant keeps_cases(before, grown)
       invariant has_successors(grown, tally, certain, @voters, option)
       invariant every key: Tally {
@@ -192,7 +196,10 @@ pub fn Audience.add_voter(edit self, max_counts: Int) -> Bool {
       add_case(edit grown, next, copy certain + [Vote { voter: @voters, option }])
       proof keeps_cases_twice(before, earlier, grown)
       proof keeps_successors(earlier, grown, tally, certain, @voters, option)
-      if grown.size > max_counts / @option_count { return false }
+      if grown.size > max_counts / @option_count {
+        proof too_many_listed(grown, @option_count, @screens + [none], max_counts)
+        return false
+      }
     }
 
     prove every key, votes in @tallies {
@@ -205,6 +212,7 @@ pub fn Audience.add_voter(edit self, max_counts: Int) -> Bool {
   }
 
   proof covered_after_vote(@tallies, grown, @option_count, @screens, @voters)
+  proof few_enough_listed(grown, @option_count, @screens + [none], max_counts)
   @tallies = grown
   @voters += 1
   @screens = proof_only(@screens + [none])

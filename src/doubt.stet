@@ -4,7 +4,7 @@
 // update was withheld.
 part proofs/doubt
 
-import ./display { Display, rounds_to }
+import ./display { Display, Tally, rounds_to }
 
 // One way that the class could have answered.
 pub spec data Poll { answers: List<Int> }
@@ -89,6 +89,15 @@ pub spec fn must_have(
 pub spec fn is_possible(tally: [Int], option_count: Size, screens: [Display?]) -> Bool {
   any poll: Poll {
     fits(poll.answers, option_count, screens) and tally_of(poll.answers, option_count) == tally
+  }
+}
+
+// The tallies that fit the displays have more than `max_counts` counts between them.
+pub spec fn has_too_many_counts(option_count: Size, screens: [Display?], max_counts: Int) -> Bool {
+  any tallies: List<Tally> {
+    tallies.all_distinct(tally => tally)
+      and (every tally in tallies { is_possible(tally, option_count, screens) })
+      and tallies.size * option_count > max(max_counts, 0)
   }
 }
 

@@ -83,6 +83,16 @@ pub fn publish(answers: [Size], option_count: Size, policy: Policy) -> List<Upda
     schedule.is_justified(update, option_count, screens_of(result)[..at] + [none], policy)
   }
 
+  // It gives up exactly when it reaches the limit on the possible counts.
+  claim every at, update in result {
+    schedule.gives_up(update) == schedule.must_give_up(
+      result[..at],
+      option_count,
+      screens_of(result)[..at] + [none],
+      policy,
+    )
+  }
+
   // Whatever a voter answered, the class could have produced all the same displays without that.
   claim every voter in 0..answers.size {
     any other: Poll {
@@ -106,6 +116,15 @@ pub fn publish(answers: [Size], option_count: Size, policy: Policy) -> List<Upda
     invariant is_up(screen, screens_of(updates), policy)
     invariant every done, update in updates {
       schedule.is_justified(update, option_count, screens_of(updates)[..done] + [none], policy)
+    }
+
+    invariant every done, update in updates {
+      not schedule.gives_up(update)
+        and not doubt.has_too_many_counts(
+          option_count,
+          screens_of(updates)[..done] + [none],
+          policy.max_counts,
+        )
     }
 
     if not audience.add_voter(policy.max_counts) { break }

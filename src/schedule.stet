@@ -45,7 +45,7 @@ pub spec fn is_real_obstacle(
 ) -> Bool {
   match obstacle {
     :small_batch => not has_full_batch(screens, policy)
-    :too_many_counts => true
+    :too_many_counts => true  // `must_give_up` judges this one.
     :unsafe(risk) => has_full_batch(screens, policy)
       and rules_out_steps(risk, option_count, screens, policy)
       and risk.step == policy.coarsest
@@ -55,6 +55,19 @@ pub spec fn is_real_obstacle(
       and every step: Step { step <= risk.step or is_too_vague(screens, step) }
   }
 }
+
+// There are more possible counts than the lecturer allows, or there were at an earlier update.
+pub spec fn must_give_up(
+  earlier: [Update],
+  option_count: Size,
+  screens: [Display?],
+  policy: Policy,
+) -> Bool {
+  (earlier.last() is some(previous) and gives_up(previous))
+    or doubt.has_too_many_counts(option_count, screens, policy.max_counts)
+}
+
+pub spec fn gives_up(update: Update) -> Bool { update is :withheld(:too_many_counts) }
 
 // The risk is real and is what stops its step, and no finer step that's allowed is safe either.
 pub spec fn rules_out_steps(

@@ -56,10 +56,10 @@ proof fn listed_is_possible(
   screens: [Display?],
   certain: [Vote],
 ) {
-  require lists_all_certain(tally, option_count, screens, certain), screens.size <= 1 << 56
+  require lists_all_certain(tally, option_count, screens, certain)
   claim doubt.is_possible(tally, option_count, screens) and tally.sum() == screens.size
 
-  nobody = Vote { voter: screens.size, option: 0 }
+  nobody = Vote { voter: 0, option: option_count }
   prove is_deniable_given(tally, option_count, screens, nobody.voter, nobody.option)
   prove every poll: Poll {
     if fits(poll.answers, option_count, screens) {
@@ -329,5 +329,48 @@ proof fn safe_is_not_risky(audience: Audience, step: Step) {
     prove hides_every_vote(option_count, showing(screens, shown))
     vote = Vote { voter, option: poll.answers[voter] }
     prove is_deniable(option_count, showing(screens, shown), vote.voter, vote.option)
+  }
+}
+
+proof fn too_many_listed(
+  tallies: Map<Tally, List<Vote>>,
+  option_count: Size,
+  screens: [Display?],
+  max_counts: Int,
+) {
+  require every tally, certain in tallies {
+    lists_all_certain(tally, option_count, screens, certain)
+  }
+
+  require tallies.size * option_count > max(max_counts, 0)
+  claim doubt.has_too_many_counts(option_count, screens, max_counts)
+
+  prove every tally, certain in tallies { doubt.is_possible(tally, option_count, screens) } by {
+    listed_is_possible(tally, option_count, screens, certain)
+  }
+
+  keys = tallies.keys()
+  prove keys.all_distinct(tally => tally)
+  prove every tally in keys { doubt.is_possible(tally, option_count, screens) }
+}
+
+proof fn few_enough_listed(
+  tallies: Map<Tally, List<Vote>>,
+  option_count: Size,
+  screens: [Display?],
+  max_counts: Int,
+) {
+  require covers_every_poll(tallies, option_count, screens)
+  require tallies.size * option_count <= max(max_counts, 0)
+  claim not doubt.has_too_many_counts(option_count, screens, max_counts)
+
+  prove every possible: List<Tally> {
+    if possible.all_distinct(tally => tally)
+        and (every tally in possible { doubt.is_possible(tally, option_count, screens) }) {
+      possible.size * option_count <= tallies.size * option_count
+    }
+  } by {
+    prove every tally in possible { tallies.has(tally) }
+    pigeonhole(possible, tally => tally, tallies.keys())
   }
 }
