@@ -37,6 +37,7 @@ spec fn lists_all_certain(
   certain: [Vote],
 ) -> Bool {
   tally.size == option_count
+    and tally.sum() == screens.size
     and (every vote in certain { vote.voter < screens.size and vote.option < option_count })
     and every vote: Vote {
       certain.has(vote) or is_deniable_given(tally, option_count, screens, vote.voter, vote.option)
@@ -110,6 +111,8 @@ pub fn Audience.new(option_count: Size) -> Audience {
 // Returns the range of each option's votes, over the tallies that fit everything that has been
 // shown.
 pub fn Audience.vote_ranges(self) -> List<VoteRange> {
+  proved require any tally: Tally { @allows(tally) }
+  claim never panics
   claim are_exact(result, @option_count, @screens)
 
   List.filled_by(@option_count, option => @vote_range(option))
@@ -117,6 +120,8 @@ pub fn Audience.vote_ranges(self) -> List<VoteRange> {
 
 fn Audience.vote_range(self, option: Size) -> VoteRange {
   require option < @option_count
+  proved require any tally: Tally { @allows(tally) }
+  claim never panics
   claim doubt.could_have(@option_count, @screens, option, result.fewest)
   claim doubt.could_have(@option_count, @screens, option, result.most)
   claim doubt.must_have(@option_count, @screens, option, result.fewest, result.most)
@@ -136,6 +141,8 @@ fn Audience.vote_range(self, option: Size) -> VoteRange {
 // One more person votes, and as far as the audience knows it could be for any option. Returns
 // false, and changes nothing, if the tallies would then have more than `max_counts` counts in all.
 pub fn Audience.add_voter(edit self, max_counts: Int) -> Bool {
+  proved require @voters < Size.max_items()
+  claim never panics
   claim @option_count == old @option_count
   claim if result {
     every tally: Tally {
@@ -185,6 +192,7 @@ pub fn Audience.add_voter(edit self, max_counts: Int) -> Bool {
         lists_all_certain(key, @option_count, @screens + [none], votes)
       }
 
+      proof display.part_of_sum(tally, option)
       var next = copy tally
       next[option] += 1
       proof certain_after_vote(tally, @option_count, @screens, certain, Vote {
@@ -224,6 +232,7 @@ pub fn Audience.add_voter(edit self, max_counts: Int) -> Bool {
 pub fn Audience.voter_at_risk(self, step: Step) -> Size? {
   require @voters > 0
   proved require @is_waiting()
+  claim never panics
   claim if result is none { @is_safe(step) }
   claim if result is some(voter) {
     doubt.could_reveal(@option_count, @screens, step, voter)
@@ -284,6 +293,7 @@ pub fn Audience.voter_at_risk(self, step: Step) -> Size? {
 pub fn Audience.see(edit self, shown: Display) {
   require @voters > 0
   proved require @is_waiting()
+  claim never panics
   claim @option_count == old @option_count and @screens == showing(old @screens, shown)
   claim every tally: Tally {
     if (old self).allows(tally) and round(tally, shown.step) == shown { @allows(tally) }

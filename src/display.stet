@@ -65,15 +65,18 @@ pub proof fn only_one_rounding(tally: [Int], first: Display, second: Display) {
 // Rounds by largest remainder: every share is rounded down, and the steps that are left over go to
 // the options that lost the most. Of two that lost the same, the earlier one is served first.
 pub fn round(tally: [Size], step: Step) -> Display {
-  require tally.sum() > 0
+  require 0 < tally.sum() <= Size.largest()
+  claim never panics
   claim result.step == step and rounds_to(tally, result)
   claim is_within_a_step(tally, result.percents, step)
   claim keeps_order(tally, result.percents)
 
   voters = tally.sum()
   var percents = tally.map(votes => Size(100 * votes / (step * voters) * step))
-  var missing = 100 - percents.sum()
   proof scaled_sums(percents, voters, tally, 100)
+  prove percents.sum() <= 100
+  prove every count in 0..=percents.size { 0 <= percents[..count].sum() <= 100 }
+  var missing = 100 - percents.sum()
   proof sum_of_multiples(percents, step)
   proof add_multiples(100, percents.sum(), step)
   while missing > 0 {
@@ -83,6 +86,10 @@ pub fn round(tally: [Size], step: Step) -> Display {
     invariant is_fair(tally, percents, step) and is_within_a_step(tally, percents, step)
 
     proof one_is_understated(tally, percents)
+    prove every option in 0..percents.size { percents[option] <= 100 } by {
+      part_of_sum(percents, option)
+    }
+
     percents[most_understated(tally, voters, percents)] += step
     missing -= step
   }
@@ -93,7 +100,9 @@ pub fn round(tally: [Size], step: Step) -> Display {
 
 fn most_understated(tally: [Size], voters: Int, percents: [Size]) -> Size {
   require tally.size > 0, percents.size == tally.size
-  proved require voters == tally.sum()
+  proved require voters == tally.sum() <= Size.largest()
+  proved require every percent in percents { percent <= 100 }
+  claim never panics
   claim result < tally.size
   claim every option in 0..tally.size {
     gap = shortfall(tally, percents, result) - shortfall(tally, percents, option)

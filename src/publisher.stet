@@ -63,6 +63,8 @@ pub spec fn has_exact_ranges(update: Update, option_count: Size, screens: [Displ
 // Returns the update that follows each answer. None of them depends on a later answer.
 pub fn publish(answers: [Size], option_count: Size, policy: Policy) -> List<Update> {
   require option_count >= 2, every answer in answers { answer < option_count }
+  claim never panics
+  claim terminates
   claim result.size == answers.size
 
   // Each display is the rounding of the answers so far.
@@ -161,6 +163,7 @@ pub fn publish(answers: [Size], option_count: Size, policy: Policy) -> List<Upda
 // because of the real answers, the refusal would tell the audience what the display would have.
 fn plan(audience: Audience, screen: Screen?, policy: Policy) -> Plan {
   proved require audience.is_waiting() and is_up(screen, audience.screens, policy)
+  claim never panics
   claim if result is :show(step, _) {
     audience.is_safe(step) and policy.finest <= step <= policy.coarsest
   }

@@ -72,3 +72,8 @@ proof fn never_higher(tally: [Int], first: Display, second: Display, option: Int
     }
   }
 }
+
+pub proof fn part_of_sum(counts: [Size], at: Int) {
+  require 0 <= at < counts.size
+  claim counts[at] <= counts.sum()
+}
