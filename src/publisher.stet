@@ -4,6 +4,7 @@ part proofs/publisher
 import ./audience { Audience, Vote, VoteRange, are_exact, hides_every_vote, is_one_more }
 import ./display { Display, Step, Tally }
 import ./doubt { Poll, fits, showing, tally_of }
+import ./replay
 import ./schedule
 
 // The number of possible tallies grows very fast with the number of options. This many counts take
@@ -60,6 +61,20 @@ pub spec fn has_exact_ranges(update: Update, option_count: Size, screens: [Displ
   if update is :shown(_, ranges, _) { are_exact(ranges, option_count, screens) } else { true }
 }
 
+// `screens` ends with a none for this update.
+pub spec fn names_voter_blindly(
+  update: Update,
+  option_count: Size,
+  screens: [Display?],
+  policy: Policy,
+) -> Bool {
+  match update {
+    :shown(_, _, some(risk)) | :withheld(:unsafe(risk)) | :withheld(:no_improvement(risk)) =>
+      replay.named_voter(option_count, screens, policy.max_counts, risk.step) == risk.voter
+    else => true
+  }
+}
+
 // Returns the update that follows each answer. None of them depends on a later answer.
 pub fn publish(answers: [Size], option_count: Size, policy: Policy) -> List<Update> {
   require option_count >= 2, every answer in answers { answer < option_count }
@@ -93,6 +108,11 @@ pub fn publish(answers: [Size], option_count: Size, policy: Policy) -> List<Upda
       screens_of(result)[..at] + [none],
       policy,
     )
+  }
+
+  // Which voter a reason names depends only on the earlier displays.
+  claim every at, update in result {
+    names_voter_blindly(update, option_count, screens_of(result)[..at] + [none], policy)
   }
 
   // Whatever a voter answered, the class could have produced all the same displays without that.
@@ -129,7 +149,17 @@ pub fn publish(answers: [Size], option_count: Size, policy: Policy) -> List<Upda
         )
     }
 
+    invariant replay.audience_after(option_count, screens_of(updates), policy.max_counts)
+        is some(rebuilt)
+      and identical(rebuilt, audience)
+    invariant every done, update in updates {
+      names_voter_blindly(update, option_count, screens_of(updates)[..done] + [none], policy)
+    }
+
     if not audience.add_voter(policy.max_counts) { break }
+    prove replay.audience_after(option_count, screens_of(updates) + [none], policy.max_counts)
+        is some(rebuilt)
+      and identical(rebuilt, audience)
     spec earlier = tally
     tally[answer] += 1
     prove is_one_more(earlier, tally)
@@ -143,6 +173,7 @@ pub fn publish(answers: [Size], option_count: Size, policy: Policy) -> List<Upda
         prove screens_of(updates) == before + [none]
       }
       :show(step, finer) => {
+        proof doubt.tally_adds_up(answers[..at + 1], option_count)
         shown = display.round(tally, step)
         audience.see(shown)
         screen = Screen { step, voters: audience.voters }
@@ -157,6 +188,62 @@ pub fn publish(answers: [Size], option_count: Size, policy: Policy) -> List<Upda
   updates.grow_to(answers.size, :withheld(:too_many_counts))
   proof sound_at_the_end(answers, option_count, checked, screens_of(updates))
   updates
+}
+
+// Whatever a voter answered, the class could have had all the same updates without that: the same
+// displays, steps, ranges, delays and reasons.
+pub proof fn hides_every_answer(answers: [Size], option_count: Size, policy: Policy, voter: Size) {
+  require option_count >= 2, every answer in answers { answer < option_count }
+  require voter < answers.size <= Size.max_items()
+
+  // `publish` returns unless it runs out of memory.
+  claim if publish(answers, option_count, policy) returns updates {
+    any other: Poll {
+      other.answers.size == answers.size
+        and (every answer in other.answers { 0 <= answer < option_count })
+        and other.answers[voter] != answers[voter]
+        and if publish(other.answers, option_count, policy) returns same { same == updates }
+    }
+  }
+
+  prove every other: Poll {
+    if publish(answers, option_count, policy) returns updates {
+      if fits(other.answers, option_count, screens_of(updates)) {
+        if publish(other.answers, option_count, policy) returns same { same == updates }
+      }
+    }
+  } by {
+    if other.answers.size == answers.size
+        and (every answer in other.answers { 0 <= answer < option_count }) {
+      tells_only_the_displays(answers, other.answers, option_count, policy)
+    }
+  }
+}
+
+// Any class that rounds to the same displays gets all the same updates.
+pub proof fn tells_only_the_displays(
+  answers: [Size],
+  other: [Size],
+  option_count: Size,
+  policy: Policy,
+) {
+  require option_count >= 2, every answer in answers + other { answer < option_count }
+  require answers.size <= Size.max_items()
+  claim if fits(other, option_count, screens_of(publish(answers, option_count, policy))) {
+    publish(other, option_count, policy) == publish(answers, option_count, policy)
+  }
+
+  first = publish(answers, option_count, policy)
+  if fits(other, option_count, screens_of(first)) {
+    same_updates(
+      other,
+      first,
+      publish(other, option_count, policy),
+      option_count,
+      policy,
+      other.size,
+    )
+  }
 }
 
 // Chooses the finest step that's safe. It must not be given the real tally: if a step were refused
@@ -175,6 +262,12 @@ fn plan(audience: Audience, screen: Screen?, policy: Policy) -> Plan {
       and schedule.is_real_obstacle(obstacle, audience.option_count, audience.screens, policy)
   }
 
+  claim match result {
+    :show(_, some(risk)) | :withhold(:unsafe(risk)) | :withhold(:no_improvement(risk)) =>
+      audience.voter_at_risk(risk.step) == risk.voter
+    else => true
+  }
+
   new_voters = audience.voters - (screen?.voters else 0)
   if new_voters < policy.min_batch { return :withhold(:small_batch) }
 
@@ -182,6 +275,7 @@ fn plan(audience: Audience, screen: Screen?, policy: Policy) -> Plan {
   for at, step in display.steps {
     invariant if finer is some(risk) {
       schedule.rules_out_steps(risk, audience.option_count, audience.screens, policy)
+        and audience.voter_at_risk(risk.step) == risk.voter
         and at > 0
         and risk.step == min(display.steps[at - 1], policy.coarsest)
     } else {

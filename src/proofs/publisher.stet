@@ -78,3 +78,78 @@ proof fn coarser_is_vaguer(screens: [Display?], step: Step) {
   require schedule.is_too_vague(screens, step)
   claim every coarser: Step { coarser < step or schedule.is_too_vague(screens, coarser) }
 }
+
+// What `publish` claims of one update, given those before it.
+spec fn keeps_rules(update: Update, earlier: [Update], option_count: Size, policy: Policy) -> Bool {
+  waiting = screens_of(earlier) + [none]
+  schedule.is_justified(update, option_count, waiting, policy)
+    and schedule.gives_up(update) == schedule.must_give_up(earlier, option_count, waiting, policy)
+    and names_voter_blindly(update, option_count, waiting, policy)
+    and has_exact_ranges(update, option_count, screens_of(earlier + [update]))
+}
+
+proof fn only_one_list_of_ranges(
+  first: [VoteRange],
+  second: [VoteRange],
+  option_count: Size,
+  screens: [Display?],
+) {
+  require are_exact(first, option_count, screens), are_exact(second, option_count, screens)
+  claim first == second
+
+  prove every option in 0..option_count { first[option] == second[option] }
+}
+
+// The rules leave no choice of update.
+proof fn only_one_update(
+  tally: [Int],
+  first: Update,
+  second: Update,
+  earlier: [Update],
+  option_count: Size,
+  policy: Policy,
+) {
+  require keeps_rules(first, earlier, option_count, policy)
+  require keeps_rules(second, earlier, option_count, policy)
+  require tally.sum() > 0
+  require if first is :shown(shown, _, _) { display.rounds_to(tally, shown) }
+  require if second is :shown(shown, _, _) { display.rounds_to(tally, shown) }
+  claim first == second
+
+  if first is :shown(shown, ranges, finer)
+      and second is :shown(also_shown, also_ranges, also_finer) {
+    prove shown.step == also_shown.step and finer == also_finer
+    display.only_one_rounding(tally, shown, also_shown)
+    prove screens_of(earlier + [first]) == screens_of(earlier + [second])
+    only_one_list_of_ranges(ranges, also_ranges, option_count, screens_of(earlier + [first]))
+  }
+}
+
+spec fn all_keep_rules(updates: [Update], option_count: Size, policy: Policy) -> Bool {
+  every at, update in updates { keeps_rules(update, updates[..at], option_count, policy) }
+}
+
+proof fn same_updates(
+  answers: [Int],
+  first: [Update],
+  second: [Update],
+  option_count: Size,
+  policy: Policy,
+  count: Int,
+) {
+  require 0 <= count <= answers.size
+  require fits(answers, option_count, screens_of(first)),
+    all_keep_rules(first, option_count, policy)
+  require fits(answers, option_count, screens_of(second)),
+    all_keep_rules(second, option_count, policy)
+  claim first[..count] == second[..count]
+  decreases count
+
+  if count > 0 {
+    at = count - 1
+    same_updates(answers, first, second, option_count, policy, at)
+    doubt.tally_adds_up(answers[..count], option_count)
+    tally = tally_of(answers[..count], option_count)
+    only_one_update(tally, first[at], second[at], first[..at], option_count, policy)
+  }
+}
