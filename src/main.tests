@@ -1,5 +1,6 @@
 // These tests run the real main on a simulated machine.
 import server/scenarios { CommandResult, run_command }
+import ./model { Limits, Model, tally_of }
 
 const class = "yes\nno\nyes\nyes\nno\nyes\nno\nno\nyes\nyes\nno\nyes\nyes\n"
 
@@ -112,4 +113,70 @@ test "a mistake on the command line exits with 2" with scenarios {
     expect outcome.exit_code == 2 and outcome.stdout == ""
     expect outcome.stderr.contains(mistake.message)
   })
+}
+
+const labels: List<Text> = ["a", "b", "c", "d"]
+
+fn run_poll(answers: [Size], option_count: Size, limits: Limits) -> CommandResult {
+  options = labels[..option_count].join(",")
+  steps = "--finest {limits.finest} --coarsest {limits.coarsest}"
+  input = answers.map(answer => "{labels[answer]}\n").join("")
+  run_command("--options {options} {steps} --batch {limits.batch}", input: input)
+}
+
+// Compares every row with the model's. Then gives each of `voters` another answer, in a class that
+// fits the same displays, which mustn't change a byte of the output.
+fn check_class(answers: [Size], option_count: Size, limits: Limits, voters: [Size]) {
+  outcome = run_poll(answers, option_count, limits)
+  expect outcome.exit_code == 0 and outcome.stderr == ""
+
+  rows = outcome.stdout.lines().map(line => line.words().list().join(" "))
+  expect rows.size == answers.size + 3
+  var expected = Model(option_count, limits)
+  for count in 1..=answers.size {
+    expect expected.next_rows(tally_of(option_count, answers[..count])).has(rows[count])
+  }
+
+  for voter in voters {
+    other = expected.poll_without(voter, answers[voter]) else panic("answer {voter + 1} is certain")
+    expect other[voter] != answers[voter]
+    expect run_poll(other, option_count, limits) == outcome
+  }
+}
+
+table Lecture | option_count: Size | answers: Str {
+  split       | 2                  | "abaabababbaabbbabaababbabaaabbababbaabab"
+  unanimous   | 2                  | "bbbbbbbbbbbbbbbbbbbbbbbbbbbbbbbbbbbbbbbb"
+  late_swing  | 2                  | "aaaaaaaaaaaaaaaaaaaaaaaabbbbbbbbbbbbbbbb"
+  three_way   | 3                  | "abcaabcbacabbacaabcbabcaacbabaacbcabaabc"
+  one_dissent | 3                  | "aaaaaaaaaaaaaaaaaaaaaaaaaaaacaaaaaaaaaaa"
+  four_way    | 4                  | "abcdaabcabdabacbaadb"
+}
+
+test "a lecture's report is the model's, and fits two answers for each voter" with scenarios {
+  set_time_limit(120s)
+  lecture = each(Lecture.all)
+  limits = each(Limits {}, Limits { finest: 10, coarsest: 25, batch: 3 })
+  answers = lecture.answers.bytes.map(letter => Size(letter - 'a'))
+  everyone = List.filled_by(answers.size, voter => Size(voter))
+  with_tool(() => check_class(answers, lecture.option_count, limits, everyone))
+}
+
+// A class of 20 to 40. Long runs of one answer are what give a voter away.
+data Run { answer: u8, length: RunLength }
+type RunLength = Size where 2 <= it <= 4
+type OptionCount = Size where 2 <= it <= 3
+type Batch = Int where 1 <= it <= 8
+
+test "so is that of any class, under any limits" (
+  runs: [Run; 10],
+  option_count: OptionCount,
+  steps: (Step, Step),
+  batch: Batch,
+  voter: u8,
+) with scenarios {
+  set_time_limit(120s)
+  answers = runs.flat_map(run => List.filled(run.length, Size(Int(run.answer) % option_count)))
+  limits = Limits { finest: min(steps.0, steps.1), coarsest: max(steps.0, steps.1), batch }
+  with_tool(() => check_class(answers, option_count, limits, [Size(Int(voter) % answers.size)]))
 }

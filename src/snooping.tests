@@ -1,6 +1,7 @@
 // Plays a student who tries every way that a small class could have answered. None of this uses the
 // program's own reasoning about what the audience knows.
 import ./display { Display }
+import ./model { model_percents, tally_of }
 import ./publisher { Policy, Risk, Update, publish }
 
 table Class | option_count: Size | voters: Size {
@@ -25,22 +26,6 @@ fn every_poll(class: Class) -> List<List<Size>> {
   }
 
   polls
-}
-
-fn tally_of(option_count: Size, answers: [Size]) -> List<Size> {
-  List.filled_by(option_count, option => Size(answers.count(answer => answer == option)))
-}
-
-// Hands out the steps one at a time, each to the option that's owed the most.
-fn model_percents(tally: [Size], step: Int) -> List<Size> {
-  var percents = List.filled(tally.size, Size(0))
-  for _ in 0..100 / step {
-    owed = List.filled_by(tally.size, at => 100 * tally[at] - percents[at] * tally.sum())
-    most = owed.max() else panic("a poll has options")
-    percents[owed.find(most) else panic("the most is in the list")] += step
-  }
-
-  percents
 }
 
 test "everything that's published fits two answers for each voter" {
