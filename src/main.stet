@@ -34,6 +34,29 @@ fn read_lines(file: cli.FileOrDash?) -> List<List<u8>> {
 }
 
 fn run(arguments: Arguments) {
+  // The answers are published under the lecturer's limits.
+  claim before publisher.publish(answers, option_count, policy) {
+    Ballot.read_answers returned answers
+      and (any Ballot.parse returned poll { option_count == poll.labels.size })
+      and policy.finest == arguments.finest
+      and policy.coarsest == arguments.coarsest
+      and policy.min_batch == arguments.batch
+      and policy.max_counts == arguments.max_counts
+  }
+
+  // What's printed is made from the options and those updates alone, so it tells no more than they
+  // do. Nor does the exit code.
+  claim if succeeds or fails GaveUp(_) {
+    any Ballot.parse returned poll {
+      any publisher.publish returned updates {
+        io.printed() == report.format(poll.labels, updates)
+          and succeeds != updates.has(:withheld(:too_many_counts))
+      }
+    }
+  }
+
+  claim never uses Log
+
   poll = Ballot.parse(arguments.options)
   answers = poll.read_answers(read_lines(arguments.file))
   policy = Policy {
