@@ -40,6 +40,54 @@ check_class() {
       if (!is_recent) print "nothing was shown for the last fifth of the class"
       exit failed || !is_recent
     }' in out
+  check_ranges "$2" "$3"
+}
+
+# Checks that the ranges in the report for $1 answers, whose options are $2, are exactly those of
+# the tallies that fit its displays. It doesn't read the answers.
+check_ranges() {
+  awk -v count="$1" -v options="$2" '
+    function add_voter(  tally, votes, grown, chosen, next_tally, i) {
+      for (tally in possible) {
+        split(tally, votes, " ")
+        for (chosen = 1; chosen <= option_count; chosen++) {
+          next_tally = ""
+          for (i = 1; i <= option_count; i++) next_tally = next_tally " " (votes[i] + (i == chosen))
+          grown[next_tally]
+        }
+      }
+      split("", possible)
+      for (tally in grown) possible[tally]
+    }
+
+    # No option is owed a whole step more than another, or just a step more than a later one.
+    function fits_row(votes,  owed, i, j) {
+      for (i = 1; i <= option_count; i++) owed[i] = 100 * votes[i] - $(2 * i + 1) * $1
+      for (i = 1; i <= option_count; i++)
+        for (j = 1; j <= option_count; j++)
+          if (owed[i] - owed[j] + (i < j) > $2 * $1) return 0
+      return 1
+    }
+
+    BEGIN { option_count = split(options, label, ","); possible[""] }
+    NR == 1 || NR > count + 1 { next }
+    { add_voter() }
+    $2 == "withheld:" { next }
+    {
+      for (i = 1; i <= option_count; i++) { fewest[i] = count; most[i] = 0 }
+      for (tally in possible) {
+        split(tally, votes, " ")
+        if (!fits_row(votes)) { delete possible[tally]; continue }
+        for (i = 1; i <= option_count; i++) {
+          if (votes[i] < fewest[i]) fewest[i] = votes[i]
+          if (votes[i] > most[i]) most[i] = votes[i]
+        }
+      }
+      for (i = 1; i <= option_count; i++) {
+        range = "(" fewest[i] (fewest[i] == most[i] ? "" : "-" most[i]) ")"
+        if ($(2 * i + 2) != range) { print label[i] " should be " range ": " $0; exit 1 }
+      }
+    }' out
 }
 
 check_class aab 10000 a,b
