@@ -1,6 +1,10 @@
 # Notes
 
 ## Open questions
+- **Should an answer be protected from the other voters?** Today it isn't, so rules 3 and 4 hold
+  only against someone who knows nobody's answer. One student's own answer can be enough: after no,
+  yes, yes, yes, yes the display is 100% (4-5) to 0% (0-1), so the first voter knows the other four
+  answers. Preventing that would mean later or coarser displays.
 - **Is it right to be stricter than "no two consecutive displays"?** Read literally, that allows
   showing an update whenever the real answers happen to be safe. But then the delay is the leak: if
   the display waits at A, A, A and moves at the fourth answer, the fourth wasn't A. A third display
@@ -9,7 +13,7 @@
   40 usually sees steps of 5 to 25 points.
 - **What does the audience know?** The spec doesn't say. We assume that it knows the options, how
   this program works, and who had answered at each display, in what order. We assume that it knows
-  nobody's answer, so students who pool their own answers aren't defended against.
+  nobody's answer, which isn't true of a student who has voted, or of several who pool theirs.
 - **How much doubt is "too little"?** We take the spec's own test, certainty. Two possible answers
   are enough, however unlikely one of them is.
 

@@ -2,7 +2,7 @@
 
 In a small lecture, watching a poll move from 40 to 45 percent can reveal how one student voted.
 This command reads a poll's answers in order, and chooses how coarsely and how often to show the
-percentages, so that nobody's answer becomes certain.
+percentages, so that someone who only watches can't be certain of anybody's answer.
 
 ## Running it
 `stet build` writes the program to tmp/main. Give it every option that a voter could choose, and the
@@ -48,8 +48,9 @@ to coarse, and takes the first at which no display that could now appear would m
 certain. It doesn't look at the real answers to choose, or a delay would itself give them away. So a
 reason says what a step *could* reveal, and not what it would have in your class.
 
-It guards against certainty alone. A display of 100% still makes each answer likely, and students
-who pool their own answers can learn more. NOTES.md lists the assumptions.
+It guards against certainty alone, and only against someone who knows nobody's answer. A voter knows
+their own, and that can be enough to work out other people's (see "Where the proofs stop"). NOTES.md
+lists the assumptions.
 
 ## What's proved
 These hold for the updates that `publish` in src/publisher.stet returns, for any answers and limits:
@@ -57,12 +58,41 @@ These hold for the updates that `publish` in src/publisher.stet returns, for any
   answers so far.
 - An option with more votes is never shown below one with fewer.
 - For each voter, there's another way that the class could have answered, in which that voter chose
-  differently, and which rounds to every one of the displays. So neither two displays in a row, nor
-  all of them together, determine an answer.
+  differently, and which gets exactly the same updates: the same displays, steps, ranges, delays and
+  reasons. So neither two displays in a row, nor all the updates together, determine an answer for
+  someone who knows no answers.
+- A range of votes runs from the fewest to the most that its option has, over all the ways of
+  answering that fit the displays so far.
+- An update is shown at the finest step from `--finest` to `--coarsest` that couldn't reveal an
+  answer. It's withheld only if there are fewer new answers than `--batch`, if each of those steps
+  could reveal an answer or is too vague, or if it has given up. It's never shown in those cases.
+- "Too vague" falls exactly where NOTES.md says, and it gives up exactly when the possible counts
+  first pass `--max-counts`.
+- Every reason is true. If it says that a step could reveal an answer, then some display with that
+  step could have appeared, and would have made that answer certain.
+- `publish` finishes and doesn't crash, unless it runs out of memory.
+
+Of `run` in src/main.stet, it's proved that the lecturer's limits reach `publish`, and that a report
+is laid out from the options and those updates alone.
+
+## Where the proofs stop
+- **They don't protect anyone from a student who has voted.** They're about a watcher who knows
+  nobody's answer, and one student's own answer can be enough, with no help from the others:
+
+      $ printf '%s\n' no yes yes yes yes | tmp/main --options yes,no
+      ...
+            5    50  100% (4-5)    0% (0-1)  coarsened: a step of 25 could reveal answer 5
+
+  At most one person said no. The first voter did, and so knows that the other four all said yes.
+  Students who pool their answers can learn more still.
+- They rule out certainty about one answer, and not a good guess. A display of 100% makes each
+  answer likely. An option can also be ruled out for a voter, as long as two are left.
+- They cover one report. Running the same poll with other options or limits can reveal more.
+- They say nothing about how long a run takes, or how much memory it needs.
 
 ## What's only tested
-- That the steps, delays and reasons give nothing away either. The tests try every poll of 13 voters
-  with two options, of 9 with three, and of 7 with four. On those they also check the ranges of
-  votes, and that the risk which a reason names is real.
-- That updates are shown at all, at the finest safe step and within the lecturer's limits.
-- Reading the answers, printing the table, the exit codes, and that the program doesn't crash.
+- Reading the answers and the command line, the wording and layout of the table, the exit codes, and
+  that those parts don't crash. For classes of 20 to 40, each printed row is compared with a plain
+  model's. test/run.sh checks the printed percentages and ranges for classes of up to 10,000.
+- That running again on a longer file repeats the earlier rows.
+- That the rules leave something to show in a real class.

@@ -18,11 +18,10 @@ const policies: List<Policy> = [
   Policy { max_counts: 63 },
 ]
 
-fn every_poll(class: Class) -> List<List<Size>> {
+fn every_poll(option_count: Size, voters: Size) -> List<List<Size>> {
   var polls: List<List<Size>> = [[]]
-  for _ in 0..class.voters {
-    polls =
-      polls.flat_map(poll => List.filled_by(class.option_count, option => poll + [Size(option)]))
+  for _ in 0..voters {
+    polls = polls.flat_map(poll => List.filled_by(option_count, option => poll + [Size(option)]))
   }
 
   polls
@@ -34,7 +33,8 @@ test "everything that's published fits two answers for each voter" {
   policy = each(policies)
 
   // The steps, the delays and the reasons are all part of what the student sees.
-  alike = every_poll(class).group_by(poll => "{publish(poll, class.option_count, policy)}")
+  alike = every_poll(class.option_count, class.voters)
+    .group_by(poll => "{publish(poll, class.option_count, policy)}")
   for _, polls in alike {
     for voter in 0..class.voters { expect polls.any(poll => poll[voter] != polls[0][voter]) }
   }
@@ -43,7 +43,8 @@ test "everything that's published fits two answers for each voter" {
 test "a display's ranges of votes are those of the polls that look the same" {
   set_time_limit(120s)
   class = each(Class.all)
-  alike = every_poll(class).group_by(poll => "{publish(poll, class.option_count, Policy {})}")
+  alike = every_poll(class.option_count, class.voters)
+    .group_by(poll => "{publish(poll, class.option_count, Policy {})}")
   var checked = 0
   for _, polls in alike {
     :shown(_, ranges, _) =
@@ -72,7 +73,7 @@ test "the risk that a reason names is real" {
   class = each(Class.all)
 
   // The polls in a group look the same until the last update.
-  alike = every_poll(class)
+  alike = every_poll(class.option_count, class.voters)
     .group_by(poll => "{publish(poll[..class.voters - 1], class.option_count, Policy {})}")
   for _, polls in alike {
     last = publish(polls[0], class.option_count, Policy {})[class.voters - 1]
@@ -128,4 +129,12 @@ test "in a larger class, two displays in a row never settle a new answer" (runs:
     expect possible_answers(earlier, later).size >= 2
     earlier = later
   }
+}
+
+// This is where the protection stops, as README.md says. It records that limit, and isn't a rule.
+test "a voter who knows their own answer can be certain of others" {
+  seen = publish([1, 0, 0, 0, 0], 2, Policy {})
+  alike = every_poll(2, 5).filter(poll => publish(poll, 2, Policy {}) == seen)
+  expect alike.size == 6
+  expect alike.filter(poll => poll[0] == 1) == [[1, 0, 0, 0, 0]]
 }
