@@ -70,6 +70,7 @@ These hold for the updates that `publish` in src/publisher.stet returns, for any
   first pass `--max-counts`.
 - Every reason is true. If it says that a step could reveal an answer, then some display with that
   step could have appeared, and would have made that answer certain.
+- Running again with more answers at the end repeats the earlier updates.
 - `publish` finishes and doesn't crash, unless it runs out of memory.
 
 Of `run` in src/main.stet, it's proved that the lecturer's limits reach `publish`, and that a report
@@ -94,5 +95,4 @@ is laid out from the options and those updates alone.
 - Reading the answers and the command line, the wording and layout of the table, the exit codes, and
   that those parts don't crash. For classes of 20 to 40, each printed row is compared with a plain
   model's. test/run.sh checks the printed percentages and ranges for classes of up to 10,000.
-- That running again on a longer file repeats the earlier rows.
 - That the rules leave something to show in a real class.

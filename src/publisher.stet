@@ -246,6 +246,31 @@ pub proof fn tells_only_the_displays(
   }
 }
 
+// Running again on a longer file repeats the earlier updates.
+pub proof fn ignores_later_answers(
+  answers: [Size],
+  count: Size,
+  option_count: Size,
+  policy: Policy,
+) {
+  require option_count >= 2, every answer in answers { answer < option_count }
+  require count <= answers.size <= Size.max_items()
+  claim publish(answers[..count], option_count, policy)
+    .is_prefix_of(publish(answers, option_count, policy))
+
+  updates_follow(answers, option_count, policy)
+  updates_follow(answers[..count], option_count, policy)
+  earlier = publish(answers[..count], option_count, policy)
+  same_updates(
+    answers,
+    earlier,
+    publish(answers, option_count, policy),
+    option_count,
+    policy,
+    count,
+  )
+}
+
 // Chooses the finest step that's safe. It must not be given the real tally: if a step were refused
 // because of the real answers, the refusal would tell the audience what the display would have.
 fn plan(audience: Audience, screen: Screen?, policy: Policy) -> Plan {

@@ -129,6 +129,18 @@ spec fn all_keep_rules(updates: [Update], option_count: Size, policy: Policy) ->
   every at, update in updates { keeps_rules(update, updates[..at], option_count, policy) }
 }
 
+// These could be the updates for the first few of the answers.
+spec fn could_follow(
+  updates: [Update],
+  answers: [Int],
+  option_count: Size,
+  policy: Policy,
+) -> Bool {
+  updates.size <= answers.size
+    and fits(answers[..updates.size], option_count, screens_of(updates))
+    and all_keep_rules(updates, option_count, policy)
+}
+
 proof fn same_updates(
   answers: [Int],
   first: [Update],
@@ -137,19 +149,25 @@ proof fn same_updates(
   policy: Policy,
   count: Int,
 ) {
-  require 0 <= count <= answers.size
-  require fits(answers, option_count, screens_of(first)),
-    all_keep_rules(first, option_count, policy)
-  require fits(answers, option_count, screens_of(second)),
-    all_keep_rules(second, option_count, policy)
+  require 0 <= count <= first.size <= second.size
+  require could_follow(first, answers, option_count, policy)
+  require could_follow(second, answers, option_count, policy)
   claim first[..count] == second[..count]
   decreases count
 
   if count > 0 {
     at = count - 1
     same_updates(answers, first, second, option_count, policy, at)
+    prove answers[..first.size][..count] == answers[..count]
+    prove answers[..second.size][..count] == answers[..count]
     doubt.tally_adds_up(answers[..count], option_count)
     tally = tally_of(answers[..count], option_count)
     only_one_update(tally, first[at], second[at], first[..at], option_count, policy)
   }
+}
+
+proof fn updates_follow(answers: [Size], option_count: Size, policy: Policy) {
+  require option_count >= 2, every answer in answers { answer < option_count }
+  require answers.size <= Size.max_items()
+  claim all_keep_rules(publish(answers, option_count, policy), option_count, policy)
 }
