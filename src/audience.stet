@@ -104,7 +104,6 @@ pub fn Audience.new(option_count: Size) -> Audience {
 
   var tallies = Map<Tally, List<Vote>>()
   tallies[List.filled(option_count, 0)] = []
-  proof covered_at_first(tallies, List.filled(option_count, 0), option_count)
   Audience { option_count, tallies }
 }
 

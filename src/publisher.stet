@@ -259,7 +259,6 @@ pub proof fn ignores_later_answers(
     .is_prefix_of(publish(answers, option_count, policy))
 
   updates_follow(answers, option_count, policy)
-  updates_follow(answers[..count], option_count, policy)
   earlier = publish(answers[..count], option_count, policy)
   same_updates(
     answers,

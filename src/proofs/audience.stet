@@ -95,16 +95,6 @@ proof fn keeps_cases_twice(
   claim keeps_cases(first, third)
 }
 
-proof fn keeps_case(
-  before: Map<List<Size>, List<Vote>>,
-  after: Map<List<Size>, List<Vote>>,
-  outcome: [Int],
-  certain: [Vote],
-) {
-  require keeps_cases(before, after), has_case(before, outcome, certain)
-  claim has_case(after, outcome, certain)
-}
-
 // `grown` has a case for the voter's choosing each of the first `options` options after this tally.
 spec fn has_successors(
   grown: Map<Tally, List<Vote>>,
@@ -128,33 +118,6 @@ proof fn keeps_successors(
 ) {
   require keeps_cases(before, after), has_successors(before, tally, certain, voter, options)
   claim has_successors(after, tally, certain, voter, options)
-
-  prove every option in 0..options {
-    has_case(after, with_vote(tally, option), certain + [Vote { voter, option }])
-  } by {
-    keeps_case(before, after, with_vote(tally, option), certain + [Vote { voter, option }])
-  }
-}
-
-proof fn covered_at_first(tallies: Map<Tally, List<Vote>>, zeros: Tally, option_count: Size) {
-  require zeros.size == option_count, every votes in zeros { votes == 0 }
-  require tallies.get(zeros) is some(certain) and certain.size == 0
-  claim covers_every_poll(tallies, option_count, [])
-
-  prove every poll: Poll {
-    if poll.answers.size == 0 { tally_of(poll.answers, option_count) == zeros }
-  }
-}
-
-proof fn case_covers(
-  outcomes: Map<List<Size>, List<Vote>>,
-  outcome: [Int],
-  certain: [Vote],
-  answers: [Int],
-) {
-  require has_case(outcomes, outcome, certain)
-  require every vote in certain { has_vote(answers, vote.voter, vote.option) }
-  claim covers(outcomes, outcome, answers)
 }
 
 proof fn covered_after_vote(
@@ -178,17 +141,12 @@ proof fn covered_after_vote(
   } by {
     earlier = Poll { answers: poll.answers[..voter] }
     option = poll.answers[voter]
-    doubt.fitted_before_vote(poll.answers, option_count, screens)
     doubt.tally_grows(earlier.answers, option_count, option)
-    prove poll.answers == earlier.answers + [option]
-    prove covers(tallies, tally_of(earlier.answers, option_count), earlier.answers)
     prove every tally, certain in tallies {
       if tally == tally_of(earlier.answers, option_count)
           and (every vote in certain { has_vote(earlier.answers, vote.voter, vote.option) }) {
         covers(grown, tally_of(poll.answers, option_count), poll.answers)
       }
-    } by {
-      case_covers(grown, with_vote(tally, option), certain + [Vote { voter, option }], poll.answers)
     }
   }
 }
@@ -207,14 +165,6 @@ proof fn covered_after_showing(
   }
 
   claim covers_every_poll(kept, option_count, showing(screens, shown))
-
-  prove every poll: Poll {
-    if fits(poll.answers, option_count, showing(screens, shown)) {
-      covers(kept, tally_of(poll.answers, option_count), poll.answers)
-    }
-  } by {
-    doubt.fitted_before_showing(poll.answers, option_count, screens, shown)
-  }
 }
 
 spec fn can_appear(option_count: Size, screens: [Display?], shown: Display) -> Bool {
@@ -254,23 +204,6 @@ proof fn keeps_display_case(
 ) {
   require keeps_cases(before, after), has_display_case(before, tally, certain, step)
   claim has_display_case(after, tally, certain, step)
-
-  prove every shown: Display {
-    if shown.step == step and rounds_to(tally, shown) { has_case(after, shown.percents, certain) }
-  } by {
-    keeps_case(before, after, shown.percents, certain)
-  }
-}
-
-proof fn revealed_by(option_count: Size, screens: [Display?], shown: Display, vote: Vote) {
-  require can_appear(option_count, screens, shown)
-  require every poll: Poll {
-    if fits(poll.answers, option_count, showing(screens, shown)) {
-      has_vote(poll.answers, vote.voter, vote.option)
-    }
-  }
-
-  claim doubt.could_reveal(option_count, screens, shown.step, vote.voter)
 }
 
 proof fn listed_votes_are_revealed(
@@ -299,37 +232,13 @@ proof fn listed_votes_are_revealed(
       if fits(poll.answers, option_count, showing(screens, shown)) {
         has_vote(poll.answers, vote.voter, vote.option)
       }
-    } by {
-      doubt.fitted_before_showing(poll.answers, option_count, screens, shown)
-      prove covers(tallies, tally_of(poll.answers, option_count), poll.answers)
-      prove covers(displays, percents, poll.answers)
     }
-
-    revealed_by(option_count, screens, shown, vote)
   }
 }
 
 proof fn safe_is_not_risky(audience: Audience, step: Step) {
   require audience.is_waiting(), audience.is_safe(step)
   claim not doubt.is_risky(audience.option_count, audience.screens, step)
-
-  option_count = audience.option_count
-  screens = audience.screens
-  prove every shown: Display {
-    every poll: Poll {
-      every voter in 0..screens.size {
-        if shown.step == step and fits(poll.answers, option_count, showing(screens, shown)) {
-          is_deniable(option_count, showing(screens, shown), voter, poll.answers[voter])
-        }
-      }
-    }
-  } by {
-    doubt.fitted_before_showing(poll.answers, option_count, screens, shown)
-    prove covers(audience.tallies, tally_of(poll.answers, option_count), poll.answers)
-    prove hides_every_vote(option_count, showing(screens, shown))
-    vote = Vote { voter, option: poll.answers[voter] }
-    prove is_deniable(option_count, showing(screens, shown), vote.voter, vote.option)
-  }
 }
 
 proof fn too_many_listed(
@@ -370,7 +279,6 @@ proof fn few_enough_listed(
       possible.size * option_count <= tallies.size * option_count
     }
   } by {
-    prove every tally in possible { tallies.has(tally) }
     pigeonhole(possible, tally => tally, tallies.keys())
   }
 }

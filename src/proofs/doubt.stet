@@ -77,13 +77,7 @@ pub proof fn tally_adds_up(answers: [Int], option_count: Size) {
     earlier = answers[..answers.size - 1]
     tally_adds_up(earlier, option_count)
     tally_grows(earlier, option_count, last)
-    prove answers == earlier + [last]
   }
-}
-
-pub proof fn fitted_before_vote(answers: [Int], option_count: Size, screens: [Display?]) {
-  require fits(answers, option_count, screens + [none])
-  claim fits(answers[..screens.size], option_count, screens)
 }
 
 pub proof fn fitted_before_showing(
@@ -95,6 +89,4 @@ pub proof fn fitted_before_showing(
   require screens.size > 0, screens[screens.size - 1] is none
   require fits(answers, option_count, showing(screens, shown))
   claim fits(answers, option_count, screens) and rounds_to(tally_of(answers, option_count), shown)
-
-  prove answers[..screens.size] == answers
 }

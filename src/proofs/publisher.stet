@@ -88,18 +88,6 @@ spec fn keeps_rules(update: Update, earlier: [Update], option_count: Size, polic
     and has_exact_ranges(update, option_count, screens_of(earlier + [update]))
 }
 
-proof fn only_one_list_of_ranges(
-  first: [VoteRange],
-  second: [VoteRange],
-  option_count: Size,
-  screens: [Display?],
-) {
-  require are_exact(first, option_count, screens), are_exact(second, option_count, screens)
-  claim first == second
-
-  prove every option in 0..option_count { first[option] == second[option] }
-}
-
 // The rules leave no choice of update.
 proof fn only_one_update(
   tally: [Int],
@@ -118,10 +106,7 @@ proof fn only_one_update(
 
   if first is :shown(shown, ranges, finer)
       and second is :shown(also_shown, also_ranges, also_finer) {
-    prove shown.step == also_shown.step and finer == also_finer
     display.only_one_rounding(tally, shown, also_shown)
-    prove screens_of(earlier + [first]) == screens_of(earlier + [second])
-    only_one_list_of_ranges(ranges, also_ranges, option_count, screens_of(earlier + [first]))
   }
 }
 
@@ -158,8 +143,6 @@ proof fn same_updates(
   if count > 0 {
     at = count - 1
     same_updates(answers, first, second, option_count, policy, at)
-    prove answers[..first.size][..count] == answers[..count]
-    prove answers[..second.size][..count] == answers[..count]
     doubt.tally_adds_up(answers[..count], option_count)
     tally = tally_of(answers[..count], option_count)
     only_one_update(tally, first[at], second[at], first[..at], option_count, policy)
