@@ -160,12 +160,6 @@ pub fn Audience.add_voter(edit self, max_counts: Int) -> Bool {
       lists_all_certain(key, @option_count, @screens + [none], votes)
     }
 
-    invariant every key, _ in @tallies {
-      every next: Tally {
-        if not _rest.has(key) and is_one_more(key, next) { grown.has(next) }
-      }
-    }
-
     invariant every key, votes in @tallies {
       _rest.has(key) or has_successors(grown, key, votes, @voters, @option_count)
     }
@@ -177,16 +171,6 @@ pub fn Audience.add_voter(edit self, max_counts: Int) -> Bool {
       invariant grown.size * @option_count <= max(max_counts, 0)
       invariant keeps_cases(before, grown)
       invariant has_successors(grown, tally, certain, @voters, option)
-      invariant every key: Tally {
-        if before.has(key) { grown.has(key) }
-      }
-
-      invariant every next: Tally {
-        every done in 0..option {
-          if next == with_vote(tally, done) { grown.has(next) }
-        }
-      }
-
       invariant every key, votes in grown {
         lists_all_certain(key, @option_count, @screens + [none], votes)
       }

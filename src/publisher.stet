@@ -131,35 +131,14 @@ pub fn publish(answers: [Size], option_count: Size, policy: Policy) -> List<Upda
     invariant audience.option_count == option_count and audience.allows(tally)
     invariant tally == tally_of(answers[..at], option_count)
     invariant is_sound(answers, option_count, screens_of(updates))
-    invariant every done, update in updates {
-      has_exact_ranges(update, option_count, screens_of(updates)[..done + 1])
-    }
-
     invariant is_up(screen, screens_of(updates), policy)
+    invariant replay.rebuilds(audience, screens_of(updates), policy.max_counts)
     invariant every done, update in updates {
-      schedule.is_justified(update, option_count, screens_of(updates)[..done] + [none], policy)
-    }
-
-    invariant every done, update in updates {
-      not schedule.gives_up(update)
-        and not doubt.has_too_many_counts(
-          option_count,
-          screens_of(updates)[..done] + [none],
-          policy.max_counts,
-        )
-    }
-
-    invariant replay.audience_after(option_count, screens_of(updates), policy.max_counts)
-        is some(rebuilt)
-      and identical(rebuilt, audience)
-    invariant every done, update in updates {
-      names_voter_blindly(update, option_count, screens_of(updates)[..done] + [none], policy)
+      was_checked(update, option_count, screens_of(updates)[..done], policy)
     }
 
     if not audience.add_voter(policy.max_counts) { break }
-    prove replay.audience_after(option_count, screens_of(updates) + [none], policy.max_counts)
-        is some(rebuilt)
-      and identical(rebuilt, audience)
+    prove replay.rebuilds(audience, screens_of(updates) + [none], policy.max_counts)
     spec earlier = tally
     tally[answer] += 1
     prove is_one_more(earlier, tally)

@@ -15,6 +15,11 @@ pub spec fn named_voter(
   if rebuilt.is_waiting() { rebuilt.voter_at_risk(step) } else { none }
 }
 
+pub spec fn rebuilds(actual: Audience, screens: [Display?], max_counts: Int) -> Bool {
+  audience_after(actual.option_count, screens, max_counts) is some(rebuilt)
+    and identical(rebuilt, actual)
+}
+
 pub spec fn audience_after(option_count: Size, screens: [Display?], max_counts: Int) -> Audience? {
   if screens.size == 0 { return at_first(option_count) }
 

@@ -79,14 +79,3 @@ pub proof fn tally_adds_up(answers: [Int], option_count: Size) {
     tally_grows(earlier, option_count, last)
   }
 }
-
-pub proof fn fitted_before_showing(
-  answers: [Int],
-  option_count: Size,
-  screens: [Display?],
-  shown: Display,
-) {
-  require screens.size > 0, screens[screens.size - 1] is none
-  require fits(answers, option_count, showing(screens, shown))
-  claim fits(answers, option_count, screens) and rounds_to(tally_of(answers, option_count), shown)
-}

@@ -57,6 +57,23 @@ proof fn sound_at_the_end(
   }
 }
 
+// What holds of each update until the publisher gives up.
+spec fn was_checked(
+  update: Update,
+  option_count: Size,
+  earlier: [Display?],
+  policy: Policy,
+) -> Bool {
+  waiting = earlier + [none]
+  schedule.is_justified(update, option_count, waiting, policy)
+    and not schedule.gives_up(update)
+    and not doubt.has_too_many_counts(option_count, waiting, policy.max_counts)
+    and names_voter_blindly(update, option_count, waiting, policy)
+    and if update is :shown(shown, ranges, _) {
+      are_exact(ranges, option_count, earlier + [some(shown)])
+    }
+}
+
 // `screen` describes the latest of the displays.
 spec fn is_up(screen: Screen?, screens: [Display?], policy: Policy) -> Bool {
   up = screen else return schedule.counted(screens) == 0
