@@ -115,6 +115,15 @@ test "a mistake on the command line exits with 2" with scenarios {
   })
 }
 
+// No line could name the third option. If it were accepted, it would be all that left the last
+// seven of these answers in doubt.
+test "an option that no line could name is refused" with scenarios {
+  with_tool(() => {
+    outcome = run_command("--options 'a,b,c\nd'", input: "b\na\nb\na\n" + "b\n".repeat(8))
+    expect outcome.exit_code == 2 and outcome.stdout == ""
+  })
+}
+
 const labels: List<Text> = ["a", "b", "c", "d"]
 
 fn run_poll(answers: [Size], option_count: Size, limits: Limits) -> CommandResult {
