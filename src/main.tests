@@ -1,4 +1,6 @@
 // These tests run the real main on a simulated machine.
+import shlex
+import system
 import server/scenarios { CommandResult, run_command }
 import ./model { Limits, Model, tally_of }
 
@@ -121,6 +123,38 @@ test "an option that no line could name is refused" with scenarios {
   with_tool(() => {
     outcome = run_command("--options 'a,b,c\nd'", input: "b\na\nb\na\n" + "b\n".repeat(8))
     expect outcome.exit_code == 2 and outcome.stdout == ""
+  })
+}
+
+// The last is how an argument holds a byte that isn't UTF-8.
+const awkward: List<Text> = [
+  "",
+  "é",
+  " ",
+  "\t",
+  "\r",
+  "\n",
+  "\u{a0}",
+  "\u{2028}",
+  "\u{feff}",
+  "\u{10feff}",
+]
+
+// The rows of a report, without the heading or the padding.
+fn rows_of(outcome: CommandResult) -> List<Text> {
+  outcome.stdout.lines()[1..].map(line => line.words().list().join(" "))
+}
+
+// The doubt about an answer rests on the other options, so a voter has to be able to choose each.
+test "an option is refused, or else it counts as an answer like any other" with scenarios {
+  option = "{each(awkward)}x{each(awkward)}y{each(awkward)}"
+  arguments = shlex.join(["--options", "a,{option}"])
+  with_tool(() => {
+    if run_command(arguments).exit_code == 2 { return }
+
+    outcome = run_command(arguments, input: system.raw_name_bytes("{option}\n".repeat(5)))
+    expect outcome.exit_code == 0
+    expect rows_of(outcome) == rows_of(run_command("--options a,b", input: "b\n".repeat(5)))
   })
 }
 
