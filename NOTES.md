@@ -36,4 +36,5 @@
 - A reason numbers the answers from 1, in the order of the input, and never says what one was.
 - An answer has to match an option exactly, apart from the spaces around it. Blank lines are skipped.
   Any other line is an error, and then no displays are printed.
-- A poll has at least two options. They can't be blank, repeated or contain a comma.
+- A poll has at least two options. They can't be blank, repeated or contain a comma. A line of input
+  has to be able to name each, so it's UTF-8, with no line break and no byte-order mark at its start.

@@ -1,4 +1,5 @@
 // Reads a poll's options, and its answers.
+import system
 import unicode
 
 // The options are declared and not collected from the answers, since listing an option would then
@@ -10,17 +11,26 @@ pub table BadOptions | message: LogLine {
   too_few            | "--options needs at least two options, with commas between them"
   blank              | "--options has a blank option"
   repeated           | "--options has the same option twice"
+  not_utf8           | "--options isn't UTF-8"
+  line_break         | "--options has a line break inside an option"
+  byte_order_mark    | "--options has a byte-order mark before an option"
 }
 
 // This leaves out the line's text, which is somebody's answer.
 pub data UnknownAnswer { line_number: Int }
 
-// Reads a list such as "yes, no".
-pub fn Ballot.parse(list: Str) -> Ballot {
+// Reads an argument such as "yes, no". It refuses an option that a line of input couldn't name,
+// since the publisher would count on that option to keep answers in doubt.
+pub fn Ballot.parse(argument: Str) -> Ballot {
+  list = system.raw_name_bytes(argument).into_text() else fail BadOptions.not_utf8
   var labels = List<Text>()
   for part in list.split(',') {
     label = unicode.trim(part)
     if label.is_empty() { fail BadOptions.blank }
+    if label.has('\n') { fail BadOptions.line_break }
+
+    // The reader drops one from the first line.
+    if label.starts_with("\u{feff}") { fail BadOptions.byte_order_mark }
     if labels.has(label) { fail BadOptions.repeated }
     labels.push(label)
   }

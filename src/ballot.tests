@@ -12,6 +12,13 @@ test "a poll needs two different options" {
   expect Ballot.parse("yes,no, yes") fails BadOptions.repeated
 }
 
+test "an option has to fit on a line of UTF-8" {
+  expect Ballot.parse("yes,no,not\nsure") fails BadOptions.line_break
+  expect Ballot.parse("\u{feff}yes,no") fails BadOptions.byte_order_mark
+  expect Ballot.parse(system.decode_file_name(['a', ',', 0xff])) fails BadOptions.not_utf8
+  expect Ballot.parse("yes,\r\nnot\tsure\n").labels == ["yes", "not\tsure"]
+}
+
 test "each line that isn't blank is an answer" {
   expect answers_in(["no", "", " not sure\t", "  ", "yes"]) == [1, 2, 0]
   expect answers_in([]) == []
