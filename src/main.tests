@@ -93,7 +93,7 @@ test "giving up prints the report so far, and exits with 3" with scenarios {
     expect run_command("--options a,b --max-counts 4", input: "a\nb\n") == CommandResult {
       exit_code: 3,
       stdout: expected,
-      stderr: "poll-protect: gave up checking. Try fewer options or a higher --max-counts\n",
+      stderr: "poll-protect: gave up checking. Raise --max-counts, and change nothing else\n",
     }
   })
 }
