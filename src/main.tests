@@ -223,3 +223,34 @@ test "so is that of any class, under any limits" (
   limits = Limits { finest: min(steps.0, steps.1), coarsest: max(steps.0, steps.1), batch }
   with_tool(() => check_class(answers, option_count, limits, [Size(Int(voter) % answers.size)]))
 }
+
+// Each setting that a message could mention, and a change to it, which overrides an earlier value.
+table Remedy | mention: Str | change: Str {
+  options    | "option"     | "--options a,b"
+  finest     | "finest"     | "--finest 25"
+  coarsest   | "coarsest"   | "--coarsest 25"
+  batch      | "batch"      | "--batch 3"
+  max_counts | "max-counts" | "--max-counts 3000"
+}
+
+type LowLimit = Int where 63 <= it <= 100
+
+// Those rows may have been shown, and a different sequence wouldn't take them into account.
+test "taking the advice on giving up repeats the rows that were checked" (
+  runs: [Run; 10],
+  limit: LowLimit,
+) with scenarios {
+  input = runs.map(run => "{labels[run.answer % 2]}\n".repeat(run.length)).join("")
+  arguments = "--options a,b,c --max-counts {limit}"
+  with_tool(() => {
+    first = run_command(arguments, input: input)
+    checked = rows_of(first).find_where(row => row.contains("too many")) else return
+    advised = Remedy.all.filter(remedy => first.stderr.contains(remedy.mention))
+    expect not advised.is_empty()
+    for remedy in advised {
+      again = run_command("{arguments} {remedy.change}", input: input)
+      expect rows_of(again)[..checked] == rows_of(first)[..checked]
+      expect again.exit_code == 0
+    }
+  })
+}
