@@ -33,6 +33,7 @@
 - The poll's end gets no special display, so the last few answers may never be counted in one.
 - An update never depends on a later answer. Running again on a longer file repeats the earlier rows.
   The protection covers one sequence, so the options and limits mustn't change during a poll.
+  Only --max-counts may be raised, which repeats the rows from before it gave up.
 - A reason numbers the answers from 1, in the order of the input, and never says what one was.
 - An answer has to match an option exactly, apart from the spaces around it. Blank lines are skipped.
   Any other line is an error, and then no displays are printed.

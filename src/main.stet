@@ -78,8 +78,9 @@ fn main() -> u8 {
       BadOptions(problem) => cli.report(cli.invalid("poll-protect", problem.message))
       UnknownAnswer(answer) =>
         io.report(1, "poll-protect: line {answer.line_number} isn't one of the options")
+      // Any other change would start a second sequence, and the two together could reveal answers.
       GaveUp(_) =>
-        io.report(3, "poll-protect: gave up checking. Try fewer options or a higher --max-counts")
+        io.report(3, "poll-protect: gave up checking. Raise --max-counts, and change nothing else")
       io.Error(reason) => io.report(2, "poll-protect: {reason}")
     }
   }
