@@ -73,8 +73,9 @@ These hold for the updates that `publish` in src/publisher.stet returns, for any
 - Running again with more answers at the end repeats the earlier updates.
 - `publish` finishes and doesn't crash, unless it runs out of memory.
 
-Of `run` in src/main.stet, it's proved that the lecturer's limits reach `publish`, and that a report
-is laid out from the options and those updates alone.
+Of `run` in src/main.stet, it's proved that the lecturer's options, lines and limits are passed on
+as they were given, and that a report is laid out from the options and those updates alone. A
+mistake in the options or the answers prints nothing on standard output.
 
 ## Where the proofs stop
 - **They don't protect anyone from a student who has voted.** They're about a watcher who knows

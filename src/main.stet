@@ -34,6 +34,12 @@ fn read_lines(file: cli.FileOrDash?) -> List<List<u8>> {
 }
 
 fn run(arguments: Arguments) {
+  // The options and the answers are the lecturer's, as they were given.
+  claim before Ballot.parse(options) { options == arguments.options }
+  claim before Ballot.read_answers(poll, lines) {
+    Ballot.parse returned poll and read_lines(arguments.file) returned lines
+  }
+
   // The answers are published under the lecturer's limits.
   claim before publisher.publish(answers, option_count, policy) {
     Ballot.read_answers returned answers
@@ -54,6 +60,9 @@ fn run(arguments: Arguments) {
       }
     }
   }
+
+  // A mistake in the options or the answers prints nothing.
+  claim if fails BadOptions(_) or fails UnknownAnswer(_) { io.printed() == [] }
 
   claim never uses Log
 
