@@ -5,8 +5,8 @@ This command reads a poll's answers in order, and chooses how coarsely and how o
 percentages, so that someone who only watches can't be certain of anybody's answer.
 
 ## Running it
-`stet build` writes the program to tmp/main. Give it every option that a voter could choose, and the
-answers, one on each line, in a file or on standard input.
+`stet build` writes the program to tmp/main. Give it exactly the options that a voter could choose,
+and the answers, one on each line, in a file or on standard input.
 
     $ printf '%s\n' yes no yes yes no yes no no yes yes no yes yes | tmp/main --options yes,no
     answers  step  yes         no          reason
@@ -29,7 +29,8 @@ answers, one on each line, in a file or on standard input.
 Each row is the update after one more answer. Its percentages are multiples of its step, and in
 brackets are the numbers of votes that could lie behind them, given all the displays so far. When an
 update is withheld, leave the previous display up. Don't publish the exact result at the end, since
-that could undo the protection.
+that could undo the protection. So could changing the options or limits during a poll, though it's
+safe to raise `--max-counts`.
 
 | Option | What it does |
 |-|-|
@@ -37,10 +38,14 @@ that could undo the protection.
 | `--batch N` | Wait for at least N new answers before each display. |
 | `--max-counts N` | Give up, and withhold the rest, when there are more possible counts than this. |
 
-It exits with 1 for a line that isn't an option, with 2 for a wrong command line or unreadable input,
-and with 3 if it gave up. The work grows fast with the number of options. Four options and 1,000
-answers take under a second, and six options and 100 answers about ten seconds. With the default
-`--max-counts`, which needs up to a gigabyte, ten options gave up after about 30 answers.
+It exits with 1 for a line that isn't an option, with 2 for a wrong command line, unreadable input
+or output that can't be written, and with 3 if it gave up.
+
+The work grows fast with the number of options. With the default limits, four options and 1,000
+answers take under a second, six options and 100 answers up to about ten seconds, and ten options
+gave up after about 30 answers. Limits that make the displays rarer or coarser add a lot of work.
+Six options with `--batch 60` gave up before the first display, and so did four with `--batch 400`,
+after nine minutes and with 1.2 GB in use.
 
 ## How it decides
 It keeps every tally that fits the displays so far. After each answer it tries the steps from fine
@@ -86,14 +91,20 @@ mistake in the options or the answers prints nothing on standard output.
             5    50  100% (4-5)    0% (0-1)  coarsened: a step of 25 could reveal answer 5
 
   At most one person said no. The first voter did, and so knows that the other four all said yes.
-  Students who pool their answers can learn more still.
+  This is the usual case: in most random classes of 20 to 40, some student could be certain of a
+  classmate's answer. Students who pool their answers can learn more still.
+- They assume that every option could really have been chosen. If you list one that the class knows
+  wasn't on offer, the displays can make answers certain.
 - They rule out certainty about one answer, and not a good guess. A display of 100% makes each
   answer likely. An option can also be ruled out for a voter, as long as two are left.
-- They cover one report. Running the same poll with other options or limits can reveal more.
+- They cover one report. Running the same poll with other options or limits often makes an answer
+  certain, for someone who sees displays from both runs.
 - They say nothing about how long a run takes, or how much memory it needs.
 
 ## What's only tested
 - Reading the answers and the command line, the wording and layout of the table, the exit codes, and
   that those parts don't crash. For classes of 20 to 40, each printed row is compared with a plain
   model's. test/run.sh checks the printed percentages and ranges for classes of up to 10,000.
+- That every option which is accepted can be given as an answer.
+- That raising `--max-counts` repeats the rows from before it gave up.
 - That the rules leave something to show in a real class.

@@ -8,7 +8,7 @@ import ./replay
 import ./schedule
 
 // The number of possible tallies grows very fast with the number of options. This many counts take
-// up to about a gigabyte.
+// about a gigabyte, or a little more if there are few options.
 pub const default_max_counts = 20_000_000
 
 // The lecturer's choices.
