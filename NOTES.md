@@ -44,7 +44,8 @@
 - An update never depends on a later answer. Running again on a longer file repeats the earlier
   rows. The protection covers one sequence, so the options and limits mustn't change during a poll.
   Only --max-counts may be raised, which repeats the rows from before it gave up.
-- A reason numbers the answers from 1, in the order of the input, and never says what one was.
+- A reason numbers the answers from 1, in the order of the input, and never says what one was. Where
+  a step could reveal several, it names the highest-numbered, which isn't always the newest.
 - An answer has to match an option exactly, apart from the spaces around it. Blank lines are
   skipped. Any other line is an error, and then no displays are printed.
 - A poll has at least two options. They can't be blank, repeated or contain a comma. A line of input

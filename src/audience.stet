@@ -210,15 +210,15 @@ pub fn Audience.add_voter(edit self, max_counts: Int) -> Bool {
   true
 }
 
-// Returns a voter whose answer would be certain after one of the displays that could now be shown
-// with this step, or none if every one of them would leave every answer in doubt.
+// Returns the last voter whose answer would be certain after one of the displays that could now be
+// shown with this step, or none if every one of them would leave every answer in doubt.
 pub fn Audience.voter_at_risk(self, step: Step) -> Size? {
   require @voters > 0
   proved require @is_waiting()
   claim never panics
   claim if result is none { @is_safe(step) }
   claim if result is some(voter) {
-    doubt.could_reveal(@option_count, @screens, step, voter)
+    doubt.is_last_at_risk(@option_count, @screens, step, voter)
   } else {
     not doubt.is_risky(@option_count, @screens, step)
   }
@@ -264,12 +264,12 @@ pub fn Audience.voter_at_risk(self, step: Step) -> Size? {
 
   proof listed_votes_are_revealed(@tallies, displays, @option_count, @screens, step)
 
-  for _, certain in displays {
-    if certain.last() is some(vote) { return vote.voter }
+  last = displays.filter_map((_, certain) => certain.last()?.voter).max()
+  prove if last is none { not doubt.is_risky(@option_count, @screens, step) } by {
+    safe_is_not_risky(self, step)
   }
 
-  proof safe_is_not_risky(self, step)
-  none
+  last
 }
 
 // Rules out the tallies that would have been shown differently.

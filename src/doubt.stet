@@ -61,6 +61,18 @@ pub spec fn could_reveal(option_count: Size, screens: [Display?], step: Int, vot
   }
 }
 
+// Of the voters whom the step could reveal, this is the highest-numbered.
+pub spec fn is_last_at_risk(
+  option_count: Size,
+  screens: [Display?],
+  step: Int,
+  voter: Int,
+) -> Bool {
+  could_reveal(option_count, screens, step, voter) and every later in voter + 1..screens.size {
+    not could_reveal(option_count, screens, step, later)
+  }
+}
+
 pub spec fn is_risky(option_count: Size, screens: [Display?], step: Int) -> Bool {
   any voter in 0..screens.size { could_reveal(option_count, screens, step, voter) }
 }

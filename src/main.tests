@@ -177,7 +177,7 @@ fn check_class(answers: [Size], option_count: Size, limits: Limits, voters: [Siz
   expect rows.size == answers.size + 3
   var expected = Model(option_count, limits)
   for count in 1..=answers.size {
-    expect expected.next_rows(tally_of(option_count, answers[..count])).has(rows[count])
+    expect rows[count] == expected.next_row(tally_of(option_count, answers[..count]))
   }
 
   for voter in voters {

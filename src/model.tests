@@ -32,42 +32,39 @@ pub fn Model.new(option_count: Size, limits: Limits) -> Model {
   Model { limits, history: [[List.filled(option_count, 0)]] }
 }
 
-// Takes the real tally after one more answer, and returns the rows that could be printed for it,
-// with single spaces. There's one for each voter whom the reason could truly name.
-pub fn Model.next_rows(edit self, tally: [Size]) -> List<Text> {
+// Takes the real tally after one more answer, and returns its row, with single spaces.
+pub fn Model.next_row(edit self, tally: [Size]) -> Text {
   voters = @history.size
   grown = @history[voters - 1].flat_map(
     before => List.filled_by(tally.size, option => changed(before, option, 1))
   )
   @history.push(Set.of(grown).keys())
   if voters - @shown_voters < @limits.batch {
-    return ["{voters} withheld: waiting for a full batch of new answers"]
+    return "{voters} withheld: waiting for a full batch of new answers"
   }
 
   allowed = [1, 2, 4, 5, 10, 20, 25, 50].filter(step => @limits.finest <= step <= @limits.coarsest)
-  var refused: Int? = none
+  var risk = ""
   for step in allowed {
     if @shown_step is some(up) and step * voters > up * voters + 100 * (voters - @shown_voters) {
-      return @risks(refused).map(risk => "{voters} withheld: {risk}, and coarser is too vague")
+      return "{voters} withheld: {risk}, and coarser is too vague"
     }
 
     displays = @displays(step)
-    if displays.any((_, alike) => not @revealed_by(alike).is_empty()) {
-      refused = step
+    if displays.values().flat_map(alike => @revealed_by(alike)).max() is some(voter) {
+      risk = "a step of {step} could reveal answer {voter + 1}"
       continue
     }
 
-    reasons = @risks(refused).map(risk => "coarsened: {risk}")
     percents = model_percents(tally, step)
     @history[voters] = displays[percents]
     @shown_step = step
     @shown_voters = voters
-    row = "{voters} {step} {cells(percents, displays[percents])}"
-    if refused is none { return ["{row} safe at the finest step"] }
-    return reasons.map(reason => "{row} {reason}")
+    reason = if risk.is_empty() { "safe at the finest step" } else { "coarsened: {risk}" }
+    return "{voters} {step} {cells(percents, displays[percents])} {reason}"
   }
 
-  @risks(refused).map(risk => "{voters} withheld: even {risk}")
+  "{voters} withheld: even {risk}"
 }
 
 // Returns answers that fit all the displays, in which the voter didn't choose that option.
@@ -92,12 +89,6 @@ pub fn Model.poll_without(self, voter: Size, option: Size) -> List<Size>? {
 // Groups the latest tallies by the percentages that they'd be shown as.
 fn Model.displays(self, step: Int) -> Map<List<Size>, List<List<Size>>> {
   @history[@history.size - 1].group_by(tally => model_percents(tally, step))
-}
-
-fn Model.risks(self, refused: Int?) -> List<Text> {
-  step = refused else return []
-  revealed = @displays(step).values().flat_map(alike => @revealed_by(alike))
-  revealed.map(voter => "a step of {step} could reveal answer {voter + 1}")
 }
 
 // Returns the voters who have only one possible answer, if the latest tally is one of these.

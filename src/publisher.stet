@@ -4,7 +4,6 @@ part proofs/publisher
 import ./audience { Audience, Vote, VoteRange, are_exact, hides_every_vote, is_one_more }
 import ./display { Display, Step, Tally }
 import ./doubt { Poll, fits, showing, tally_of }
-import ./replay
 import ./schedule
 
 // The number of possible tallies grows very fast with the number of options. This many counts take
@@ -19,7 +18,7 @@ pub data Policy {
   max_counts: Int = default_max_counts,  // over all the tallies that could be the real one
 } where finest <= coarsest
 
-// A display with this step could make this voter's answer certain.
+// A display with this step could make this voter's answer certain, and no later voter's.
 pub data Risk { step: Step, voter: Size }
 
 // Why an update isn't shown.
@@ -61,20 +60,6 @@ pub spec fn has_exact_ranges(update: Update, option_count: Size, screens: [Displ
   if update is :shown(_, ranges, _) { are_exact(ranges, option_count, screens) } else { true }
 }
 
-// `screens` ends with a none for this update.
-pub spec fn names_voter_blindly(
-  update: Update,
-  option_count: Size,
-  screens: [Display?],
-  policy: Policy,
-) -> Bool {
-  match update {
-    :shown(_, _, some(risk)) | :withheld(:unsafe(risk)) | :withheld(:no_improvement(risk)) =>
-      replay.named_voter(option_count, screens, policy.max_counts, risk.step) == risk.voter
-    else => true
-  }
-}
-
 // Returns the update that follows each answer. None of them depends on a later answer.
 pub fn publish(answers: [Size], option_count: Size, policy: Policy) -> List<Update> {
   require option_count >= 2, every answer in answers { answer < option_count }
@@ -110,11 +95,6 @@ pub fn publish(answers: [Size], option_count: Size, policy: Policy) -> List<Upda
     )
   }
 
-  // Which voter a reason names depends only on the earlier displays.
-  claim every at, update in result {
-    names_voter_blindly(update, option_count, screens_of(result)[..at] + [none], policy)
-  }
-
   // Whatever a voter answered, the class could have produced all the same displays without that.
   claim every voter in 0..answers.size {
     any other: Poll {
@@ -132,13 +112,11 @@ pub fn publish(answers: [Size], option_count: Size, policy: Policy) -> List<Upda
     invariant tally == tally_of(answers[..at], option_count)
     invariant is_sound(answers, option_count, screens_of(updates))
     invariant is_up(screen, screens_of(updates), policy)
-    invariant replay.rebuilds(audience, screens_of(updates), policy.max_counts)
     invariant every done, update in updates {
       was_checked(update, option_count, screens_of(updates)[..done], policy)
     }
 
     if not audience.add_voter(policy.max_counts) { break }
-    prove replay.rebuilds(audience, screens_of(updates) + [none], policy.max_counts)
     spec earlier = tally
     tally[answer] += 1
     prove is_one_more(earlier, tally)
@@ -265,12 +243,6 @@ fn plan(audience: Audience, screen: Screen?, policy: Policy) -> Plan {
       and schedule.is_real_obstacle(obstacle, audience.option_count, audience.screens, policy)
   }
 
-  claim match result {
-    :show(_, some(risk)) | :withhold(:unsafe(risk)) | :withhold(:no_improvement(risk)) =>
-      audience.voter_at_risk(risk.step) == risk.voter
-    else => true
-  }
-
   new_voters = audience.voters - (screen?.voters else 0)
   if new_voters < policy.min_batch { return :withhold(:small_batch) }
 
@@ -278,7 +250,6 @@ fn plan(audience: Audience, screen: Screen?, policy: Policy) -> Plan {
   for at, step in display.steps {
     invariant if finer is some(risk) {
       schedule.rules_out_steps(risk, audience.option_count, audience.screens, policy)
-        and audience.voter_at_risk(risk.step) == risk.voter
         and at > 0
         and risk.step == min(display.steps[at - 1], policy.coarsest)
     } else {

@@ -3,7 +3,7 @@
 //
 // `screens` ends with a none for the update that's being judged.
 import ./display { Display, Step }
-import ./doubt { could_reveal, is_risky }
+import ./doubt { is_last_at_risk, is_risky }
 import ./publisher { Obstacle, Policy, Risk, Update }
 
 pub spec fn is_justified(
@@ -77,7 +77,7 @@ pub spec fn rules_out_steps(
   policy: Policy,
 ) -> Bool {
   policy.finest <= risk.step <= policy.coarsest
-    and could_reveal(option_count, screens, risk.step, risk.voter)
+    and is_last_at_risk(option_count, screens, risk.step, risk.voter)
     and not is_too_vague(screens, risk.step)
     and every step: Step {
       if policy.finest <= step <= risk.step { is_risky(option_count, screens, step) }

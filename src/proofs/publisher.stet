@@ -68,7 +68,6 @@ spec fn was_checked(
   schedule.is_justified(update, option_count, waiting, policy)
     and not schedule.gives_up(update)
     and not doubt.has_too_many_counts(option_count, waiting, policy.max_counts)
-    and names_voter_blindly(update, option_count, waiting, policy)
     and if update is :shown(shown, ranges, _) {
       are_exact(ranges, option_count, earlier + [some(shown)])
     }
@@ -101,7 +100,6 @@ spec fn keeps_rules(update: Update, earlier: [Update], option_count: Size, polic
   waiting = screens_of(earlier) + [none]
   schedule.is_justified(update, option_count, waiting, policy)
     and schedule.gives_up(update) == schedule.must_give_up(earlier, option_count, waiting, policy)
-    and names_voter_blindly(update, option_count, waiting, policy)
     and has_exact_ranges(update, option_count, screens_of(earlier + [update]))
 }
 
