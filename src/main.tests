@@ -39,6 +39,25 @@ test "prints each update with its reason" with scenarios {
   })
 }
 
+// A display of 100% would tell the first voter that the other four said yes.
+test "a lone dissenter isn't told how the others voted" with scenarios {
+  expected = """
+    answers  step  yes  no  reason
+          1                 withheld: even a step of 50 could reveal answer 1
+          2                 withheld: even a step of 50 could reveal answer 2
+          3                 withheld: even a step of 50 could reveal answer 3
+          4                 withheld: even a step of 50 could reveal answer 4
+          5                 withheld: even a step of 50 could reveal answer 5
+
+    Nothing can be shown yet for 5 answers.
+
+    """
+  with_tool(() => {
+    expect run_command("--options yes,no", input: "no\nyes\nyes\nyes\nyes\n")
+      == CommandResult { stdout: expected }
+  })
+}
+
 test "follows the lecturer's limits" with scenarios {
   expected = """
     answers  step  yes         no          unsure      reason

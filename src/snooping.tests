@@ -130,11 +130,3 @@ test "in a larger class, two displays in a row never settle a new answer" (runs:
     earlier = later
   }
 }
-
-// This is where the protection stops, as README.md says. It records that limit, and isn't a rule.
-test "a voter who knows their own answer can be certain of others" {
-  seen = publish([1, 0, 0, 0, 0], 2, Policy {})
-  alike = every_poll(2, 5).filter(poll => publish(poll, 2, Policy {}) == seen)
-  expect alike.size == 6
-  expect alike.filter(poll => poll[0] == 1) == [[1, 0, 0, 0, 0]]
-}
