@@ -103,6 +103,17 @@ pub fn publish(answers: [Size], option_count: Size, policy: Policy) -> List<Upda
     }
   }
 
+  // That's still so for any one classmate, who knows their own answer.
+  claim every voter in 0..answers.size {
+    every classmate in 0..answers.size {
+      classmate == voter or any other: Poll {
+        fits(other.answers, option_count, screens_of(result))
+          and other.answers[classmate] == answers[classmate]
+          and other.answers[voter] != answers[voter]
+      }
+    }
+  }
+
   var updates = List<Update>(), tally: Tally = List.filled(option_count, 0)
   var audience = Audience(option_count), screen: Screen? = none
   proof hidden_at_first(option_count)
@@ -163,18 +174,31 @@ pub proof fn hides_every_answer(answers: [Size], option_count: Size, policy: Pol
     }
   }
 
-  prove every other: Poll {
-    if publish(answers, option_count, policy) returns updates {
-      if fits(other.answers, option_count, screens_of(updates)) {
-        if publish(other.answers, option_count, policy) returns same { same == updates }
-      }
-    }
-  } by {
-    if other.answers.size == answers.size
-        and (every answer in other.answers { 0 <= answer < option_count }) {
-      tells_only_the_displays(answers, other.answers, option_count, policy)
+  only_the_displays_matter(answers, option_count, policy)
+}
+
+// The same, in a class where any one classmate's answer is as it really was. So that classmate
+// can't be certain of the voter's answer, from their own and all the updates.
+pub proof fn hides_from_every_classmate(
+  answers: [Size],
+  option_count: Size,
+  policy: Policy,
+  voter: Size,
+  classmate: Size,
+) {
+  require option_count >= 2, every answer in answers { answer < option_count }
+  require voter < answers.size <= Size.max_items(), classmate < answers.size, classmate != voter
+  claim if publish(answers, option_count, policy) returns updates {
+    any other: Poll {
+      other.answers.size == answers.size
+        and (every answer in other.answers { 0 <= answer < option_count })
+        and other.answers[classmate] == answers[classmate]
+        and other.answers[voter] != answers[voter]
+        and if publish(other.answers, option_count, policy) returns same { same == updates }
     }
   }
+
+  only_the_displays_matter(answers, option_count, policy)
 }
 
 // Any class that rounds to the same displays gets all the same updates.

@@ -27,7 +27,20 @@ fn every_poll(option_count: Size, voters: Size) -> List<List<Size>> {
   polls
 }
 
-test "everything that's published fits two answers for each voter" {
+// These polls all look the same. Returns whether the voter's answer would be certain in one of
+// them, to an outsider or to a classmate who knows their own.
+fn is_exposed(polls: [List<Size>], voter: Size) -> Bool {
+  if polls.all(poll => poll[voter] == polls[0][voter]) { return true }
+  for classmate in 0..polls[0].size {
+    if classmate == voter { continue }
+    pairs = Set.of(polls.map(poll => (poll[classmate], poll[voter])))
+    if pairs.any(pair => pairs.count(other => other.0 == pair.0) == 1) { return true }
+  }
+
+  false
+}
+
+test "everything that's published fits two answers for each voter, whatever a classmate answered" {
   set_time_limit(120s)
   class = each(Class.all)
   policy = each(policies)
@@ -36,7 +49,7 @@ test "everything that's published fits two answers for each voter" {
   alike = every_poll(class.option_count, class.voters)
     .group_by(poll => "{publish(poll, class.option_count, policy)}")
   for _, polls in alike {
-    for voter in 0..class.voters { expect polls.any(poll => poll[voter] != polls[0][voter]) }
+    for voter in 0..class.voters { expect not is_exposed(polls, voter) }
   }
 }
 

@@ -169,3 +169,20 @@ proof fn updates_follow(answers: [Size], option_count: Size, policy: Policy) {
   require answers.size <= Size.max_items()
   claim all_keep_rules(publish(answers, option_count, policy), option_count, policy)
 }
+
+proof fn only_the_displays_matter(answers: [Size], option_count: Size, policy: Policy) {
+  require option_count >= 2, every answer in answers { answer < option_count }
+  require answers.size <= Size.max_items()
+  claim every other: Poll {
+    if publish(answers, option_count, policy) returns updates {
+      if fits(other.answers, option_count, screens_of(updates)) {
+        if publish(other.answers, option_count, policy) returns same { same == updates }
+      }
+    }
+  } by {
+    if other.answers.size == answers.size
+        and (every answer in other.answers { 0 <= answer < option_count }) {
+      tells_only_the_displays(answers, other.answers, option_count, policy)
+    }
+  }
+}
