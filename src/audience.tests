@@ -5,7 +5,7 @@ fn after_voters(option_count: Size, voters: Size) -> Audience {
 }
 
 test "before any display, every tally is possible" {
-  expect after_voters(2, 3).tallies.keys().sorted() == [[0, 3], [1, 2], [2, 1], [3, 0]]
+  expect after_voters(2, 3).tallies.sorted() == [[0, 3], [1, 2], [2, 1], [3, 0]]
 }
 
 test "a voter who would make too many counts isn't added" {
@@ -18,7 +18,7 @@ test "a voter who would make too many counts isn't added" {
 test "a display leaves the tallies that round to it" {
   var audience = after_voters(2, 20)
   audience.see(Display { step: 20, percents: [40, 60] })
-  expect audience.tallies.keys().sorted() == [[6, 14], [7, 13], [8, 12], [9, 11]]
+  expect audience.tallies.sorted() == [[6, 14], [7, 13], [8, 12], [9, 11]]
   expect audience.vote_ranges()
     == [VoteRange { fewest: 6, most: 9 }, VoteRange { fewest: 11, most: 14 }]
 }
@@ -27,9 +27,9 @@ test "the first voter is at risk at any step" {
   expect after_voters(3, 1).voter_at_risk(each(display.steps)) == 0
 }
 
-test "a first display is safe once 100% no longer means everyone" {
-  expect after_voters(2, 4).voter_at_risk(50) is not none
-  expect after_voters(2, 5).voter_at_risk(50) is none
+test "a first display is safe once 100% leaves room for two dissenters" {
+  expect after_voters(2, each(1..9)).voter_at_risk(50) is not none
+  expect after_voters(2, 9).voter_at_risk(50) is none
 }
 
 test "after an exact 40%, a move to 45% could give a latecomer away" {
@@ -48,6 +48,6 @@ test "a later display can settle what two earlier ones left open" {
   audience.see(Display { step: 50, percents: [50, 50] })
   expect audience.add_voter(1000)
   audience.see(Display { step: 1, percents: [33, 67] })
-  expect audience.tallies.values()
-    == [[Vote { voter: 10, option: 1 }, Vote { voter: 11, option: 1 }]]
+  expect audience.tallies == [[4, 8]]
+  expect audience.outsider.clues == [watcher.Clue { voter: 11, places: [0] }]
 }

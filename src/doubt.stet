@@ -6,6 +6,9 @@ part proofs/doubt
 
 import ./display { Display, Tally, rounds_to }
 
+// A voter's answer. Voters and options are both numbered from 0.
+pub spec data Vote { voter: Int, option: Int }
+
 // One way that the class could have answered.
 pub spec data Poll { answers: List<Int> }
 
@@ -35,9 +38,9 @@ pub spec fn is_deniable(option_count: Size, screens: [Display?], voter: Int, opt
   }
 }
 
-// The same, for someone who also knows the latest tally.
-pub spec fn is_deniable_given(
-  tally: [Int],
+// The same, for a classmate who knows their own vote.
+pub spec fn is_deniable_to(
+  own: Vote,
   option_count: Size,
   screens: [Display?],
   voter: Int,
@@ -45,18 +48,44 @@ pub spec fn is_deniable_given(
 ) -> Bool {
   any poll: Poll {
     fits(poll.answers, option_count, screens)
+      and has_vote(poll.answers, own.voter, own.option)
       and not has_vote(poll.answers, voter, option)
-      and tally_of(poll.answers, option_count) == tally
   }
 }
 
-// If the latest update were shown with this step, one of the displays that could appear would make
-// this voter's answer certain.
+// If these were the real answers, the displays would make the voter's certain, either to someone
+// who knows no answers or to one classmate who knows their own.
+pub spec fn is_exposed(
+  answers: [Int],
+  option_count: Size,
+  screens: [Display?],
+  voter: Int,
+) -> Bool {
+  if not (0 <= voter < answers.size) { return false }
+
+  not is_deniable(option_count, screens, voter, answers[voter])
+    or any classmate in 0..answers.size {
+      own = Vote { voter: classmate, option: answers[classmate] }
+      classmate != voter and not is_deniable_to(own, option_count, screens, voter, answers[voter])
+    }
+}
+
+// However the class answered, these displays leave each answer in doubt.
+pub spec fn hides_every_vote(option_count: Size, screens: [Display?]) -> Bool {
+  every poll: Poll {
+    if fits(poll.answers, option_count, screens) {
+      every voter in 0..screens.size { not is_exposed(poll.answers, option_count, screens, voter) }
+    }
+  }
+}
+
+// If the latest update were shown with this step, one of the displays that could appear would
+// expose this voter, in some class that fits it.
 pub spec fn could_reveal(option_count: Size, screens: [Display?], step: Int, voter: Int) -> Bool {
   0 <= voter < screens.size and any shown: Display {
     shown.step == step and any poll: Poll {
       fits(poll.answers, option_count, showing(screens, shown))
-        and not is_deniable(option_count, showing(screens, shown), voter, poll.answers[voter])
+        and is_exposed(poll.answers, option_count, showing(screens, shown), voter)
     }
   }
 }

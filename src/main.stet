@@ -8,8 +8,9 @@ import ./display { Step }
 import ./publisher { Policy }
 import ./report
 
-// Chooses how coarsely and how often to show a poll's percentages, so that the displays alone
-// never make anybody's answer certain.
+// Chooses how coarsely and how often to show a poll's percentages, so that the displays never
+// make an answer certain, even to another voter who knows their own. Voters who pool their answers
+// can learn more.
 data Arguments {
   file: cli.FileOrDash?,  // the answers, one on each line, in order (default: standard input)
   options: Text,          // all that a voter can choose, with commas between, as in yes,no

@@ -17,17 +17,17 @@ test "prints each update with its reason" with scenarios {
           2                                withheld: even a step of 50 could reveal answer 2
           3                                withheld: even a step of 50 could reveal answer 3
           4                                withheld: even a step of 50 could reveal answer 4
-          5    50   50% (2-3)   50% (2-3)  coarsened: a step of 25 could reveal answer 5
-          6    50   50% (2-4)   50% (2-4)  coarsened: a step of 25 could reveal answer 6
-          7    50   50% (2-5)   50% (2-5)  coarsened: a step of 25 could reveal answer 7
+          5                                withheld: even a step of 50 could reveal answer 5
+          6                                withheld: even a step of 50 could reveal answer 6
+          7                                withheld: even a step of 50 could reveal answer 7
           8                                withheld: even a step of 50 could reveal answer 8
-          9    25   50% (4-5)   50% (4-5)  coarsened: a step of 20 could reveal answer 9
-         10    25   50% (4-6)   50% (4-6)  coarsened: a step of 20 could reveal answer 10
-         11    20   60% (6-7)   40% (4-5)  coarsened: a step of 10 could reveal answer 11
-         12    20   60% (6-8)   40% (4-6)  coarsened: a step of 10 could reveal answer 12
-         13                                withheld: a step of 25 could reveal answer 13, and coarser is too vague
+          9    50   50% (3-6)   50% (3-6)  coarsened: a step of 25 could reveal answer 9
+         10    50   50% (3-7)   50% (3-7)  coarsened: a step of 25 could reveal answer 10
+         11    50   50% (3-8)   50% (3-8)  coarsened: a step of 25 could reveal answer 11
+         12                                withheld: even a step of 50 could reveal answer 12
+         13                                withheld: even a step of 50 could reveal answer 13
 
-    7 displays for 13 answers. The last one counts 12 of them.
+    3 displays for 13 answers. The last one counts 11 of them.
 
     """
   with_tool(() => {
@@ -60,27 +60,34 @@ test "a lone dissenter isn't told how the others voted" with scenarios {
 
 test "follows the lecturer's limits" with scenarios {
   expected = """
-    answers  step  yes         no          unsure      reason
-          1                                            withheld: waiting for a full batch of new answers
-          2                                            withheld: waiting for a full batch of new answers
-          3                                            withheld: waiting for a full batch of new answers
-          4                                            withheld: even a step of 25 could reveal answer 4
-          5                                            withheld: even a step of 25 could reveal answer 5
-          6                                            withheld: even a step of 25 could reveal answer 6
-          7                                            withheld: even a step of 25 could reveal answer 7
-          8                                            withheld: even a step of 25 could reveal answer 8
-          9    25   50% (4-5)   50% (4-5)    0% (0-1)  safe at the finest step
-         10                                            withheld: waiting for a full batch of new answers
-         11                                            withheld: waiting for a full batch of new answers
-         12                                            withheld: waiting for a full batch of new answers
-         13                                            withheld: even a step of 25 could reveal answer 13
+    answers  step  yes          no           unsure      reason
+          1                                              withheld: waiting for a full batch of new answers
+          2                                              withheld: waiting for a full batch of new answers
+          3                                              withheld: waiting for a full batch of new answers
+          4                                              withheld: even a step of 25 could reveal answer 4
+          5                                              withheld: even a step of 25 could reveal answer 5
+          6                                              withheld: even a step of 25 could reveal answer 6
+          7                                              withheld: even a step of 25 could reveal answer 7
+          8                                              withheld: even a step of 25 could reveal answer 8
+          9                                              withheld: even a step of 25 could reveal answer 9
+         10                                              withheld: even a step of 25 could reveal answer 10
+         11                                              withheld: even a step of 25 could reveal answer 11
+         12                                              withheld: even a step of 25 could reveal answer 12
+         13    25   50% (5-8)    50% (5-8)     0% (0-1)  safe at the finest step
+         14                                              withheld: waiting for a full batch of new answers
+         15                                              withheld: waiting for a full batch of new answers
+         16                                              withheld: waiting for a full batch of new answers
+         17                                              withheld: even a step of 25 could reveal answer 17
+         18    25   50% (7-11)   50% (7-11)    0% (0-2)  safe at the finest step
 
-    1 display for 13 answers. The last one counts 9 of them.
+    2 displays for 18 answers. The last one counts 18 of them.
 
     """
   with_tool(() => {
-    expect run_command("--options yes,no,unsure --finest 25 --coarsest 25 --batch 4 class")
-      == CommandResult { stdout: expected }
+    expect run_command(
+      "--options yes,no,unsure --finest 25 --coarsest 25 --batch 4",
+      input: class + "yes\nno\nyes\nyes\nno\n",
+    ) == CommandResult { stdout: expected }
   })
 }
 
@@ -136,8 +143,8 @@ test "a mistake on the command line exits with 2" with scenarios {
   })
 }
 
-// No line could name the third option. If it were accepted, it would be all that left the last
-// seven of these answers in doubt.
+// No line could name the third option. If it were accepted, it could be all that left an answer in
+// doubt.
 test "an option that no line could name is refused" with scenarios {
   with_tool(() => {
     outcome = run_command("--options 'a,b,c\nd'", input: "b\na\nb\na\n" + "b\n".repeat(8))
@@ -171,9 +178,9 @@ test "an option is refused, or else it counts as an answer like any other" with 
   with_tool(() => {
     if run_command(arguments).exit_code == 2 { return }
 
-    outcome = run_command(arguments, input: system.raw_name_bytes("{option}\n".repeat(5)))
+    outcome = run_command(arguments, input: system.raw_name_bytes("{option}\n".repeat(9)))
     expect outcome.exit_code == 0
-    expect rows_of(outcome) == rows_of(run_command("--options a,b", input: "b\n".repeat(5)))
+    expect rows_of(outcome) == rows_of(run_command("--options a,b", input: "b\n".repeat(9)))
   })
 }
 
@@ -186,9 +193,10 @@ fn run_poll(answers: [Size], option_count: Size, limits: Limits) -> CommandResul
   run_command("--options {options} {steps} --batch {limits.batch}", input: input)
 }
 
-// Compares every row with the model's. Then gives each of `voters` another answer, in a class that
-// fits the same displays, which mustn't change a byte of the output.
-fn check_class(answers: [Size], option_count: Size, limits: Limits, voters: [Size]) {
+// Compares every row with the model's. Then gives the first of each pair of voters another answer,
+// in a class that fits the same displays and the second's answer, which mustn't change a byte of
+// the output.
+fn check_class(answers: [Size], option_count: Size, limits: Limits, pairs: [(Size, Size)]) {
   outcome = run_poll(answers, option_count, limits)
   expect outcome.exit_code == 0 and outcome.stderr == ""
 
@@ -199,9 +207,10 @@ fn check_class(answers: [Size], option_count: Size, limits: Limits, voters: [Siz
     expect rows[count] == expected.next_row(tally_of(option_count, answers[..count]))
   }
 
-  for voter in voters {
-    other = expected.poll_without(voter, answers[voter]) else panic("answer {voter + 1} is certain")
-    expect other[voter] != answers[voter]
+  for (voter, classmate) in pairs {
+    other =
+      expected.other_poll(answers, voter, classmate) else panic("answer {voter + 1} is certain")
+    expect other[voter] != answers[voter] and other[classmate] == answers[classmate]
     expect run_poll(other, option_count, limits) == outcome
   }
 }
@@ -220,8 +229,8 @@ test "a lecture's report is the model's, and fits two answers for each voter" wi
   lecture = each(Lecture.all)
   limits = each(Limits {}, Limits { finest: 10, coarsest: 25, batch: 3 })
   answers = lecture.answers.bytes.map(letter => Size(letter - 'a'))
-  everyone = List.filled_by(answers.size, voter => Size(voter))
-  with_tool(() => check_class(answers, lecture.option_count, limits, everyone))
+  neighbors = List.filled_by(answers.size, voter => (Size(voter), Size((voter + 1) % answers.size)))
+  with_tool(() => check_class(answers, lecture.option_count, limits, neighbors))
 }
 
 // A class of 20 to 40. Long runs of one answer are what give a voter away.
@@ -235,12 +244,14 @@ test "so is that of any class, under any limits" (
   option_count: OptionCount,
   steps: (Step, Step),
   batch: Batch,
-  voter: u8,
+  seats: (u8, u8),
 ) with scenarios {
   set_time_limit(120s)
   answers = runs.flat_map(run => List.filled(run.length, Size(Int(run.answer) % option_count)))
   limits = Limits { finest: min(steps.0, steps.1), coarsest: max(steps.0, steps.1), batch }
-  with_tool(() => check_class(answers, option_count, limits, [Size(Int(voter) % answers.size)]))
+  voter = Size(Int(seats.0) % answers.size)
+  classmate = Size((voter + 1 + Int(seats.1) % (answers.size - 1)) % answers.size)
+  with_tool(() => check_class(answers, option_count, limits, [(voter, classmate)]))
 }
 
 // Each setting that a message could mention, and a change to it, which overrides an earlier value.
@@ -252,7 +263,8 @@ table Remedy | mention: Str | change: Str {
   max_counts | "max-counts" | "--max-counts 3000"
 }
 
-type LowLimit = Int where 63 <= it <= 100
+// With three options, the first display needs 108 counts.
+type LowLimit = Int where 108 <= it <= 150
 
 // Those rows may have been shown, and a different sequence wouldn't take them into account.
 test "taking the advice on giving up repeats the rows that were checked" (

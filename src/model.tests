@@ -1,13 +1,24 @@
-// A plain version of the rules in NOTES.md, which is quick enough for a real class. It keeps the
-// possible tallies after every answer, and walks back through them to see who could have chosen
-// what. It uses none of the program's code.
+// A plain version of the rules in NOTES.md, which is quick enough for a class of up to 64. With
+// each possible tally, it keeps what everyone could have chosen as far as each watcher knows, and
+// it never merges or forgets a watcher. It uses none of the program's code.
 
 pub data Limits { finest: Int = 1, coarsest: Int = 50, batch: Int = 1 }
 
 // The tallies that fitted the displays after each number of answers, starting with none.
 type History = List<List<List<Size>>>
 
-pub type Model { limits: Limits, history: History, shown_step: Int? = none, shown_voters: Int = 0 }
+// For each watcher and then each option, a bit for each voter who could have chosen it. The first
+// watcher is an outsider, and then there's one for each voter and each answer that they could have
+// given. If that answer is impossible, they have no bits.
+type Choices = List<List<u64>>
+
+pub type Model {
+  limits: Limits,
+  history: History,
+  choices: Map<List<Size>, Choices>,  // for each of the latest tallies
+  shown_step: Int? = none,
+  shown_voters: Int = 0,
+}
 
 pub fn tally_of(option_count: Size, answers: [Size]) -> List<Size> {
   List.filled_by(option_count, option => Size(answers.count(answer => answer == option)))
@@ -29,16 +40,15 @@ pub fn model_percents(tally: [Size], step: Int) -> List<Size> {
 }
 
 pub fn Model.new(option_count: Size, limits: Limits) -> Model {
-  Model { limits, history: [[List.filled(option_count, 0)]] }
+  var choices = Map<List<Size>, Choices>()
+  choices[List.filled(option_count, 0)] = [List.filled(option_count, 0)]
+  Model { limits, history: [choices.keys()], choices }
 }
 
 // Takes the real tally after one more answer, and returns its row, with single spaces.
 pub fn Model.next_row(edit self, tally: [Size]) -> Text {
   voters = @history.size
-  grown = @history[voters - 1].flat_map(
-    before => List.filled_by(tally.size, option => changed(before, option, 1))
-  )
-  @history.push(Set.of(grown).keys())
+  @add_voter()
   if voters - @shown_voters < @limits.batch {
     return "{voters} withheld: waiting for a full batch of new answers"
   }
@@ -58,6 +68,7 @@ pub fn Model.next_row(edit self, tally: [Size]) -> Text {
 
     percents = model_percents(tally, step)
     @history[voters] = displays[percents]
+    @choices.retain((other, _) => model_percents(other, step) == percents)
     @shown_step = step
     @shown_voters = voters
     reason = if risk.is_empty() { "safe at the finest step" } else { "coarsened: {risk}" }
@@ -67,14 +78,16 @@ pub fn Model.next_row(edit self, tally: [Size]) -> Text {
   "{voters} withheld: even {risk}"
 }
 
-// Returns answers that fit all the displays, in which the voter didn't choose that option.
-pub fn Model.poll_without(self, voter: Size, option: Size) -> List<Size>? {
+// Returns answers that fit all the displays, in which the voter's isn't as in `real`, and the
+// classmate's is.
+pub fn Model.other_poll(self, real: [Size], voter: Size, classmate: Size) -> List<Size>? {
   var polls = Map.of(@history[0], tally => (tally, List<Size>()))
   for at, possible in @history[1..] {
     var longer = Map<List<Size>, List<Size>>()
     for tally in possible {
       for chosen in 0..tally.size {
-        if tally[chosen] == 0 or (at == voter and chosen == option) { continue }
+        if tally[chosen] == 0 or (at == voter and chosen == real[at]) { continue }
+        if at == classmate and chosen != real[at] { continue }
         poll = polls.get(changed(tally, chosen, -1)) else continue
         longer[tally] = poll + [Size(chosen)]
       }
@@ -91,25 +104,53 @@ fn Model.displays(self, step: Int) -> Map<List<Size>, List<List<Size>>> {
   @history[@history.size - 1].group_by(tally => model_percents(tally, step))
 }
 
-// Returns the voters who have only one possible answer, if the latest tally is one of these.
-fn Model.revealed_by(self, latest: [List<Size>]) -> List<Int> {
-  var revealed = List<Int>(), after = Set.of(latest)
-  for voter in reverse 0..@history.size - 1 {
-    var before = Set<List<Size>>(), choices = Set<Int>()
-    for tally in @history[voter] {
-      for option in 0..tally.size {
-        if after.has(changed(tally, option, 1)) {
-          before.add(tally)
-          choices.add(option)
-        }
+fn Model.add_voter(edit self) {
+  voter = @history.size - 1
+  var grown = Map<List<Size>, Choices>()
+  for tally, before in @choices {
+    for option in 0..tally.size {
+      var after = copy before
+      for watcher, edit bits in after {
+        if watcher == 0 or bits.any(voters => voters != 0) { bits[option] |= u64(1) << voter }
       }
-    }
 
-    if choices.size < 2 { revealed.push(voter) }
-    after = before
+      for own in 0..tally.size {
+        after.push(if own == option { after[0] } else { List.filled(tally.size, 0) })
+      }
+
+      allow(edit grown.get_or_insert(changed(tally, option, 1), after), after)
+    }
   }
 
-  revealed
+  @choices = grown
+  @history.push(@choices.keys())
+}
+
+fn allow(edit choices: Choices, more: Choices) {
+  for watcher, bits in more {
+    for option, voters in bits { choices[watcher][option] |= voters }
+  }
+}
+
+// Returns the voters who have only one possible answer, as far as some other watcher knows, if the
+// latest tally is one of these.
+fn Model.revealed_by(self, latest: [List<Size>]) -> List<Int> {
+  var choices = copy @choices[latest[0]]
+  for tally in latest[1..] { allow(edit choices, @choices[tally]) }
+
+  var revealed = u64(0)
+  for watcher, bits in choices {
+    var once = u64(0), twice = u64(0)
+    for voters in bits {
+      twice |= once & voters
+      once |= voters
+    }
+
+    own = if watcher == 0 { 0 } else { u64(1) << ((watcher - 1) / bits.size) }
+    revealed |= once & ~twice & ~own
+  }
+
+  List.filled_by(64, voter => voter).filter(voter => ((revealed >> voter) & 1) == 1)
 }
 
 fn changed(tally: [Size], option: Int, votes: Int) -> List<Size> {

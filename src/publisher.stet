@@ -1,9 +1,9 @@
 // Decides, after each answer, whether to update the display and how coarsely.
 part proofs/publisher
 
-import ./audience { Audience, Vote, VoteRange, are_exact, hides_every_vote, is_one_more }
+import ./audience { Audience, VoteRange, are_exact }
 import ./display { Display, Step, Tally }
-import ./doubt { Poll, fits, showing, tally_of }
+import ./doubt { Poll, fits, hides_every_vote, showing, tally_of }
 import ./schedule
 
 // The number of possible tallies grows very fast with the number of options. This many counts take
@@ -119,7 +119,7 @@ pub fn publish(answers: [Size], option_count: Size, policy: Policy) -> List<Upda
   proof hidden_at_first(option_count)
   for at, answer in answers {
     invariant updates.size == at and audience.screens == screens_of(updates)
-    invariant audience.option_count == option_count and audience.allows(tally)
+    invariant audience.option_count == option_count
     invariant tally == tally_of(answers[..at], option_count)
     invariant is_sound(answers, option_count, screens_of(updates))
     invariant is_up(screen, screens_of(updates), policy)
@@ -128,9 +128,7 @@ pub fn publish(answers: [Size], option_count: Size, policy: Policy) -> List<Upda
     }
 
     if not audience.add_voter(policy.max_counts) { break }
-    spec earlier = tally
     tally[answer] += 1
-    prove is_one_more(earlier, tally)
     proof doubt.tally_grows(answers[..at], option_count, answer)
     prove answers[..at + 1] == answers[..at] + [answer]
     proof sound_after_withholding(answers, option_count, screens_of(updates))
@@ -256,10 +254,6 @@ pub proof fn ignores_later_answers(
 fn plan(audience: Audience, screen: Screen?, policy: Policy) -> Plan {
   proved require audience.is_waiting() and is_up(screen, audience.screens, policy)
   claim never panics
-  claim if result is :show(step, _) {
-    audience.is_safe(step) and policy.finest <= step <= policy.coarsest
-  }
-
   claim match result {
     :show(step, finer) =>
       schedule.is_right_step(step, finer, audience.option_count, audience.screens, policy)

@@ -12,51 +12,50 @@ fn schedule(updates: [Update]) -> List<(Int, Int)> {
   found
 }
 
-const two_or_three = VoteRange { fewest: 2, most: 3 }
-const class: List<Size> = [0, 1, 0, 0, 1, 0, 1, 1, 0, 0, 1, 0]
+const three_to_six = VoteRange { fewest: 3, most: 6 }
+const class: List<Size> = [0, 1, 0, 0, 1, 0, 1, 1, 0, 0, 1, 0, 0, 0, 1, 0, 0, 1]
 
 test "the first answers are withheld, and the first display is coarse" {
   updates = updates_for(2, class)
   expect updates[0] == :withheld(:unsafe(Risk { step: 50, voter: 0 }))
-  expect updates[4]
-    == :shown(Display { step: 50, percents: [50, 50] }, [two_or_three, two_or_three], Risk {
+  expect updates[8]
+    == :shown(Display { step: 50, percents: [50, 50] }, [three_to_six, three_to_six], Risk {
       step: 25,
-      voter: 4,
+      voter: 8,
     })
 }
 
 test "displays get finer as the class grows" {
   expect schedule(updates_for(2, class))
-    == [(5, 50), (6, 50), (7, 50), (9, 25), (10, 25), (11, 20), (12, 20)]
+    == [(9, 50), (10, 50), (11, 50), (14, 25), (17, 20), (18, 20)]
 }
 
 test "a batch size spaces the updates out" {
   updates = updates_for(2, class, Policy { min_batch: 6 })
   expect updates[4] == :withheld(:small_batch)
-  expect schedule(updates) == [(6, 50), (12, 20)]
+  expect schedule(updates) == [(9, 50), (15, 25)]
 }
 
 test "a limit on the step delays the first display" {
-  expect schedule(updates_for(2, class, Policy { coarsest: 25 }))
-    == [(9, 25), (10, 25), (11, 20), (12, 20)]
+  expect schedule(updates_for(2, class, Policy { coarsest: 25 })) == [(17, 25), (18, 20)]
 }
 
 test "a safe display at the finest allowed step needs no excuse" {
-  expect updates_for(2, class, Policy { finest: 50 })[4]
-    == :shown(Display { step: 50, percents: [50, 50] }, [two_or_three, two_or_three], none)
+  expect updates_for(2, class, Policy { finest: 50 })[8]
+    == :shown(Display { step: 50, percents: [50, 50] }, [three_to_six, three_to_six], none)
 }
 
 test "a display isn't replaced by a vaguer one" {
-  expect updates_for(2, [0; 12])[11] == :withheld(:no_improvement(Risk { step: 25, voter: 11 }))
+  expect updates_for(2, [0; 17])[16] == :withheld(:no_improvement(Risk { step: 25, voter: 16 }))
 }
 
 test "once there are too many counts to check, everything is withheld" {
-  updates = updates_for(2, class, Policy { max_counts: 12 })
-  expect schedule(updates) == [(5, 50), (6, 50), (7, 50), (9, 25), (10, 25), (11, 20), (12, 20)]
+  updates = updates_for(2, class, Policy { max_counts: 20 })
+  expect updates == updates_for(2, class)
 
-  stopped = updates_for(2, class, Policy { max_counts: 11 })
-  expect stopped[..4] == updates[..4]
-  expect stopped[4..].all(update => update == :withheld(:too_many_counts))
+  stopped = updates_for(2, class, Policy { max_counts: 19 })
+  expect stopped[..8] == updates[..8]
+  expect stopped[8..].all(update => update == :withheld(:too_many_counts))
 }
 
 test "later answers don't change earlier updates" {

@@ -15,7 +15,7 @@ const policies: List<Policy> = [
   Policy { min_batch: 3 },
   Policy { coarsest: 25 },
   Policy { finest: 50 },
-  Policy { max_counts: 63 },
+  Policy { max_counts: 108 },
 ]
 
 fn every_poll(option_count: Size, voters: Size) -> List<List<Size>> {
@@ -60,10 +60,11 @@ test "a display's ranges of votes are those of the polls that look the same" {
     .group_by(poll => "{publish(poll, class.option_count, Policy {})}")
   var checked = 0
   for _, polls in alike {
-    :shown(_, ranges, _) =
-      publish(polls[0], class.option_count, Policy {})[class.voters - 1] else continue
+    updates = publish(polls[0], class.option_count, Policy {})
+    last = updates.find_last_where(update => update is :shown(_, _, _)) else continue
+    :shown(_, ranges, _) = updates[last] else panic("that's the last display")
     for option, range in ranges {
-      votes = polls.map(poll => tally_of(class.option_count, poll)[option])
+      votes = polls.map(poll => tally_of(class.option_count, poll[..last + 1])[option])
       expect votes.min() == range.fewest and votes.max() == range.most
     }
 
@@ -81,7 +82,7 @@ fn risk_in(update: Update) -> Risk? {
   }
 }
 
-test "the risk that a reason names is real" {
+test "the risk that a reason names is real, and no later answer shares it" {
   set_time_limit(120s)
   class = each(Class.all)
 
@@ -93,7 +94,9 @@ test "the risk that a reason names is real" {
     risk = risk_in(last) else panic("a class this small is never safe at a step of 1")
     by_display =
       polls.group_by(poll => model_percents(tally_of(class.option_count, poll), risk.step))
-    expect by_display.any((_, same) => same.all(poll => poll[risk.voter] == same[0][risk.voter]))
+    for voter in risk.voter..class.voters {
+      expect by_display.any((_, same) => is_exposed(same, voter)) == (voter == risk.voter)
+    }
   }
 }
 

@@ -46,12 +46,13 @@ pub fn Watcher.after_vote(self, links: Links, voter: Size, option_count: Size) -
   after
 }
 
-// Returns the last voter whose answer the watcher would be certain of at one of the new places.
-pub fn Watcher.last_exposed(self, links: Links) -> Size? {
+// Returns the last voter whose answer the watcher would be certain of at one of the new places, or
+// `found` if there's no later one than that.
+pub fn Watcher.last_exposed(self, links: Links, found: Size? = none) -> Size? {
   require @possible.size == links.targets.size
   claim never panics
 
-  var last: Size? = none
+  var last = found
   for clue in reverse @clues {
     if last is some(voter) and voter >= clue.voter { continue }
     if not links.reached_only_from(@possible, clue.places).is_empty() { last = clue.voter }

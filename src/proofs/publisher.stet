@@ -13,12 +13,6 @@ proof fn sound_after_withholding(answers: [Int], option_count: Size, screens: [D
   require option_count >= 2, every answer in answers { 0 <= answer < option_count }
   require is_sound(answers, option_count, screens), screens.size < answers.size
   claim is_sound(answers, option_count, screens + [none])
-
-  prove every vote: Vote {
-    doubt.is_deniable(option_count, screens + [none], vote.voter, vote.option)
-  } by {
-    doubt.deniable_after_withholding(option_count, screens, vote.voter, vote.option)
-  }
 }
 
 // `all` is `screens`, with every remaining update withheld.
@@ -46,14 +40,6 @@ proof fn sound_at_the_end(
     sound_at_the_end(answers, option_count, screens + [none], all)
   } else {
     prove all == screens and answers[..screens.size] == answers
-    prove every voter in 0..answers.size {
-      any other: Poll {
-        fits(other.answers, option_count, all) and other.answers[voter] != answers[voter]
-      }
-    } by {
-      vote = Vote { voter, option: answers[voter] }
-      prove doubt.is_deniable(option_count, all, vote.voter, vote.option)
-    }
   }
 }
 
