@@ -6,7 +6,9 @@
 // certain in every tally that's still possible.
 import ./display { Display, Step, Tally, round }
 import ./doubt { Poll, fits, showing }
+import ./knowledge { Stage }
 import ./links { Links }
+import ./numbering { Numbering }
 import ./watcher { Watcher }
 
 pub data VoteRange { fewest: Size, most: Size }
@@ -21,6 +23,15 @@ pub type Audience {
   classmates: List<Watcher> = [],
 }
   claim @screens.size == @voters
+  claim stage_of(@option_count, @screens, @tallies).is_exact()
+  claim stage_of(@option_count, @screens, @tallies).is_outsider(@outsider)
+  claim stage_of(@option_count, @screens, @tallies).are_classmates(@classmates)
+
+spec fn stage_of(option_count: Size, screens: [Display?], tallies: [Tally]) -> Stage {
+  Stage { option_count, screens, tallies }
+}
+
+spec fn Audience.stage(self) -> Stage { stage_of(@option_count, @screens, @tallies) }
 
 // Each range runs from the fewest votes that its option has in any poll that fits the displays, to
 // the most.
@@ -38,7 +49,10 @@ pub spec fn Audience.is_waiting(self) -> Bool { @voters > 0 and @screens[@voters
 pub fn Audience.new(option_count: Size) -> Audience {
   claim result.option_count == option_count and result.screens == []
 
-  Audience { option_count, tallies: [List.filled(option_count, 0)], outsider: Watcher() }
+  tallies: List<Tally> = [List.filled(option_count, 0)]
+  outsider = Watcher()
+  proof knowledge.at_first(stage_of(option_count, [], tallies), outsider)
+  Audience { option_count, tallies, outsider }
 }
 
 // Returns the range of each option's votes, over the tallies that fit everything that has been
@@ -59,8 +73,14 @@ fn Audience.vote_range(self, option: Size) -> VoteRange {
   claim doubt.could_have(@option_count, @screens, option, result.most)
   claim doubt.must_have(@option_count, @screens, option, result.fewest, result.most)
 
+  proof knowledge.tallies_add_up(@stage())
   votes = @tallies.map(tally => tally[option])
   (some(fewest), some(most)) = (votes.min(), votes.max()) else panic("the real tally is possible")
+  prove every tally in @tallies {
+    doubt.could_have(@option_count, @screens, option, tally[option])
+  }
+
+  prove every tally in @tallies { fewest <= tally[option] <= most }
   VoteRange { fewest, most }
 }
 
@@ -74,12 +94,36 @@ pub fn Audience.add_voter(edit self, max_counts: Int) -> Bool {
   claim result != doubt.has_too_many_counts(@option_count, old @screens + [none], max_counts)
 
   (tallies, links) = @next_tallies(max_counts) else return false
-  earlier = @classmates.map(classmate => classmate.after_vote(links, @voters, @option_count))
+  spec before = @stage()
+  spec after = stage_of(@option_count, @screens + [none], tallies)
+  proof knowledge.exact_after_vote(before, after, links)
+  proof knowledge.few_enough_listed(after, max_counts)
+  prove every classmate in @classmates { classmate.possible.size == @tallies.size }
+  var classmates = @classmates.map(classmate => classmate.after_vote(links, @voters, @option_count))
 
   // The new voter knows what an outsider does, and which branch they took.
-  newcomer = List.filled_by(@option_count, option => @outsider.following(links.only(option)))
-  @classmates = watcher.merged(earlier + newcomer)
-  @outsider = @outsider.after_vote(links, @voters, @option_count)
+  for option in 0..@option_count {
+    invariant classmates.size == @classmates.size + option
+    invariant every at, classmate in @classmates {
+      classmates[at].is_after_vote(classmate, links, @voters, @option_count)
+    }
+
+    invariant every chosen in 0..option {
+      after.is_newcomer(classmates[@classmates.size + chosen], chosen)
+    }
+
+    branch = links.only(option)
+    newcomer = @outsider.following(branch)
+    proof knowledge.newcomer_is_classmate(before, after, links, branch, option, @outsider, newcomer)
+    classmates.push(newcomer)
+  }
+
+  proof knowledge.classmates_after_vote(before, after, links, @classmates, classmates)
+  outsider = @outsider.after_vote(links, @voters, @option_count)
+  proof knowledge.outsider_after_vote(before, after, links, @outsider, outsider)
+  @outsider = outsider
+  @classmates = watcher.merged(classmates)
+  proof knowledge.classmates_after_merging(after, classmates, @classmates)
   @tallies = tallies
   @voters += 1
   @screens = proof_only(@screens + [none])
@@ -99,9 +143,28 @@ pub fn Audience.voter_at_risk(self, step: Step) -> Size? {
     not doubt.is_risky(@option_count, @screens, step)
   }
 
-  links = @links_to_displays(step)
+  (displays, links) = @links_to_displays(step)
+  prove every classmate in @classmates { classmate.possible.size == @tallies.size }
   var last = @outsider.last_exposed(links)
-  for classmate in @classmates { last = classmate.last_exposed(links, last) }
+  proof knowledge.exposed_is_revealed(@stage(), displays, links, step, @outsider)
+  for at, classmate in @classmates {
+    invariant if last is some(voter) { doubt.could_reveal(@option_count, @screens, step, voter) }
+    invariant @outsider.exposes_none_after(links, last else -1)
+    invariant every done in 0..at { @classmates[done].exposes_none_after(links, last else -1) }
+
+    last = classmate.last_exposed(links, last)
+    proof knowledge.exposed_is_revealed(@stage(), displays, links, step, classmate)
+  }
+
+  proof knowledge.none_is_missed(
+    @stage(),
+    displays,
+    links,
+    step,
+    @outsider,
+    @classmates,
+    last else -1,
+  )
   last
 }
 
@@ -113,45 +176,126 @@ pub fn Audience.see(edit self, shown: Display) {
   claim @option_count == old @option_count and @screens == showing(old @screens, shown)
 
   (tallies, links) = @tallies_behind(shown)
-  @classmates = @classmates.map(classmate => classmate.following(links))
-  @outsider = @outsider.following(links)
+  spec before = @stage()
+  spec after = stage_of(@option_count, showing(@screens, shown), tallies)
+  proof knowledge.exact_after_showing(before, after, links, shown)
+  prove every classmate in @classmates { classmate.possible.size == @tallies.size }
+  outsider = @outsider.following(links)
+  proof knowledge.outsider_after_showing(before, after, links, shown, @outsider, outsider)
+  classmates = @classmates.map(classmate => classmate.following(links))
+  proof knowledge.classmates_after_showing(before, after, links, shown, @classmates, classmates)
+  @outsider = outsider
+  @classmates = classmates
   @tallies = tallies
   @screens = proof_only(showing(@screens, shown))
 }
 
 // Links each tally to those after one more vote, with a branch for each option.
 fn Audience.next_tallies(self, max_counts: Int) -> (List<Tally>, Links)? {
-  var grown = Map<Tally, ()>(), targets = List<List<Size>>()
-  for tally in @tallies {
+  proved require @voters < Size.max_items()
+  claim never panics
+  claim if result is some((tallies, links)) {
+    @stage().votes_into(stage_of(@option_count, @screens + [none], tallies), links)
+      and (every tally in tallies { doubt.is_possible(tally, @option_count, @screens + [none]) })
+      and tallies.size * @option_count <= max(max_counts, 0)
+  } else {
+    doubt.has_too_many_counts(@option_count, @screens + [none], max_counts)
+  }
+
+  proof knowledge.tallies_add_up(@stage())
+  var grown = Numbering(), targets = List<List<Size>>()
+  for from, tally in @tallies {
+    invariant targets.size == from and grown.items().size * @option_count <= max(max_counts, 0)
+    invariant every next in grown.items() {
+      doubt.is_possible(next, @option_count, @screens + [none])
+    }
+
+    invariant every done, row in targets {
+      row.size == @option_count and knowledge.lists_successors(row, @tallies[done], grown.items())
+    }
+
     var row = List<Size>()
     for option in 0..@option_count {
+      invariant row.size == option and knowledge.lists_successors(row, tally, grown.items())
+      invariant grown.items().size * @option_count <= max(max_counts, 0)
+      invariant every next in grown.items() {
+        doubt.is_possible(next, @option_count, @screens + [none])
+      }
+
+      invariant every done, full in targets {
+        full.size == @option_count
+          and knowledge.lists_successors(full, @tallies[done], grown.items())
+      }
+
+      proof display.part_of_sum(tally, option)
+      proof doubt.possible_after_vote(tally, @option_count, @screens, option)
       var next = copy tally
       next[option] += 1
-      row.push(grown.position_or_insert(next, ()))
-      if grown.size > max_counts / @option_count { return none }
+      prove next == doubt.with_vote(tally, option)
+      row.push(grown.place_of(next))
+      if grown.size() > max_counts / @option_count {
+        proof knowledge.too_many_listed(grown.items(), @option_count, @screens + [none], max_counts)
+        return none
+      }
     }
 
     targets.push(row)
   }
 
-  (grown.keys(), Links(targets, grown.size))
+  links = Links(targets, grown.size())
+  (grown.list(), links)
 }
 
-// Links each tally to the display that it rounds to.
-fn Audience.links_to_displays(self, step: Step) -> Links {
-  var displays = Map<List<Size>, ()>(), targets = List<List<Size>>()
-  for tally in @tallies {
-    targets.push([displays.position_or_insert(round(tally, step).percents, ())])
+// Links each tally to the display that it rounds to. Only proofs need those displays' percentages.
+fn Audience.links_to_displays(self, step: Step) -> (ProofOnly<List<List<Size>>>, Links) {
+  proved require @is_waiting()
+  claim never panics
+  claim @stage().rounds_into(result.0, result.1, step)
+
+  proof knowledge.tallies_add_up(@stage())
+  var displays = Numbering(), targets = List<List<Size>>()
+  for from, tally in @tallies {
+    invariant targets.size == from
+    invariant every done, row in targets {
+      knowledge.lists_display(row, @tallies[done], step, displays.items())
+    }
+
+    targets.push([displays.place_of(round(tally, step).percents)])
   }
 
-  Links(targets, displays.size)
+  (proof_only(displays.items()), Links(targets, displays.size()))
 }
 
 // Links each tally that rounds to the display to its place among those, and the rest to nothing.
 fn Audience.tallies_behind(self, shown: Display) -> (List<Tally>, Links) {
+  proved require @is_waiting()
+  claim never panics
+  claim @stage()
+    .narrows_into(stage_of(@option_count, showing(@screens, shown), result.0), result.1, shown)
+  claim every tally in result.0 {
+    doubt.is_possible(tally, @option_count, showing(@screens, shown))
+  }
+
+  proof knowledge.tallies_add_up(@stage())
   var kept = List<Tally>(), targets = List<List<Size>>()
-  for tally in @tallies {
-    if round(tally, shown.step) == shown {
+  for from, tally in @tallies {
+    invariant targets.size == from and kept.all_distinct(other => other)
+    invariant every other in kept { @tallies[..from].has(other) }
+    invariant every other in kept {
+      doubt.is_possible(other, @option_count, showing(@screens, shown))
+    }
+
+    invariant every done, row in targets {
+      knowledge.lists_if_shown(row, @tallies[done], shown, kept)
+    }
+
+    rounded = round(tally, shown.step)
+    prove if display.rounds_to(tally, shown) { rounded == shown } by {
+      display.only_one_rounding(tally, rounded, shown)
+    }
+
+    if rounded == shown {
+      proof doubt.possible_after_showing(tally, @option_count, @screens, shown)
       targets.push([kept.size])
       kept.push(tally)
     } else {

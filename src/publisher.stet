@@ -141,7 +141,9 @@ pub fn publish(answers: [Size], option_count: Size, policy: Policy) -> List<Upda
       :show(step, finer) => {
         proof doubt.tally_adds_up(answers[..at + 1], option_count)
         shown = display.round(tally, step)
+        proof doubt.hidden_after_showing(option_count, audience.screens, shown)
         audience.see(shown)
+        proof doubt.is_witness(Poll { answers: answers[..at + 1] }, option_count, audience.screens)
         screen = Screen { step, voters: audience.voters }
         updates.push(:shown(shown, audience.vote_ranges(), finer))
         prove screens_of(updates) == audience.screens

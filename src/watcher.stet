@@ -45,10 +45,41 @@ pub spec fn Clue.is_for_branch(self, earlier: Watcher, links: Links, branch: Int
   without(links.image(earlier.possible), @places) == links.image_except(earlier.possible, branch)
 }
 
+pub spec fn Clue.is_new(self, earlier: Watcher, links: Links, voter: Int, options: Int) -> Bool {
+  @voter == voter and any option in 0..options { @is_for_branch(earlier, links, option) }
+}
+
+pub spec fn Watcher.is_carried_over(self, earlier: Watcher, links: Links) -> Bool {
+  @follows(earlier, links) and every clue in @clues { clue.stems_from(earlier, links) }
+}
+
+// The same, with the new voter's clues too.
+pub spec fn Watcher.is_after_vote(
+  self,
+  earlier: Watcher,
+  links: Links,
+  voter: Int,
+  options: Int,
+) -> Bool {
+  @follows(earlier, links)
+    and (every option in 0..options {
+      @covers(links.image_except(earlier.possible, option), voter)
+    })
+    and every clue in @clues {
+      clue.stems_from(earlier, links) or clue.is_new(earlier, links, voter, options)
+    }
+}
+
 // At one of the new places, a clue about this voter holds on every way there.
 pub spec fn Watcher.exposes(self, links: Links, voter: Int) -> Bool {
   any clue in @clues {
     clue.voter == voter and links.image(without(@possible, clue.places)) != links.image(@possible)
+  }
+}
+
+pub spec fn Watcher.exposes_none_after(self, links: Links, last: Int) -> Bool {
+  every clue in @clues {
+    clue.voter <= last or links.image(without(@possible, clue.places)) == links.image(@possible)
   }
 }
 
@@ -78,8 +109,7 @@ pub fn Watcher.new() -> Watcher { Watcher { possible: [true], clues: [] } }
 pub fn Watcher.following(self, links: Links) -> Watcher {
   require @possible.size == links.targets.size
   claim never panics
-  claim result.follows(self, links)
-  claim every clue in result.clues { clue.stems_from(self, links) }
+  claim result.is_carried_over(self, links)
 
   clues = @clues.map(clue => Clue {
     voter: clue.voter,
@@ -103,16 +133,7 @@ pub fn Watcher.after_vote(self, links: Links, voter: Size, option_count: Size) -
   require @possible.size == links.targets.size
   proved require every row in links.targets { row.size == option_count }
   claim never panics
-  claim result.follows(self, links)
-  claim every option in 0..option_count {
-    result.covers(links.image_except(@possible, option), voter)
-  }
-
-  claim every clue in result.clues {
-    clue.stems_from(self, links)
-      or (clue.voter == voter
-        and any option in 0..option_count { clue.is_for_branch(self, links, option) })
-  }
+  claim result.is_after_vote(self, links, voter, option_count)
 
   var after = @following(links)
   new_clues = @clues_about(voter, links, option_count)
@@ -141,9 +162,7 @@ pub fn Watcher.last_exposed(self, links: Links, found: Size? = none) -> Size? {
   claim never panics
   claim result == found or (result is some(voter) and @exposes(links, voter))
   claim (result else -1) >= (found else -1)
-  claim every voter: Size {
-    if @exposes(links, voter) { (result else -1) >= voter }
-  }
+  claim @exposes_none_after(links, result else -1)
 
   var last = found
   for at, clue in reverse @clues {

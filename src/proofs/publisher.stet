@@ -13,6 +13,8 @@ proof fn sound_after_withholding(answers: [Int], option_count: Size, screens: [D
   require option_count >= 2, every answer in answers { 0 <= answer < option_count }
   require is_sound(answers, option_count, screens), screens.size < answers.size
   claim is_sound(answers, option_count, screens + [none])
+
+  doubt.hidden_after_withholding(option_count, screens)
 }
 
 // `all` is `screens`, with every remaining update withheld.
@@ -32,6 +34,16 @@ proof fn sound_at_the_end(
     }
   }
 
+  claim every voter in 0..answers.size {
+    every classmate in 0..answers.size {
+      classmate == voter or any other: Poll {
+        fits(other.answers, option_count, all)
+          and other.answers[classmate] == answers[classmate]
+          and other.answers[voter] != answers[voter]
+      }
+    }
+  }
+
   decreases all.size - screens.size
 
   if screens.size < all.size {
@@ -40,6 +52,10 @@ proof fn sound_at_the_end(
     sound_at_the_end(answers, option_count, screens + [none], all)
   } else {
     prove all == screens and answers[..screens.size] == answers
+    real = Poll { answers }
+    prove every voter in 0..answers.size {
+      not doubt.is_exposed(real.answers, option_count, all, voter)
+    }
   }
 }
 

@@ -27,3 +27,14 @@ proof fn keeps_standing_for(before: [Watcher], after: [Watcher], watcher: Watche
   require any other in before { other.stands_for(watcher) }
   claim any other in after { other.stands_for(watcher) }
 }
+
+pub proof fn covers_follow(
+  earlier: Watcher,
+  later: Watcher,
+  links: Links,
+  open: [Bool],
+  voter: Int,
+) {
+  require later.follows(earlier, links), earlier.covers(open, voter)
+  claim later.covers(links.image(open), voter)
+}
