@@ -49,10 +49,7 @@ pub spec fn Audience.is_waiting(self) -> Bool { @voters > 0 and @screens[@voters
 pub fn Audience.new(option_count: Size) -> Audience {
   claim result.option_count == option_count and result.screens == []
 
-  tallies: List<Tally> = [List.filled(option_count, 0)]
-  outsider = Watcher()
-  proof knowledge.at_first(stage_of(option_count, [], tallies), outsider)
-  Audience { option_count, tallies, outsider }
+  Audience { option_count, tallies: [List.filled(option_count, 0)], outsider: Watcher() }
 }
 
 // Returns the range of each option's votes, over the tallies that fit everything that has been
@@ -98,16 +95,11 @@ pub fn Audience.add_voter(edit self, max_counts: Int) -> Bool {
   spec after = stage_of(@option_count, @screens + [none], tallies)
   proof knowledge.exact_after_vote(before, after, links)
   proof knowledge.few_enough_listed(after, max_counts)
-  prove every classmate in @classmates { classmate.possible.size == @tallies.size }
   var classmates = @classmates.map(classmate => classmate.after_vote(links, @voters, @option_count))
 
   // The new voter knows what an outsider does, and which branch they took.
   for option in 0..@option_count {
     invariant classmates.size == @classmates.size + option
-    invariant every at, classmate in @classmates {
-      classmates[at].is_after_vote(classmate, links, @voters, @option_count)
-    }
-
     invariant every chosen in 0..option {
       after.is_newcomer(classmates[@classmates.size + chosen], chosen)
     }
@@ -144,13 +136,10 @@ pub fn Audience.voter_at_risk(self, step: Step) -> Size? {
   }
 
   (displays, links) = @links_to_displays(step)
-  prove every classmate in @classmates { classmate.possible.size == @tallies.size }
   var last = @outsider.last_exposed(links)
   proof knowledge.exposed_is_revealed(@stage(), displays, links, step, @outsider)
-  for at, classmate in @classmates {
+  for classmate in @classmates {
     invariant if last is some(voter) { doubt.could_reveal(@option_count, @screens, step, voter) }
-    invariant @outsider.exposes_none_after(links, last else -1)
-    invariant every done in 0..at { @classmates[done].exposes_none_after(links, last else -1) }
 
     last = classmate.last_exposed(links, last)
     proof knowledge.exposed_is_revealed(@stage(), displays, links, step, classmate)
@@ -179,7 +168,6 @@ pub fn Audience.see(edit self, shown: Display) {
   spec before = @stage()
   spec after = stage_of(@option_count, showing(@screens, shown), tallies)
   proof knowledge.exact_after_showing(before, after, links, shown)
-  prove every classmate in @classmates { classmate.possible.size == @tallies.size }
   outsider = @outsider.following(links)
   proof knowledge.outsider_after_showing(before, after, links, shown, @outsider, outsider)
   classmates = @classmates.map(classmate => classmate.following(links))
@@ -202,7 +190,6 @@ fn Audience.next_tallies(self, max_counts: Int) -> (List<Tally>, Links)? {
     doubt.has_too_many_counts(@option_count, @screens + [none], max_counts)
   }
 
-  proof knowledge.tallies_add_up(@stage())
   var grown = Numbering(), targets = List<List<Size>>()
   for from, tally in @tallies {
     invariant targets.size == from and grown.items().size * @option_count <= max(max_counts, 0)
@@ -218,25 +205,12 @@ fn Audience.next_tallies(self, max_counts: Int) -> (List<Tally>, Links)? {
     for option in 0..@option_count {
       invariant row.size == option and knowledge.lists_successors(row, tally, grown.items())
       invariant grown.items().size * @option_count <= max(max_counts, 0)
-      invariant every next in grown.items() {
-        doubt.is_possible(next, @option_count, @screens + [none])
-      }
 
-      invariant every done, full in targets {
-        full.size == @option_count
-          and knowledge.lists_successors(full, @tallies[done], grown.items())
-      }
-
-      proof display.part_of_sum(tally, option)
       proof doubt.possible_after_vote(tally, @option_count, @screens, option)
       var next = copy tally
       next[option] += 1
-      prove next == doubt.with_vote(tally, option)
       row.push(grown.place_of(next))
-      if grown.size() > max_counts / @option_count {
-        proof knowledge.too_many_listed(grown.items(), @option_count, @screens + [none], max_counts)
-        return none
-      }
+      if grown.size() > max_counts / @option_count { return none }
     }
 
     targets.push(row)
@@ -256,9 +230,6 @@ fn Audience.links_to_displays(self, step: Step) -> (ProofOnly<List<List<Size>>>,
   var displays = Numbering(), targets = List<List<Size>>()
   for from, tally in @tallies {
     invariant targets.size == from
-    invariant every done, row in targets {
-      knowledge.lists_display(row, @tallies[done], step, displays.items())
-    }
 
     targets.push([displays.place_of(round(tally, step).percents)])
   }
@@ -281,13 +252,6 @@ fn Audience.tallies_behind(self, shown: Display) -> (List<Tally>, Links) {
   for from, tally in @tallies {
     invariant targets.size == from and kept.all_distinct(other => other)
     invariant every other in kept { @tallies[..from].has(other) }
-    invariant every other in kept {
-      doubt.is_possible(other, @option_count, showing(@screens, shown))
-    }
-
-    invariant every done, row in targets {
-      knowledge.lists_if_shown(row, @tallies[done], shown, kept)
-    }
 
     rounded = round(tally, shown.step)
     prove if display.rounds_to(tally, shown) { rounded == shown } by {

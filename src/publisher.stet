@@ -116,10 +116,8 @@ pub fn publish(answers: [Size], option_count: Size, policy: Policy) -> List<Upda
 
   var updates = List<Update>(), tally: Tally = List.filled(option_count, 0)
   var audience = Audience(option_count), screen: Screen? = none
-  proof hidden_at_first(option_count)
   for at, answer in answers {
     invariant updates.size == at and audience.screens == screens_of(updates)
-    invariant audience.option_count == option_count
     invariant tally == tally_of(answers[..at], option_count)
     invariant is_sound(answers, option_count, screens_of(updates))
     invariant is_up(screen, screens_of(updates), policy)

@@ -15,20 +15,11 @@ pub proof fn tallies_add_up(stage: Stage) {
   }
 }
 
-proof fn mark_means(stage: Stage, own: Vote?, denied: Vote?, place: Int) {
-  require 0 <= place < stage.tallies.size
-  claim stage.marks(own, denied)[place] == stage.allows(stage.tallies[place], own, denied) by {
-    unfold stage.marks(own, denied)
-  }
-}
-
 proof fn poll_marks(stage: Stage, poll: Poll, own: Vote?, denied: Vote?, place: Int) {
   require fits(poll.answers, stage.option_count, stage.screens), agrees(poll.answers, own, denied)
   require 0 <= place < stage.tallies.size
   require stage.tallies[place] == tally_of(poll.answers, stage.option_count)
   claim stage.marks(own, denied)[place]
-
-  mark_means(stage, own, denied, place)
 }
 
 // What a condition on a vote says of the answers before this voter's.
@@ -39,12 +30,6 @@ spec fn before_voter(vote: Vote?, voter: Int) -> Vote? {
 spec fn may_choose(voter: Int, option: Int, own: Vote?, denied: Vote?) -> Bool {
   (if own is some(vote) { vote.voter != voter or vote.option == option })
     and (if denied is some(vote) { vote.voter != voter or vote.option != option })
-}
-
-proof fn agrees_after_vote(answers: [Int], option: Int, own: Vote?, denied: Vote?) {
-  claim agrees(answers + [option], own, denied)
-    == (may_choose(answers.size, option, own, denied)
-      and agrees(answers, before_voter(own, answers.size), before_voter(denied, answers.size)))
 }
 
 spec fn Stage.earlier_marks(self, own: Vote?, denied: Vote?) -> [Bool] {
@@ -66,7 +51,6 @@ proof fn vote_leads_on(
   claim after.marks(own, denied)[links.targets[from][option]]
 
   voter = before.screens.size
-  mark_means(before, before_voter(own, voter), before_voter(denied, voter), from)
   prove every poll: Poll {
     if fits(poll.answers, before.option_count, before.screens)
         and tally_of(poll.answers, before.option_count) == before.tallies[from]
@@ -74,16 +58,7 @@ proof fn vote_leads_on(
       after.marks(own, denied)[links.targets[from][option]]
     }
   } by {
-    doubt.still_fits(poll.answers, before.option_count, before.screens, option)
     doubt.tally_grows(poll.answers, before.option_count, option)
-    agrees_after_vote(poll.answers, option, own, denied)
-    poll_marks(
-      after,
-      Poll { answers: poll.answers + [option] },
-      own,
-      denied,
-      links.targets[from][option],
-    )
   }
 }
 
@@ -108,17 +83,11 @@ proof fn vote_leads_back(
   voter = before.screens.size
   earlier = Poll { answers: poll.answers[..voter] }
   option = poll.answers[voter]
-  doubt.fitted_before(poll.answers, before.option_count, before.screens)
-  prove poll.answers == earlier.answers + [option]
-  doubt.tally_grows(earlier.answers, before.option_count, option)
-  agrees_after_vote(earlier.answers, option, own, denied)
-  prove any tally in before.tallies { tally == tally_of(earlier.answers, before.option_count) }
   if before.tallies.find_where(tally => tally == tally_of(earlier.answers, before.option_count))
       is some(from) {
     poll_marks(before, earlier, before_voter(own, voter), before_voter(denied, voter), from)
     to = links.targets[from][option]
     prove after.tallies[to] == tally_of(poll.answers, after.option_count)
-    prove any link in links.sources[to] { link.from == from and link.branch == option }
   }
 }
 
@@ -151,8 +120,6 @@ proof fn marks_after_vote(before: Stage, after: Stage, links: Links, own: Vote?,
     } by {
       vote_leads_back(before, after, links, own, denied, poll)
     }
-
-    mark_means(after, own, denied, to)
   }
 }
 
@@ -161,9 +128,6 @@ proof fn earlier_votes_carry(before: Stage, after: Stage, links: Links, own: Vot
   claim after.marks(own, denied) == links.image(before.marks(own, denied))
 
   marks_after_vote(before, after, links, own, denied)
-  prove every to in 0..links.sources.size {
-    after.marks(own, denied)[to] == links.image(before.marks(own, denied))[to]
-  }
 }
 
 proof fn new_vote_is_denied(before: Stage, after: Stage, links: Links, own: Vote?, vote: Vote) {
@@ -171,9 +135,6 @@ proof fn new_vote_is_denied(before: Stage, after: Stage, links: Links, own: Vote
   claim after.marks(own, vote) == links.image_except(before.marks(own, none), vote.option)
 
   marks_after_vote(before, after, links, own, vote)
-  prove every to in 0..links.sources.size {
-    after.marks(own, vote)[to] == links.image_except(before.marks(own, none), vote.option)[to]
-  }
 }
 
 proof fn branch_image(links: Links, branch: Links, option: Int, marks: [Bool]) {
@@ -181,20 +142,6 @@ proof fn branch_image(links: Links, branch: Links, option: Int, marks: [Bool]) {
   claim every to, row in links.sources {
     branch.image(marks)[to]
       == any link in row { link.branch == option and is_marked(marks, link.from) }
-  } by {
-    prove every link in row {
-      if link.branch == option {
-        any other in branch.sources[to] { other.from == link.from }
-      }
-    } by {
-      prove branch.targets[link.from][0] == to
-    }
-
-    prove every other in branch.sources[to] {
-      any link in row { link.branch == option and link.from == other.from }
-    } by {
-      prove links.targets[other.from][option] == to
-    }
   }
 }
 
@@ -212,9 +159,6 @@ proof fn new_vote_is_known(
 
   marks_after_vote(before, after, links, own, denied)
   branch_image(links, branch, own.option, before.marks(none, denied))
-  prove every to in 0..links.sources.size {
-    after.marks(own, denied)[to] == branch.image(before.marks(none, denied))[to]
-  }
 }
 
 proof fn marks_after_showing(
@@ -238,33 +182,10 @@ proof fn marks_after_showing(
         links.image(before.marks(own, denied))[to]
       }
     } by {
-      doubt.fits_shown(poll.answers, before.option_count, before.screens, shown)
-      prove any tally in before.tallies { tally == after.tallies[to] }
       if before.tallies.find_where(tally => tally == after.tallies[to]) is some(from) {
-        poll_marks(before, poll, own, denied, from)
-        prove links.targets[from][0] == to
         prove any link in row { link.from == from }
       }
     }
-
-    prove every link in row {
-      if is_marked(before.marks(own, denied), link.from) { after.marks(own, denied)[to] }
-    } by {
-      prove before.tallies[link.from] == after.tallies[to] and rounds_to(after.tallies[to], shown)
-      mark_means(before, own, denied, link.from)
-      prove every poll: Poll {
-        if fits(poll.answers, before.option_count, before.screens)
-            and tally_of(poll.answers, before.option_count) == after.tallies[to]
-            and agrees(poll.answers, own, denied) {
-          after.marks(own, denied)[to]
-        }
-      } by {
-        doubt.fits_shown(poll.answers, before.option_count, before.screens, shown)
-        poll_marks(after, poll, own, denied, to)
-      }
-    }
-
-    mark_means(after, own, denied, to)
   }
 }
 
@@ -277,56 +198,6 @@ spec fn Stage.carries(self, after: Stage, links: Links, own: Vote?, now: Vote?) 
         after.is_secret(vote, now) and after.marks(now, vote) == links.image(@marks(own, vote))
       }
     }
-}
-
-proof fn stays_covered(
-  before: Stage,
-  after: Stage,
-  links: Links,
-  own: Vote?,
-  now: Vote?,
-  earlier: Watcher,
-  later: Watcher,
-) {
-  require before.carries(after, links, own, now), before.is_complete(earlier, own)
-  require later.follows(earlier, links)
-  claim later.possible == after.marks(now, none)
-  claim every vote: Vote {
-    if before.is_secret(vote, own) { later.covers(after.marks(now, vote), vote.voter) }
-  } by {
-    watcher.covers_follow(earlier, later, links, before.marks(own, vote), vote.voter)
-  }
-}
-
-proof fn stays_true(
-  before: Stage,
-  after: Stage,
-  links: Links,
-  own: Vote?,
-  now: Vote?,
-  earlier: Watcher,
-  old_clue: Clue,
-  clue: Clue,
-) {
-  require before.carries(after, links, own, now), before.is_true(old_clue, earlier.possible, own)
-  require clue.voter == old_clue.voter
-  require without(links.image(earlier.possible), clue.places)
-    == links.image(without(earlier.possible, old_clue.places))
-  claim after.is_true(clue, links.image(earlier.possible), now)
-}
-
-proof fn vote_carries(before: Stage, after: Stage, links: Links, own: Vote?) {
-  require before.votes_into(after, links), before.could_cast(own)
-  claim before.carries(after, links, own, own)
-
-  earlier_votes_carry(before, after, links, own, none)
-  prove every vote: Vote {
-    if before.is_secret(vote, own) {
-      after.marks(own, vote) == links.image(before.marks(own, vote))
-    }
-  } by {
-    earlier_votes_carry(before, after, links, own, vote)
-  }
 }
 
 proof fn branch_carries(before: Stage, after: Stage, links: Links, branch: Links, own: Vote) {
@@ -356,29 +227,6 @@ proof fn showing_carries(before: Stage, after: Stage, links: Links, shown: Displ
   }
 }
 
-proof fn complete_after_vote(
-  before: Stage,
-  after: Stage,
-  links: Links,
-  own: Vote?,
-  earlier: Watcher,
-  later: Watcher,
-) {
-  require before.votes_into(after, links), before.could_cast(own), before.is_complete(earlier, own)
-  require later.is_after_vote(earlier, links, before.screens.size, before.option_count)
-  claim after.is_complete(later, own)
-
-  vote_carries(before, after, links, own)
-  stays_covered(before, after, links, own, own, earlier, later)
-  prove every vote: Vote {
-    if after.is_secret(vote, own) and vote.voter == before.screens.size {
-      later.covers(after.marks(own, vote), vote.voter)
-    }
-  } by {
-    new_vote_is_denied(before, after, links, own, vote)
-  }
-}
-
 proof fn new_clue_is_true(
   before: Stage,
   after: Stage,
@@ -401,61 +249,6 @@ proof fn new_clue_is_true(
   } by {
     vote = Vote { voter: before.screens.size, option }
     new_vote_is_denied(before, after, links, own, vote)
-    prove after.is_secret(vote, own)
-  }
-}
-
-proof fn outsiders_clue_stays_true(
-  before: Stage,
-  after: Stage,
-  links: Links,
-  now: Vote?,
-  earlier: Watcher,
-  clue: Clue,
-) {
-  require before.carries(after, links, none, now), before.is_outsider(earlier)
-  require clue.stems_from(earlier, links)
-  claim after.is_true(clue, links.image(earlier.possible), now)
-
-  prove every old_clue in earlier.clues {
-    if clue.voter == old_clue.voter
-        and without(links.image(earlier.possible), clue.places)
-          == links.image(without(earlier.possible, old_clue.places)) {
-      after.is_true(clue, links.image(earlier.possible), now)
-    }
-  } by {
-    stays_true(before, after, links, none, now, earlier, old_clue, clue)
-  }
-}
-
-spec fn Stage.carries_classmates(self, after: Stage, links: Links) -> Bool {
-  every own: Vote {
-    if @could_cast(own) { @carries(after, links, own, own) }
-  }
-}
-
-proof fn classmates_clue_stays_true(
-  before: Stage,
-  after: Stage,
-  links: Links,
-  earlier: Watcher,
-  clue: Clue,
-) {
-  require before.carries_classmates(after, links), before.is_classmate(earlier)
-  require clue.stems_from(earlier, links)
-  claim any own: Vote { after.is_true(clue, links.image(earlier.possible), own) }
-
-  prove every old_clue in earlier.clues {
-    every own: Vote {
-      if before.is_true(old_clue, earlier.possible, own)
-          and clue.voter == old_clue.voter
-          and without(links.image(earlier.possible), clue.places)
-            == links.image(without(earlier.possible, old_clue.places)) {
-        after.is_true(clue, links.image(earlier.possible), own)
-      }
-    }
-  } by {
-    stays_true(before, after, links, own, own, earlier, old_clue, clue)
   }
 }
 
@@ -470,12 +263,8 @@ pub proof fn outsider_after_vote(
   require later.is_after_vote(earlier, links, before.screens.size, before.option_count)
   claim after.is_outsider(later)
 
-  complete_after_vote(before, after, links, none, earlier, later)
-  vote_carries(before, after, links, none)
   prove every clue in later.clues { after.is_true(clue, later.possible, none) } by {
-    if clue.stems_from(earlier, links) {
-      outsiders_clue_stays_true(before, after, links, none, earlier, clue)
-    } else {
+    if not clue.stems_from(earlier, links) {
       new_clue_is_true(before, after, links, none, earlier, clue)
     }
   }
@@ -492,22 +281,10 @@ proof fn classmate_after_vote(
   require later.is_after_vote(earlier, links, before.screens.size, before.option_count)
   claim after.is_classmate(later)
 
-  prove every own: Vote {
-    if before.could_cast(own) { before.carries(after, links, own, own) }
-  } by {
-    vote_carries(before, after, links, own)
-  }
-
-  prove any own: Vote {
-    after.could_cast(own) and later.possible == after.marks(own, none)
-  }
-
   prove every clue in later.clues {
     any own: Vote { after.is_true(clue, later.possible, own) }
   } by {
-    if clue.stems_from(earlier, links) {
-      classmates_clue_stays_true(before, after, links, earlier, clue)
-    } else {
+    if not clue.stems_from(earlier, links) {
       prove every own: Vote {
         if before.could_cast(own) and earlier.possible == before.marks(own, none) {
           after.is_true(clue, later.possible, own)
@@ -535,10 +312,6 @@ pub proof fn newcomer_is_classmate(
 
   own = Vote { voter: before.screens.size, option }
   branch_carries(before, after, links, branch, own)
-  stays_covered(before, after, branch, none, own, outsider, later)
-  prove every clue in later.clues { after.is_true(clue, later.possible, own) } by {
-    outsiders_clue_stays_true(before, after, branch, own, outsider, clue)
-  }
 }
 
 pub proof fn classmates_after_vote(
@@ -563,9 +336,6 @@ pub proof fn classmates_after_vote(
   prove every at, watcher in later { after.is_classmate(watcher) } by {
     if at < earlier.size {
       classmate_after_vote(before, after, links, earlier[at], watcher)
-    } else {
-      option = at - earlier.size
-      prove after.is_classmate(later[earlier.size + option])
     }
   }
 
@@ -579,11 +349,7 @@ pub proof fn classmates_after_vote(
     } else {
       prove every at, watcher in earlier {
         if before.is_complete(watcher, own) { after.is_complete(later[at], own) }
-      } by {
-        complete_after_vote(before, after, links, own, watcher, later[at])
       }
-
-      prove any watcher in earlier { before.is_complete(watcher, own) }
     }
   }
 }
@@ -596,16 +362,6 @@ pub proof fn classmates_after_merging(stage: Stage, watchers: [Watcher], merged:
 
   require every watcher in merged { watcher.is_made_from(watchers) }
   claim stage.are_classmates(merged)
-
-  prove every watcher in merged { stage.is_classmate(watcher) } by {
-    prove any own: Vote {
-      stage.could_cast(own) and watcher.possible == stage.marks(own, none)
-    }
-
-    prove every clue in watcher.clues {
-      any own: Vote { stage.is_true(clue, watcher.possible, own) }
-    }
-  }
 
   prove every own: Vote {
     if stage.could_cast(own) {
@@ -621,8 +377,6 @@ pub proof fn classmates_after_merging(stage: Stage, watchers: [Watcher], merged:
     } by {
       prove every vote: Vote {
         if stage.is_secret(vote, own) { other.covers(stage.marks(own, vote), vote.voter) }
-      } by {
-        watcher.still_covers(original, other, stage.marks(own, vote), vote.voter)
       }
     }
   }
@@ -641,10 +395,6 @@ pub proof fn outsider_after_showing(
   claim after.is_outsider(later)
 
   showing_carries(before, after, links, shown, none)
-  stays_covered(before, after, links, none, none, earlier, later)
-  prove every clue in later.clues { after.is_true(clue, later.possible, none) } by {
-    outsiders_clue_stays_true(before, after, links, none, earlier, clue)
-  }
 }
 
 pub proof fn classmates_after_showing(
@@ -668,14 +418,9 @@ pub proof fn classmates_after_showing(
 
   prove every at, watcher in later { after.is_classmate(watcher) } by {
     prove before.is_classmate(earlier[at])
-    prove any own: Vote {
-      after.could_cast(own) and watcher.possible == after.marks(own, none)
-    }
 
     prove every clue in watcher.clues {
       any own: Vote { after.is_true(clue, watcher.possible, own) }
-    } by {
-      classmates_clue_stays_true(before, after, links, earlier[at], clue)
     }
   }
 
@@ -686,23 +431,8 @@ pub proof fn classmates_after_showing(
   } by {
     prove every at, watcher in earlier {
       if before.is_complete(watcher, own) { after.is_complete(later[at], own) }
-    } by {
-      stays_covered(before, after, links, own, own, watcher, later[at])
     }
-
-    prove any watcher in earlier { before.is_complete(watcher, own) }
   }
-}
-
-pub proof fn at_first(stage: Stage, outsider: Watcher) {
-  require stage.screens == [], stage.tallies.size == 1, stage.tallies[0].size == stage.option_count
-  require every votes in stage.tallies[0] { votes == 0 }
-  require outsider.possible == [true], outsider.clues == []
-  claim stage.is_exact() and stage.is_outsider(outsider) and stage.are_classmates([])
-
-  nobody = Poll { answers: [] }
-  prove tally_of(nobody.answers, stage.option_count) == stage.tallies[0]
-  poll_marks(stage, nobody, none, none, 0)
 }
 
 pub proof fn exact_after_vote(before: Stage, after: Stage, links: Links) {
@@ -729,29 +459,6 @@ pub proof fn exact_after_showing(before: Stage, after: Stage, links: Links, show
   }
 
   claim after.is_exact()
-
-  prove every poll: Poll {
-    if fits(poll.answers, after.option_count, after.screens) {
-      any tally in after.tallies { tally == tally_of(poll.answers, after.option_count) }
-    }
-  } by {
-    doubt.fits_shown(poll.answers, before.option_count, before.screens, shown)
-    if before.tallies.find_where(tally => tally == tally_of(poll.answers, before.option_count))
-        is some(from) {
-      prove after.tallies[links.targets[from][0]] == before.tallies[from]
-    }
-  }
-}
-
-pub proof fn too_many_listed(
-  tallies: List<Tally>,
-  option_count: Size,
-  screens: [Display?],
-  max_counts: Int,
-) {
-  require tallies.all_distinct(tally => tally), tallies.size * option_count > max(max_counts, 0)
-  require every tally in tallies { doubt.is_possible(tally, option_count, screens) }
-  claim doubt.has_too_many_counts(option_count, screens, max_counts)
 }
 
 pub proof fn few_enough_listed(stage: Stage, max_counts: Int) {
@@ -794,19 +501,13 @@ proof fn poll_reaches_display(
   }
 
   doubt.fits_shown(poll.answers, stage.option_count, stage.screens, shown)
-  doubt.tally_adds_up(poll.answers, stage.option_count)
-  prove any tally in stage.tallies { tally == tally_of(poll.answers, stage.option_count) }
   if stage.tallies.find_where(tally => tally == tally_of(poll.answers, stage.option_count))
       is some(from) {
-    poll_marks(stage, poll, own, denied, from)
     to = links.targets[from][0]
     display.only_one_rounding(stage.tallies[from], shown, Display {
       step: shown.step,
       percents: displays[to],
     })
-
-    prove any link in links.sources[to] { link.from == from }
-    prove links.image(stage.marks(own, denied))[to]
   }
 }
 
@@ -832,22 +533,6 @@ proof fn marks_of_displays(
   } by {
     poll_reaches_display(stage, displays, links, shown, poll, own, denied)
   }
-
-  prove every link in links.sources[to] {
-    if is_marked(stage.marks(own, denied), link.from) { stage.could_show(shown, own, denied) }
-  } by {
-    prove rounds_to(stage.tallies[link.from], shown)
-    mark_means(stage, own, denied, link.from)
-    prove every poll: Poll {
-      if fits(poll.answers, stage.option_count, stage.screens)
-          and tally_of(poll.answers, stage.option_count) == stage.tallies[link.from]
-          and agrees(poll.answers, own, denied) {
-        stage.could_show(shown, own, denied)
-      }
-    } by {
-      doubt.fits_shown(poll.answers, stage.option_count, stage.screens, shown)
-    }
-  }
 }
 
 // One of the displays would make someone who knows `own` certain of the vote.
@@ -862,21 +547,6 @@ proof fn certain_is_revealed(stage: Stage, shown: Display, own: Vote?, vote: Vot
     stage.could_show(shown, own, none),
     not stage.could_show(shown, own, vote)
   claim doubt.could_reveal(stage.option_count, stage.screens, shown.step, vote.voter)
-
-  screens = showing(stage.screens, shown)
-  prove every poll: Poll {
-    if fits(poll.answers, stage.option_count, screens) and agrees(poll.answers, own, none) {
-      doubt.is_exposed(poll.answers, stage.option_count, screens, vote.voter)
-    }
-  } by {
-    prove poll.answers[vote.voter] == vote.option
-    if own is some(known) {
-      prove known == Vote { voter: known.voter, option: poll.answers[known.voter] }
-      prove not doubt.is_deniable_to(known, stage.option_count, screens, vote.voter, vote.option)
-    } else {
-      prove not doubt.is_deniable(stage.option_count, screens, vote.voter, vote.option)
-    }
-  }
 }
 
 proof fn given_away_is_revealed(
@@ -925,22 +595,6 @@ proof fn certain_is_given_away(
   }
 }
 
-proof fn given_away_is_found(
-  stage: Stage,
-  links: Links,
-  watcher: Watcher,
-  own: Vote?,
-  vote: Vote,
-  last: Int,
-) {
-  require stage.is_complete(watcher, own),
-    watcher.exposes_none_after(links, last),
-    stage.gives_away(links, own, vote)
-  claim vote.voter <= last
-
-  prove watcher.covers(stage.marks(own, vote), vote.voter)
-}
-
 pub proof fn none_is_missed(
   stage: Stage,
   displays: [List<Size>],
@@ -976,7 +630,6 @@ pub proof fn none_is_missed(
       vote = Vote { voter, option: poll.answers[voter] }
       if not doubt.is_deniable(stage.option_count, screens, voter, vote.option) {
         certain_is_given_away(stage, displays, links, shown, poll, none, vote)
-        given_away_is_found(stage, links, outsider, none, vote, last)
       }
 
       prove every classmate in 0..poll.answers.size {
@@ -990,13 +643,6 @@ pub proof fn none_is_missed(
         if classmate != voter
             and not doubt.is_deniable_to(known, stage.option_count, screens, voter, vote.option) {
           certain_is_given_away(stage, displays, links, shown, poll, known, vote)
-          prove every watcher in classmates {
-            if stage.is_complete(watcher, known) { voter <= last }
-          } by {
-            given_away_is_found(stage, links, watcher, known, vote, last)
-          }
-
-          prove any watcher in classmates { stage.is_complete(watcher, known) }
         }
       }
     }

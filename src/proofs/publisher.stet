@@ -7,8 +7,6 @@ spec fn is_sound(answers: [Int], option_count: Size, screens: [Display?]) -> Boo
     and hides_every_vote(option_count, screens)
 }
 
-proof fn hidden_at_first(option_count: Size) { claim hides_every_vote(option_count, []) }
-
 proof fn sound_after_withholding(answers: [Int], option_count: Size, screens: [Display?]) {
   require option_count >= 2, every answer in answers { 0 <= answer < option_count }
   require is_sound(answers, option_count, screens), screens.size < answers.size
@@ -48,14 +46,7 @@ proof fn sound_at_the_end(
 
   if screens.size < all.size {
     sound_after_withholding(answers, option_count, screens)
-    prove all[..screens.size + 1] == screens + [none]
     sound_at_the_end(answers, option_count, screens + [none], all)
-  } else {
-    prove all == screens and answers[..screens.size] == answers
-    real = Poll { answers }
-    prove every voter in 0..answers.size {
-      not doubt.is_exposed(real.answers, option_count, all, voter)
-    }
   }
 }
 

@@ -1,40 +1,86 @@
 part of watcher
 
-proof fn only_nothing_changes_nothing(marks: [Bool], places: [Size]) {
-  claim if places.size == 0 { without(marks, places) == marks }
-  claim if places.size > 0 and is_marked(marks, places[0]) { without(marks, places) != marks }
-}
-
-proof fn keeping_covers(watcher: Watcher, clues: [Clue]) {
-  require keeps_all(watcher.clues, clues)
-  claim every clue in clues {
-    watcher.covers(without(watcher.possible, clue.places), clue.voter)
-  } by {
-    only_nothing_changes_nothing(watcher.possible, clue.places)
+// `open` marks the tallies at which one of the voter's options is in doubt. Either that's all the
+// possible ones, or a clue about this voter or a later one lists the rest.
+pub spec fn Watcher.covers(self, open: [Bool], voter: Int) -> Bool {
+  open == @possible or any clue in @clues {
+    clue.voter >= voter and without(@possible, clue.places) == open
   }
 }
 
-pub proof fn still_covers(before: Watcher, after: Watcher, open: [Bool], voter: Int) {
-  require after.stands_for(before), before.covers(open, voter)
-  claim after.covers(open, voter)
-
-  keeping_covers(after, before.clues)
+// Nothing that the earlier watcher knew was lost along the links.
+pub spec fn Watcher.follows(self, earlier: Watcher, links: Links) -> Bool {
+  @possible == links.image(earlier.possible) and every clue in earlier.clues {
+    @covers(links.image(without(earlier.possible, clue.places)), clue.voter)
+  }
 }
 
-proof fn keeps_standing_for(before: [Watcher], after: [Watcher], watcher: Watcher) {
-  require before.size == after.size
-  require every at, other in before { after[at] == other or after[at].stands_for(other) }
-  require any other in before { other.stands_for(watcher) }
-  claim any other in after { other.stands_for(watcher) }
+// The clue is what became of one of the earlier watcher's.
+pub spec fn Clue.stems_from(self, earlier: Watcher, links: Links) -> Bool {
+  any clue in earlier.clues {
+    clue.voter == @voter
+      and without(links.image(earlier.possible), @places)
+        == links.image(without(earlier.possible, clue.places))
+  }
 }
 
-pub proof fn covers_follow(
+// The clue lists the new places that the earlier watcher could only reach by this branch.
+pub spec fn Clue.is_for_branch(self, earlier: Watcher, links: Links, branch: Int) -> Bool {
+  without(links.image(earlier.possible), @places) == links.image_except(earlier.possible, branch)
+}
+
+pub spec fn Clue.is_new(self, earlier: Watcher, links: Links, voter: Int, options: Int) -> Bool {
+  @voter == voter and any option in 0..options { @is_for_branch(earlier, links, option) }
+}
+
+pub spec fn Watcher.is_carried_over(self, earlier: Watcher, links: Links) -> Bool {
+  @follows(earlier, links) and every clue in @clues { clue.stems_from(earlier, links) }
+}
+
+// The same, with the new voter's clues too.
+pub spec fn Watcher.is_after_vote(
+  self,
   earlier: Watcher,
-  later: Watcher,
   links: Links,
-  open: [Bool],
   voter: Int,
-) {
-  require later.follows(earlier, links), earlier.covers(open, voter)
-  claim later.covers(links.image(open), voter)
+  options: Int,
+) -> Bool {
+  @follows(earlier, links)
+    and (every option in 0..options {
+      @covers(links.image_except(earlier.possible, option), voter)
+    })
+    and every clue in @clues {
+      clue.stems_from(earlier, links) or clue.is_new(earlier, links, voter, options)
+    }
+}
+
+// At one of the new places, a clue about this voter holds on every way there.
+pub spec fn Watcher.exposes(self, links: Links, voter: Int) -> Bool {
+  any clue in @clues {
+    clue.voter == voter and links.image(without(@possible, clue.places)) != links.image(@possible)
+  }
+}
+
+pub spec fn Watcher.exposes_none_after(self, links: Links, last: Int) -> Bool {
+  every clue in @clues {
+    clue.voter <= last or links.image(without(@possible, clue.places)) == links.image(@possible)
+  }
+}
+
+pub spec fn Watcher.stands_for(self, other: Watcher) -> Bool {
+  @possible == other.possible and keeps_all(@clues, other.clues)
+}
+
+pub spec fn keeps_all(kept: [Clue], clues: [Clue]) -> Bool {
+  every clue in clues {
+    clue.places.size == 0
+      or any other in kept { other.places == clue.places and other.voter >= clue.voter }
+  }
+}
+
+// Its tallies are those of one of the watchers, and each clue is from one who has the same.
+pub spec fn Watcher.is_made_from(self, watchers: [Watcher]) -> Bool {
+  (any other in watchers { other.possible == @possible }) and every clue in @clues {
+    any other in watchers { other.possible == @possible and other.clues.has(clue) }
+  }
 }
