@@ -2,35 +2,39 @@
 
 In a small lecture, watching a poll move from 40 to 45 percent can reveal how one student voted.
 This command reads a poll's answers in order, and chooses how coarsely and how often to show the
-percentages, so that someone who only watches can't be certain of anybody's answer.
+percentages, so that nobody can be certain of another's answer: neither someone who only watches,
+nor a classmate who knows their own.
 
 ## Running it
 `stet build` writes the program to tmp/main. Give it exactly the options that a voter could choose,
 and the answers, one on each line, in a file or on standard input.
 
-    $ printf '%s\n' yes no yes yes no yes no no yes yes no yes yes | tmp/main --options yes,no
-    answers  step  yes         no          reason
-          1                                withheld: even a step of 50 could reveal answer 1
-          2                                withheld: even a step of 50 could reveal answer 2
-          3                                withheld: even a step of 50 could reveal answer 3
-          4                                withheld: even a step of 50 could reveal answer 4
-          5    50   50% (2-3)   50% (2-3)  coarsened: a step of 25 could reveal answer 5
-          6    50   50% (2-4)   50% (2-4)  coarsened: a step of 25 could reveal answer 6
-          7    50   50% (2-5)   50% (2-5)  coarsened: a step of 25 could reveal answer 7
-          8                                withheld: even a step of 50 could reveal answer 8
-          9    25   50% (4-5)   50% (4-5)  coarsened: a step of 20 could reveal answer 9
-         10    25   50% (4-6)   50% (4-6)  coarsened: a step of 20 could reveal answer 10
-         11    20   60% (6-7)   40% (4-5)  coarsened: a step of 10 could reveal answer 11
-         12    20   60% (6-8)   40% (4-6)  coarsened: a step of 10 could reveal answer 12
-         13                                withheld: a step of 25 could reveal answer 13, and coarser is too vague
+    $ printf '%s\n' yes no yes yes no yes no no yes yes no yes yes yes no | tmp/main --options yes,no
+    answers  step  yes          no          reason
+          1                                 withheld: even a step of 50 could reveal answer 1
+          2                                 withheld: even a step of 50 could reveal answer 2
+          3                                 withheld: even a step of 50 could reveal answer 3
+          4                                 withheld: even a step of 50 could reveal answer 4
+          5                                 withheld: even a step of 50 could reveal answer 5
+          6                                 withheld: even a step of 50 could reveal answer 6
+          7                                 withheld: even a step of 50 could reveal answer 7
+          8                                 withheld: even a step of 50 could reveal answer 8
+          9    50   50% (3-6)    50% (3-6)  coarsened: a step of 25 could reveal answer 9
+         10    50   50% (3-7)    50% (3-7)  coarsened: a step of 25 could reveal answer 10
+         11    50   50% (3-8)    50% (3-8)  coarsened: a step of 25 could reveal answer 11
+         12                                 withheld: even a step of 50 could reveal answer 12
+         13                                 withheld: even a step of 50 could reveal answer 13
+         14    25   75% (9-11)   25% (3-5)  coarsened: a step of 20 could reveal answer 14
+         15                                 withheld: a step of 25 could reveal answer 15, and coarser is too vague
 
-    7 displays for 13 answers. The last one counts 12 of them.
+    4 displays for 15 answers. The last one counts 14 of them.
 
 Each row is the update after one more answer. Its percentages are multiples of its step, and in
-brackets are the numbers of votes that could lie behind them, given all the displays so far. When an
-update is withheld, leave the previous display up. Don't publish the exact result at the end, since
-that could undo the protection. So could changing the options or limits during a poll, though it's
-safe to raise `--max-counts`.
+brackets are the numbers of votes that could lie behind them, for someone who has seen all the
+displays so far and knows no answers. When an update is withheld, leave the previous display up.
+Don't publish the exact result at the end, since that could undo the protection. So could changing
+the options or limits during a poll, which the program can't detect, though it's safe to raise
+`--max-counts`.
 
 | Option | What it does |
 |-|-|
@@ -41,21 +45,42 @@ safe to raise `--max-counts`.
 It exits with 1 for a line that isn't an option, with 2 for a wrong command line, unreadable input
 or output that can't be written, and with 3 if it gave up.
 
-The work grows fast with the number of options. With the default limits, four options and 1,000
-answers take under a second, six options and 100 answers up to about ten seconds, and ten options
-gave up after about 30 answers. Limits that make the displays rarer or coarser add a lot of work.
-Six options with `--batch 60` gave up before the first display, and so did four with `--batch 400`,
-after nine minutes and with 1.2 GB in use.
+## How long you'll wait
+With the default limits, **the first display comes at answer 9 with two options, and at answer 7
+with three to ten,** whatever the answers are. Its step is 50. With `--coarsest 25` it comes at
+answer 17 with two options, and at 13 with three or four. A class of 40 typically gets 17 displays
+with two options, and 6 to 8 with three to five.
+
+The work grows fast with the number of options. These times were measured with the default limits.
+Each that finished is the slowest of several random, lopsided and unanimous classes.
+
+| Options | Answers | Time |
+|-:|-:|-|
+| 2 | 1,000 | 0.01 s |
+| 2 | 10,000 | 0.2 s |
+| 4 | 100 | 0.4 s |
+| 4 | 1,000 | 4 s |
+| 5 | 40 | 0.4 s |
+| 5 | 200 | 54 s |
+| 6 | 40 | 4 s |
+| 6 | 100 | gave up at answer 88, after 142 s and with 1.6 GB in use |
+| 10 | 40 | gave up at answer 25, after 33 s |
+
+Limits that make the displays rarer or coarser add a lot of work. Six options with `--batch 60` gave
+up before the first display, after 73 s, and so did four with `--batch 400`, after nine minutes and
+with 2 GB in use.
 
 ## How it decides
-It keeps every tally that fits the displays so far. After each answer it tries the steps from fine
-to coarse, and takes the first at which no display that could now appear would make anyone's answer
-certain. It doesn't look at the real answers to choose, or a delay would itself give them away. So a
-reason says what a step *could* reveal, and not what it would have in your class.
+It keeps every tally that fits the displays so far, and what could be worked out from each: by an
+outsider, and by each voter, for each answer that they could have given. After each answer it tries
+the steps from fine to coarse, and takes the first at which no display that could now appear would
+make one person certain of another's answer. It doesn't look at the real answers to choose, or a
+delay would itself give them away. So a reason says what a step *could* reveal, and not what it
+would have in your class. If that's several answers, it names the highest-numbered, which isn't
+always the newest.
 
-It guards against certainty alone, and only against someone who knows nobody's answer. A voter knows
-their own, and that can be enough to work out other people's (see "Where the proofs stop"). NOTES.md
-lists the assumptions.
+It guards against certainty alone, so a good guess is allowed. Students who pool their answers are
+outside the promise (see "Where the proofs stop"). NOTES.md lists the assumptions.
 
 ## What's proved
 These hold for the updates that `publish` in src/publisher.stet returns, for any answers and limits:
@@ -66,15 +91,19 @@ These hold for the updates that `publish` in src/publisher.stet returns, for any
   differently, and which gets exactly the same updates: the same displays, steps, ranges, delays and
   reasons. So neither two displays in a row, nor all the updates together, determine an answer for
   someone who knows no answers.
+- That's still so if any one classmate's answer is kept as it really was, whether they voted before
+  or after. So no classmate can be certain of an answer from their own and all the updates.
 - A range of votes runs from the fewest to the most that its option has, over all the ways of
   answering that fit the displays so far.
 - An update is shown at the finest step from `--finest` to `--coarsest` that couldn't reveal an
-  answer. It's withheld only if there are fewer new answers than `--batch`, if each of those steps
-  could reveal an answer or is too vague, or if it has given up. It's never shown in those cases.
+  answer, to an outsider or to one classmate. It's withheld only if there are fewer new answers than
+  `--batch`, if each of those steps could reveal an answer or is too vague, or if it has given up.
+  It's never shown in those cases.
 - "Too vague" falls exactly where NOTES.md says, and it gives up exactly when the possible counts
   first pass `--max-counts`.
 - Every reason is true. If it says that a step could reveal an answer, then some display with that
-  step could have appeared, and would have made that answer certain.
+  step could have appeared, and would have made that answer certain to an outsider, or to a
+  classmate with one of the answers that they could have given. No later answer was at such a risk.
 - Running again with more answers at the end repeats the earlier updates.
 - `publish` finishes and doesn't crash, unless it runs out of memory.
 
@@ -83,16 +112,9 @@ as they were given, and that a report is laid out from the options and those upd
 mistake in the options or the answers prints nothing on standard output.
 
 ## Where the proofs stop
-- **They don't protect anyone from a student who has voted.** They're about a watcher who knows
-  nobody's answer, and one student's own answer can be enough, with no help from the others:
-
-      $ printf '%s\n' no yes yes yes yes | tmp/main --options yes,no
-      ...
-            5    50  100% (4-5)    0% (0-1)  coarsened: a step of 25 could reveal answer 5
-
-  At most one person said no. The first voter did, and so knows that the other four all said yes.
-  This is the usual case: in most random classes of 20 to 40, some student could be certain of a
-  classmate's answer. Students who pool their answers can learn more still.
+- **They don't protect anyone from students who pool their answers,** or from one who has learned a
+  classmate's some other way. After no, no and seven yeses, the display is 100% (7-9) to 0% (0-2).
+  If the first two compare their answers, they know the other seven.
 - They assume that every option could really have been chosen. If you list one that the class knows
   wasn't on offer, the displays can make answers certain.
 - They rule out certainty about one answer, and not a good guess. A display of 100% makes each
@@ -104,7 +126,10 @@ mistake in the options or the answers prints nothing on standard output.
 ## What's only tested
 - Reading the answers and the command line, the wording and layout of the table, the exit codes, and
   that those parts don't crash. For classes of 20 to 40, each printed row is compared with a plain
-  model's. test/run.sh checks the printed percentages and ranges for classes of up to 10,000.
+  model's. test/run.sh and slow/run.sh check the printed percentages and ranges for classes of up to
+  10,000.
+- That two options with 1,000 answers, four with 100 and five with 40 each finish within ten
+  seconds, without giving up.
 - That every option which is accepted can be given as an answer.
 - That raising `--max-counts` repeats the rows from before it gave up.
-- That the rules leave something to show in a real class.
+- That the rules leave something to show in a real class, and when the first display comes.

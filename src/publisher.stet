@@ -7,7 +7,7 @@ import ./doubt { Poll, fits, hides_every_vote, showing, tally_of }
 import ./schedule
 
 // The number of possible tallies grows very fast with the number of options. This many counts take
-// about a gigabyte, or a little more if there are few options.
+// about a gigabyte, or two if there are few options.
 pub const default_max_counts = 20_000_000
 
 // The lecturer's choices.

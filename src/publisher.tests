@@ -25,6 +25,12 @@ test "the first answers are withheld, and the first display is coarse" {
     })
 }
 
+test "the first display comes at answer 9 with two options, and at 7 with more" {
+  option_count = each(2..=6)
+  first = schedule(updates_for(option_count, class[..9]))[0]
+  expect first == (if option_count == 2 { 9 } else { 7 }, 50)
+}
+
 test "displays get finer as the class grows" {
   expect schedule(updates_for(2, class))
     == [(9, 50), (10, 50), (11, 50), (14, 25), (17, 20), (18, 20)]

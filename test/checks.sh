@@ -11,7 +11,7 @@ answers() {
 }
 
 # Checks the report for $2 answers drawn from $1, whose options are $3, against the true counts.
-# Its last display has to count at least $4 of them, and the run may take $5 seconds, if that's given.
+# Its last display has to count at least $4 of them. $5 is an optional limit in seconds.
 check_class() {
   answers "$1" "$2" > in
   timeout "${5:-0}" "$PROGRAM" --options "$3" in > out
