@@ -12,6 +12,11 @@ None.
 4. An update is coarsened or withheld only as far as that and the other rules here require.
 5. An update that can't meet those rules is withheld, and the lecturer is told why.
 6. An option with more votes is never shown below one with fewer.
+7. Live updates are exactly those that the table gives for the accepted answers, however the input
+   is split or timed.
+8. After each answer, the screen holds the latest display, or the waiting text if there's none, and
+   nothing else. Whoever reads it sees one whole screen, even if the program is killed.
+9. A file that isn't a screen is never replaced.
 
 ## Other rules
 - The audience is taken to know the options, how this program works, and who had answered at each
@@ -35,7 +40,20 @@ None.
 - A reason numbers the answers from 1, in the order of the input, and never says what one was. Where
   a step could reveal several, it names the highest-numbered, which isn't always the newest.
 - An answer has to match an option exactly, apart from the spaces around it. Blank lines are
-  skipped. Any other line is an error, and then no displays are printed.
+  skipped. Without --live, any other line is an error, and then no displays are printed. With it,
+  that line is skipped too, and standard error gives its number, counting blank lines, but never its
+  text.
 - A poll has at least two options. They can't be blank, repeated or contain a comma. A line of input
   has to be able to name each, so it's UTF-8, with no line break and no byte-order mark at its
   start.
+- With --live, a line is taken only once its line break arrives or the input ends. A FILE that's a
+  plain file ends at the size that it had when it was opened.
+- A display goes on the screen before its answer's line is printed. Nothing else touches the screen,
+  apart from the waiting text at the start.
+- A screen is a plain file that's empty, or whose first line is "Poll results", where a byte-order
+  mark and a CR LF are allowed, as in the input. A folder, a pipe or a device isn't one, and nor is
+  FILE itself, whatever it holds. That's checked once, at the start.
+- A wrong command line, or a FILE that can't be opened or is a folder, leaves the screen as it was.
+- The screen isn't synced to the disk, so a power cut can damage it.
+- A control character in an option is shown as U+FFFD in a live line and on the screen, as it is in
+  the table.
