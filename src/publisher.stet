@@ -60,6 +60,54 @@ pub spec fn has_exact_ranges(update: Update, option_count: Size, screens: [Displ
   if update is :shown(_, ranges, _) { are_exact(ranges, option_count, screens) } else { true }
 }
 
+// A poll in progress, with the update that followed each answer so far.
+pub type Publisher {
+  pub readonly option_count: Size,
+  pub readonly policy: Policy,
+  pub readonly answers: ProofOnly<List<Size>> = proof_only([]),
+  pub readonly updates: List<Update> = [],
+  pub readonly has_given_up: Bool = false,
+  tally: Tally,
+  audience: Audience,
+  screen: Screen? = none,
+}
+
+pub fn Publisher.new(option_count: Size, policy: Policy) -> Publisher {
+  require option_count >= 2
+
+  Publisher {
+    option_count,
+    policy,
+    tally: List.filled(option_count, 0),
+    audience: Audience(option_count),
+  }
+}
+
+// Takes one more answer, and adds its update.
+pub fn Publisher.add(edit self, answer: Size) {
+  require answer < @option_count, @updates.size < Size.max_items()
+
+  @answers = proof_only(@answers + [answer])
+  @tally[answer] += 1
+
+  // Once the audience has missed a voter, nothing more can be checked.
+  if @has_given_up or not @audience.add_voter(@policy.max_counts) {
+    @has_given_up = true
+    @updates.push(:withheld(:too_many_counts))
+    return
+  }
+
+  match plan(@audience, @screen, @policy) {
+    :withhold(obstacle) => @updates.push(:withheld(obstacle))
+    :show(step, finer) => {
+      shown = display.round(@tally, step)
+      @audience.see(shown)
+      @screen = Screen { step, voters: @audience.voters }
+      @updates.push(:shown(shown, @audience.vote_ranges(), finer))
+    }
+  }
+}
+
 // Returns the update that follows each answer. None of them depends on a later answer.
 pub fn publish(answers: [Size], option_count: Size, policy: Policy) -> List<Update> {
   require option_count >= 2, every answer in answers { answer < option_count }
@@ -114,46 +162,15 @@ pub fn publish(answers: [Size], option_count: Size, policy: Policy) -> List<Upda
     }
   }
 
-  var updates = List<Update>(), tally: Tally = List.filled(option_count, 0)
-  var audience = Audience(option_count), screen: Screen? = none
+  var publisher = Publisher(option_count, policy)
   for at, answer in answers {
-    invariant updates.size == at and audience.screens == screens_of(updates)
-    invariant tally == tally_of(answers[..at], option_count)
-    invariant is_sound(answers, option_count, screens_of(updates))
-    invariant is_up(screen, screens_of(updates), policy)
-    invariant every done, update in updates {
-      was_checked(update, option_count, screens_of(updates)[..done], policy)
-    }
+    invariant publisher.option_count == option_count and publisher.policy == policy
+    invariant publisher.answers == answers[..at]
 
-    if not audience.add_voter(policy.max_counts) { break }
-    tally[answer] += 1
-    proof doubt.tally_grows(answers[..at], option_count, answer)
-    prove answers[..at + 1] == answers[..at] + [answer]
-    proof sound_after_withholding(answers, option_count, screens_of(updates))
-    spec before = screens_of(updates)
-    match plan(audience, screen, policy) {
-      :withhold(obstacle) => {
-        updates.push(:withheld(obstacle))
-        prove screens_of(updates) == before + [none]
-      }
-      :show(step, finer) => {
-        proof doubt.tally_adds_up(answers[..at + 1], option_count)
-        shown = display.round(tally, step)
-        proof doubt.hidden_after_showing(option_count, audience.screens, shown)
-        audience.see(shown)
-        proof doubt.is_witness(Poll { answers: answers[..at + 1] }, option_count, audience.screens)
-        screen = Screen { step, voters: audience.voters }
-        updates.push(:shown(shown, audience.vote_ranges(), finer))
-        prove screens_of(updates) == audience.screens
-      }
-    }
+    publisher.add(answer)
   }
 
-  // Once the audience has missed a voter, nothing more can be checked.
-  spec checked = screens_of(updates)
-  updates.grow_to(answers.size, :withheld(:too_many_counts))
-  proof sound_at_the_end(answers, option_count, checked, screens_of(updates))
-  updates
+  take publisher.updates
 }
 
 // Whatever a voter answered, the class could have had all the same updates without that: the same

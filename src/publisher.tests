@@ -68,3 +68,14 @@ test "later answers don't change earlier updates" {
   count = each(0..class.size)
   expect updates_for(2, class[..count]) == updates_for(2, class)[..count]
 }
+
+test "a publisher has each update as soon as it has the answer" {
+  policy = each(Policy {}, Policy { min_batch: 6 }, Policy { max_counts: 19 })
+  all = updates_for(2, class, policy)
+  var publisher = Publisher(2, policy)
+  for at, answer in class {
+    publisher.add(answer)
+    expect publisher.updates == all[..at + 1]
+    expect publisher.has_given_up == (policy.max_counts == 19 and at >= 8)
+  }
+}
