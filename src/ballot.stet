@@ -19,6 +19,9 @@ pub table BadOptions | message: LogLine {
 // This leaves out the line's text, which is somebody's answer.
 pub data UnknownAnswer { line_number: Int }
 
+// What a line of input holds.
+pub type Entry = answer(Size) | blank | unknown
+
 // Reads an argument such as "yes, no". It refuses an option that a line of input couldn't name,
 // since the publisher would count on that option to keep answers in doubt.
 pub fn Ballot.parse(argument: Str) -> Ballot {
@@ -39,13 +42,21 @@ pub fn Ballot.parse(argument: Str) -> Ballot {
   Ballot { labels }
 }
 
+pub fn Ballot.read_entry(self, line: [u8]) -> Entry {
+  label = unicode.trim(line.utf8() else return :unknown)
+  if label.is_empty() { return :blank }
+  :answer(@labels.find(label) else return :unknown)
+}
+
 // Returns the option that each line names, and skips blank lines.
 pub fn Ballot.read_answers(self, lines: [List<u8>]) -> List<Size> {
   var answers = List<Size>()
   for index, line in lines {
-    unknown = UnknownAnswer { line_number: index + 1 }
-    label = unicode.trim(line.utf8() else fail unknown)
-    if not label.is_empty() { answers.push(@labels.find(label) else fail unknown) }
+    match @read_entry(line) {
+      :answer(answer) => answers.push(answer)
+      :blank => {}
+      :unknown => fail UnknownAnswer { line_number: index + 1 }
+    }
   }
 
   answers

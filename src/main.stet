@@ -1,10 +1,12 @@
-// poll-protect --options LIST [FILE]
+// poll-protect --options LIST [--live] [FILE]
 //
 // Reads a poll's answers, and prints the sequence of displays that keeps each of them in doubt.
 import cli
 import io
+import system
 import ./ballot { BadOptions, Ballot, UnknownAnswer }
 import ./display { Step }
+import ./live
 import ./publisher { Policy }
 import ./report
 
@@ -19,11 +21,16 @@ data Arguments {
   batch: Positive = 1,    // wait for at least N new answers before each display
   // give up beyond N possible counts, to save memory
   max_counts: Positive = publisher.default_max_counts,
+  live: Bool,  // print each answer's line at once, and skip a line that isn't an option
 } where finest <= coarsest, "--finest is above --coarsest"
 
 type Positive = Int where it >= 1
 
 Arguments is cli.Cli { file as "FILE", options as "--options LIST" }
+
+fn Arguments.policy(self) -> Policy {
+  Policy { finest: @finest, coarsest: @coarsest, min_batch: @batch, max_counts: @max_counts }
+}
 
 // The report was printed, but its last updates were withheld without being checked.
 type GaveUp {}
@@ -69,28 +76,33 @@ fn run(arguments: Arguments) {
 
   poll = Ballot.parse(arguments.options)
   answers = poll.read_answers(read_lines(arguments.file))
-  policy = Policy {
-    finest: arguments.finest,
-    coarsest: arguments.coarsest,
-    min_batch: arguments.batch,
-    max_counts: arguments.max_counts,
-  }
-
-  updates = publisher.publish(answers, poll.labels.size, policy)
+  updates = publisher.publish(answers, poll.labels.size, arguments.policy())
   io.with_stdout(add => add(report.format(poll.labels, updates)))
   if updates.has(:withheld(:too_many_counts)) { fail GaveUp {} }
 }
 
+// Returns the exit code.
+fn run_live(arguments: Arguments) -> u8 {
+  poll = Ballot.parse(arguments.options)
+  input = io.reader_or_stdin(arguments.file?.path())
+  match live.follow(input, poll, arguments.policy()) {
+    :complete => 0
+    :skipped_lines => 1
+    :gave_up => 3
+  }
+}
+
 fn main() -> u8 {
   arguments = cli.read<Arguments>("poll-protect") catch e { return cli.report(e) }
-  run(arguments) catch e {
+  {
+    if arguments.live { return run_live(arguments) }
+    run(arguments)
+  } catch e {
     return match e {
       BadOptions(problem) => cli.report(cli.invalid("poll-protect", problem.message))
       UnknownAnswer(answer) =>
         io.report(1, "poll-protect: line {answer.line_number} isn't one of the options")
-      // Any other change would start a second sequence, and the two together could reveal answers.
-      GaveUp(_) =>
-        io.report(3, "poll-protect: gave up checking. Raise --max-counts, and change nothing else")
+      GaveUp(_) => io.report(3, "poll-protect: {system.unquoted_line(report.gave_up)}")
       io.Error(reason) => io.report(2, "poll-protect: {reason}")
     }
   }

@@ -6,36 +6,62 @@ import unicode
 import ./audience { VoteRange }
 import ./publisher { Obstacle, Risk, Update }
 
+// Any other change would start a second sequence, and the two together could reveal answers.
+pub const gave_up = "gave up checking. Raise --max-counts, and change nothing else"
+
 // There's one update for each answer.
 pub fn format(labels: [Text], updates: [Update]) -> Text {
-  if updates.is_empty() { return "There are no answers yet.\n" }
+  if updates.is_empty() { return ending(updates) }
 
   heading: List<Text> = ["answers", "step"]
   var rows: List<List<Text>> = [heading + labels + ["reason"]]
   for at, update in updates { rows.push(row(at + 1, update, labels.size)) }
-  unicode.format_table(rows, [:right, :right]) + "\n{summary(updates)}\n"
+  unicode.format_table(rows, [:right, :right]) + ending(updates)
+}
+
+// A live poll's line for the update after this many answers.
+pub fn line(labels: [Text], answers: Int, update: Update) -> Text {
+  var text = "{answers}: "
+  if update is :shown(shown, ranges, _) {
+    text.add("step {shown.step}")
+    for option, percent in shown.percents {
+      text.add(", {labels[option]} {percent}% ({format_range(ranges[option])})")
+    }
+
+    text.add("; ")
+  }
+
+  // A table of one cell replaces an option's control characters, as the whole table does.
+  unicode.format_table([[text + reason(update)]], [])
+}
+
+// What follows the last update.
+pub fn ending(updates: [Update]) -> Text {
+  if updates.is_empty() { "There are no answers yet.\n" } else { "\n{summary(updates)}\n" }
 }
 
 fn row(answers: Int, update: Update, option_count: Size) -> List<Text> {
   var cells: List<Text> = ["{answers}"]
   match update {
-    :shown(shown, ranges, finer) => {
+    :shown(shown, ranges, _) => {
       cells.push("{shown.step}")
       for option, percent in shown.percents {
         cells.push("{percent}%".pad_start(4) + " ({format_range(ranges[option])})")
       }
-
-      cells.push(
-        if finer is some(risk) { "coarsened: {describe(risk)}" } else { "safe at the finest step" }
-      )
     }
-    :withheld(obstacle) => {
-      cells.grow_by(1 + option_count, "")
-      cells.push("withheld: {explain(obstacle)}")
-    }
+    :withheld(_) => cells.grow_by(1 + option_count, "")
   }
 
+  cells.push(reason(update))
   cells
+}
+
+fn reason(update: Update) -> Text {
+  match update {
+    :shown(_, _, some(risk)) => "coarsened: {describe(risk)}"
+    :shown(_, _, none) => "safe at the finest step"
+    :withheld(obstacle) => "withheld: {explain(obstacle)}"
+  }
 }
 
 fn summary(updates: [Update]) -> Text {
