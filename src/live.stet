@@ -4,12 +4,15 @@ import unix { Stderr }
 import ./ballot { Ballot }
 import ./publisher { Policy, Publisher, Update }
 import ./report
+import ./screen
 
 // Giving up outranks a skipped line.
 pub type Outcome = complete | skipped_lines | gave_up
 
 // Announces each answer's update before it reads the next line, until the input ends.
-pub fn follow(take input: io.Reader, poll: Ballot, policy: Policy) -> Outcome {
+pub fn follow(take input: io.Reader, poll: Ballot, policy: Policy, screen_path: Path?) -> Outcome {
+  if screen_path is some(path) { screen.put(path, screen.waiting) }
+
   var publisher = Publisher(poll.labels.size, policy), line_number = 0, has_skipped = false
   while input.read_line() is some(line) {
     line_number += 1
@@ -18,7 +21,7 @@ pub fn follow(take input: io.Reader, poll: Ballot, policy: Policy) -> Outcome {
         had_given_up = publisher.has_given_up
         publisher.add(answer)
         if publisher.has_given_up and not had_given_up { warn(report.gave_up) }
-        announce(poll.labels, publisher.updates)
+        announce(poll.labels, publisher.updates, screen_path)
       }
       :blank => {}
       :unknown => {
@@ -33,10 +36,15 @@ pub fn follow(take input: io.Reader, poll: Ballot, policy: Policy) -> Outcome {
 }
 
 // Announces the last of the updates.
-fn announce(labels: [Text], updates: [Update]) {
+fn announce(labels: [Text], updates: [Update], screen_path: Path?) {
   require updates.size > 0
 
-  io.write_stdout(report.line(labels, updates.size, updates[updates.size - 1]))
+  update = updates[updates.size - 1]
+  if screen_path is some(path) and update is :shown(shown, _, _) {
+    screen.put(path, screen.format(labels, updates.size, shown))
+  }
+
+  io.write_stdout(report.line(labels, updates.size, update))
 }
 
 // Unlike the log, this fails if it can't be written.

@@ -1,9 +1,13 @@
 // These tests run the real main with --live, on a simulated machine.
 import tasks
-import server/scenarios { CommandResult, HostProcess, run_command, start_command }
+import server/scenarios {
+  CommandResult, HostProcess, main_host, read_file, run_command, start_command, write_file,
+}
 import ./main
 
 const gave_up = "poll-protect: gave up checking. Raise --max-counts, and change nothing else\n"
+
+const waiting = "Poll results\nWaiting for enough answers.\n"
 
 fn with_tool(scene: fn()) { scenarios.run(main.main, autostart: false, scene) }
 
@@ -16,7 +20,7 @@ fn skipped(line_numbers: [Int]) -> Text {
 // Gives the program more input, and lets it do all that it can with that.
 fn send(process: HostProcess, input: [u8]) {
   process.type_bytes(input)
-  _ = tasks.sleep(10ms)
+  _ = tasks.sleep(1s)
 }
 
 test "a line that isn't an option is skipped, and gets no number" with scenarios {
@@ -125,6 +129,21 @@ fn as_live_line(row: Str) -> Text {
   "{cells[0]}: step {cells[1]}, {shares}; {cells[cells.size - 1]}\n"
 }
 
+// The screen that goes with the last display among these live lines.
+fn screen_after(printed: Str) -> Text {
+  line = printed.lines().last_where(line => line.contains(": step ")) else return waiting
+  (answers, some(rest)) = line.cut_text(": step ") else panic("the line has a step")
+  parts = rest.cut(';').0.split_text(", ").list()
+  var text = "Poll results\n"
+  for option, label in ["no      ", "not sure", "sí      "] {
+    digits = parts[option + 1].cut('%').0.words().last() else panic("a share ends in a number")
+    percent = digits.to_int() else panic("a share ends in a number")
+    text.add("{label}  {digits.pad_start(3)}% {"#".repeat(percent / 5)}".trim_end() + "\n")
+  }
+
+  text + "From the first {answers} answers, rounded in steps of {parts[0]}%.\n"
+}
+
 // The options have the first places, and the rest are blank or mistakes.
 const spellings: List<List<u8>> = [
   concat(["no\n"]),
@@ -143,7 +162,7 @@ type Piece = Size where 1 <= it <= 12
 
 const limits: List<Text> = ["", "--finest 10 --coarsest 25 --batch 3", "--max-counts 120"]
 
-test "the lines are the table's for the accepted answers, however the input is split" (
+test "the lines and the screen follow the table for the accepted answers, however they're split" (
   bursts: [Burst; 14],
   limit: u8,
 ) with scenarios {
@@ -161,11 +180,14 @@ test "the lines are the table's for the accepted answers, however the input is s
       rows[1..accepted.size + 1].map(as_live_line).join("") + "\n{rows[rows.size - 1]}\n"
     }
 
-    process = start_command("{arguments} --live")
+    process = start_command("{arguments} --live --screen screen.txt")
     for byte in "\u{feff}".bytes { send(process, [byte]) }
     for burst in bursts {
       bytes = List.filled(burst.times, spellings[burst.line]).flat_map(line => line)
-      for piece in bytes.chunks(burst.piece) { send(process, piece) }
+      for piece in bytes.chunks(burst.piece) {
+        send(process, piece)
+        expect read_file("screen.txt") == screen_after(process.stdout())
+      }
     }
 
     process.close_input()
@@ -173,5 +195,196 @@ test "the lines are the table's for the accepted answers, however the input is s
     expect process.stdout() == expected
     expect process.stderr().replace(gave_up, "") == skipped(mistakes)
     expect process.stderr().count(gave_up) == table_run.stderr.count(gave_up)
+  })
+}
+
+const class = "yes\nno\nyes\nyes\nno\nyes\nno\nno\nyes\nyes\nno\nyes\nyes\nyes\nno\n"
+
+const after_class = """
+  Poll results
+  yes   75% ###############
+  no    25% #####
+  From the first 14 answers, rounded in steps of 25%.
+
+  """
+
+fn even_screen(answers: Int, step: Int) -> Text {
+  "Poll results\nyes   50% ##########\nno    50% ##########\n"
+    + "From the first {answers} answers, rounded in steps of {step}%.\n"
+}
+
+test "a lecture leaves its last display on the screen" with scenarios {
+  expected = """
+    1: withheld: even a step of 50 could reveal answer 1
+    2: withheld: even a step of 50 could reveal answer 2
+    3: withheld: even a step of 50 could reveal answer 3
+    4: withheld: even a step of 50 could reveal answer 4
+    5: withheld: even a step of 50 could reveal answer 5
+    6: withheld: even a step of 50 could reveal answer 6
+    7: withheld: even a step of 50 could reveal answer 7
+    8: withheld: even a step of 50 could reveal answer 8
+    9: step 50, yes 50% (3-6), no 50% (3-6); coarsened: a step of 25 could reveal answer 9
+    10: step 50, yes 50% (3-7), no 50% (3-7); coarsened: a step of 25 could reveal answer 10
+    11: step 50, yes 50% (3-8), no 50% (3-8); coarsened: a step of 25 could reveal answer 11
+    12: withheld: even a step of 50 could reveal answer 12
+    13: withheld: even a step of 50 could reveal answer 13
+    14: step 25, yes 75% (9-11), no 25% (3-5); coarsened: a step of 20 could reveal answer 14
+    15: withheld: a step of 25 could reveal answer 15, and coarser is too vague
+
+    4 displays for 15 answers. The last one counts 14 of them.
+
+    """
+  with_tool(() => {
+    expect run_command("--options yes,no --live --screen screen.txt", input: class)
+      == CommandResult { stdout: expected }
+    expect read_file("screen.txt") == after_class
+  })
+}
+
+test "a file of answers is read under the lecturer's limits, over an old screen" with scenarios {
+  expected = """
+    1: withheld: waiting for a full batch of new answers
+    2: withheld: waiting for a full batch of new answers
+    3: withheld: waiting for a full batch of new answers
+    4: withheld: waiting for a full batch of new answers
+    5: withheld: waiting for a full batch of new answers
+    6: withheld: even a step of 50 could reveal answer 6
+    7: withheld: even a step of 50 could reveal answer 7
+    8: withheld: even a step of 50 could reveal answer 8
+    9: step 50, yes 50% (3-6), no 50% (3-6); coarsened: a step of 25 could reveal answer 9
+    10: withheld: waiting for a full batch of new answers
+    11: withheld: waiting for a full batch of new answers
+    12: withheld: waiting for a full batch of new answers
+    13: withheld: waiting for a full batch of new answers
+    14: withheld: waiting for a full batch of new answers
+    15: step 25, yes 50% (6-9), no 50% (6-9); safe at the finest step
+    16: withheld: waiting for a full batch of new answers
+    17: withheld: waiting for a full batch of new answers
+    18: withheld: waiting for a full batch of new answers
+    19: withheld: waiting for a full batch of new answers
+    20: withheld: waiting for a full batch of new answers
+    21: step 50, yes 50% (6-15), no 50% (6-15); coarsened: a step of 25 could reveal answer 21
+    22: withheld: waiting for a full batch of new answers
+
+    3 displays for 22 answers. The last one counts 21 of them.
+
+    """
+  answers = "yes no yes yes no yes no no yes yes maybe maybe "
+    + "no yes yes yes no yes no yes yes yes no yes "
+  with_tool(() => {
+    write_file("answers.txt", answers.replace(" ", "\n"))
+    write_file("screen.txt", even_screen(9, 50).replace("yes ", "red ").replace("no  ", "blue"))
+    expect run_command(
+      "--options yes,no --live --finest 25 --batch 6 --screen screen.txt answers.txt"
+    ) == CommandResult { exit_code: 1, stdout: expected, stderr: skipped([11, 12]) }
+    expect read_file("screen.txt") == even_screen(21, 50)
+  })
+}
+
+test "the screen waits from the start, and then only a display touches it" with scenarios {
+  with_tool(() => {
+    process = start_command("--options a,b,c,d --live --screen screen.txt --max-counts 600")
+    send(process, "")
+    expect read_file("screen.txt") == waiting
+
+    for at, answer in "a b a c a d b a a c b a b d".words().list() {
+      write_file("screen.txt", "untouched")
+      send(process, "maybe\n\n{answer}\n")
+      printed = process.stdout().lines()[at]
+      expect (read_file("screen.txt") == "untouched") == printed.contains("withheld")
+    }
+
+    expect process.stderr().contains(gave_up)
+    process.close_input()
+    expect process.wait_for_exit(1s) == 3 and read_file("screen.txt") == "untouched"
+  })
+}
+
+test "a display that can't be saved stops it, before that line is printed" with scenarios {
+  with_tool(() => {
+    process = start_command("--options yes,no --live --screen screen.txt")
+    send(process, "yes\n".repeat(8))
+    main_host().edit_disk(disk => { disk.free_bytes = 0 })
+    send(process, "yes\n")
+    expect process.exit_code() == 2 and process.stdout().lines().size == 8
+    expect read_file("screen.txt") == waiting
+  })
+}
+
+test "a kill or a failing disk leaves one whole screen" with scenarios {
+  (before, input) = each((after_class, ""), (waiting, "yes\n".repeat(9)))
+  with_tool(() => {
+    write_file("screen.txt", before)
+    scenarios.check_all_or_nothing(
+      "--options yes,no --live --screen screen.txt",
+      input: input,
+      except: [:power_loss],  // The screen isn't synced.
+      second_run_lasts: false,
+    )
+  })
+}
+
+test "an empty file or an old screen is replaced" with scenarios {
+  with_tool(() => {
+    write_file("old", each("", "Poll results", "\u{feff}Poll results\r\nyes\r\n", after_class))
+    expect run_command("--options yes,no --live --screen old").exit_code == 0
+    expect read_file("old") == waiting
+  })
+}
+
+const not_screens: List<Text> = [
+  "no\nyes\nyes\nno\nyes\nyes\nyes\nno\nyes\n",
+  "\n",
+  "\u{feff}",
+  "\nPoll results\n",
+  "Poll result",
+  "Poll results \n",
+  "Poll results from last week\n",
+]
+
+fn expect_refusal(arguments: Str) {
+  outcome = run_command("--options yes,no --live {arguments}", input: "yes\nno\n")
+  expect outcome.exit_code == 2 and outcome.stdout == ""
+  expect outcome.stderr.contains("isn't a screen") and outcome.stderr.lines().size == 1
+}
+
+test "any other file is left alone" with scenarios {
+  contents = each(not_screens)
+  with_tool(() => {
+    write_file("answers.txt", contents)
+    expect_refusal("--screen answers.txt")
+    expect read_file("answers.txt") == contents
+  })
+}
+
+test "so are a folder, a device and the file that's being read" with scenarios {
+  contents = each("", "Poll results\nyes\n")
+  with_tool(() => {
+    write_file("polls/answers.txt", contents)
+    expect_refusal(
+      each("--screen polls", "--screen /dev/null", "--screen ./polls/answers.txt polls/answers.txt")
+    )
+    expect read_file("polls/answers.txt") == contents
+  })
+}
+
+table Mistake  | arguments: Str                       | message: Str {
+  not_live     | "--options yes,no"                   | "--screen needs --live"
+  one_option   | "--options yes --live"               | "at least two options"
+  odd_step     | "--options yes,no --live --finest 3" | "has to be 1, 2, 4"
+  missing_file | "--options yes,no --live absent"     | "no such file or folder"
+  folder       | "--options yes,no --live polls"      | "folder"
+}
+
+test "a wrong command line or a FILE that can't be opened leaves the screen" with scenarios {
+  mistake = each(Mistake.all)
+  before = each(none, some(after_class))
+  with_tool(() => {
+    write_file("polls/answers.txt", class)
+    if before is some(text) { write_file("screen.txt", text) }
+    outcome = run_command("--screen screen.txt {mistake.arguments}", input: "yes\nno\n")
+    expect outcome.exit_code == 2 and outcome.stdout == ""
+    expect outcome.stderr.contains(mistake.message)
+    expect read_file("screen.txt") == before
   })
 }

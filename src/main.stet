@@ -1,4 +1,4 @@
-// poll-protect --options LIST [--live] [FILE]
+// poll-protect --options LIST [--live [--screen PATH]] [FILE]
 //
 // Reads a poll's answers, and prints the sequence of displays that keeps each of them in doubt.
 import cli
@@ -9,6 +9,7 @@ import ./display { Step }
 import ./live
 import ./publisher { Policy }
 import ./report
+import ./screen { NotAScreen }
 
 // Chooses how coarsely and how often to show a poll's percentages, so that the displays never
 // make an answer certain, even to another voter who knows their own. Voters who pool their answers
@@ -21,12 +22,17 @@ data Arguments {
   batch: Positive = 1,    // wait for at least N new answers before each display
   // give up beyond N possible counts, to save memory
   max_counts: Positive = publisher.default_max_counts,
-  live: Bool,  // print each answer's line at once, and skip a line that isn't an option
-} where finest <= coarsest, "--finest is above --coarsest"
+  live: Bool,         // print each answer's line at once, and skip a line that isn't an option
+  screen: cli.File?,  // with --live, keep the latest display in this file, for the projector
+}
+  where finest <= coarsest, "--finest is above --coarsest",
+    live or screen is none, "--screen needs --live"
 
 type Positive = Int where it >= 1
 
-Arguments is cli.Cli { file as "FILE", options as "--options LIST" }
+Arguments is cli.Cli {
+  file as "FILE", options as "--options LIST", screen as "--screen PATH"
+}
 
 fn Arguments.policy(self) -> Policy {
   Policy { finest: @finest, coarsest: @coarsest, min_batch: @batch, max_counts: @max_counts }
@@ -81,11 +87,19 @@ fn run(arguments: Arguments) {
   if updates.has(:withheld(:too_many_counts)) { fail GaveUp {} }
 }
 
+// A folder would only fail at its first read, when the screen has been cleared.
+fn open_input(file: Path?) -> io.Reader {
+  if file is some(path) and io.stat(path)?.kind == :folder { fail io.error(path, :is_folder) }
+  io.reader_or_stdin(file)
+}
+
 // Returns the exit code.
 fn run_live(arguments: Arguments) -> u8 {
   poll = Ballot.parse(arguments.options)
-  input = io.reader_or_stdin(arguments.file?.path())
-  match live.follow(input, poll, arguments.policy()) {
+  input = open_input(arguments.file?.path())
+  screen_path = arguments.screen?.path()
+  if screen_path is some(path) { screen.check(path, arguments.file?.path()) }
+  match live.follow(input, poll, arguments.policy(), screen_path) {
     :complete => 0
     :skipped_lines => 1
     :gave_up => 3
@@ -103,6 +117,8 @@ fn main() -> u8 {
       UnknownAnswer(answer) =>
         io.report(1, "poll-protect: line {answer.line_number} isn't one of the options")
       GaveUp(_) => io.report(3, "poll-protect: {system.unquoted_line(report.gave_up)}")
+      NotAScreen(file) =>
+        io.report(2, "poll-protect: {file.name} isn't a screen, so it was left alone")
       io.Error(reason) => io.report(2, "poll-protect: {reason}")
     }
   }

@@ -1,0 +1,27 @@
+test "a bar has a # for each full five points, and no line ends in a space" {
+  expected = """
+    Poll results
+    yes        86% #################
+    no          9% #
+    not sure    4%
+    x           1%
+    y           0%
+    From the first 1,204 answers, rounded in steps of 1%.
+
+    """
+  shown = Display { step: 1, percents: [86, 9, 4, 1, 0] }
+  expect format(["yes", "no", "not sure", "x", "y"], 1204, shown) == expected
+}
+
+test "options are padded to their width in a terminal" {
+  expected = """
+    Poll results
+    はい  100% ####################
+    si\u{301}      0%
+    a\u{fffd}b     0%
+    From the first 7 answers, rounded in steps of 50%.
+
+    """
+  shown = Display { step: 50, percents: [100, 0, 0] }
+  expect format(["はい", "si\u{301}", "a\tb"], 7, shown) == expected
+}
