@@ -357,7 +357,30 @@ test "any other file is left alone" with scenarios {
   })
 }
 
-test "so are a folder, a device and the file that's being read" with scenarios {
+test "answers that were mistaken for the screen still give their table" with scenarios {
+  expected = """
+    answers  step  yes         no          reason
+          1                                withheld: even a step of 50 could reveal answer 1
+          2                                withheld: even a step of 50 could reveal answer 2
+          3                                withheld: even a step of 50 could reveal answer 3
+          4                                withheld: even a step of 50 could reveal answer 4
+          5                                withheld: even a step of 50 could reveal answer 5
+          6                                withheld: even a step of 50 could reveal answer 6
+          7                                withheld: even a step of 50 could reveal answer 7
+          8                                withheld: even a step of 50 could reveal answer 8
+          9    50   50% (3-6)   50% (3-6)  coarsened: a step of 25 could reveal answer 9
+
+    1 display for 9 answers. The last one counts 9 of them.
+
+    """
+  with_tool(() => {
+    write_file("answers.txt", not_screens[0])
+    expect_refusal("--screen answers.txt")
+    expect run_command("--options yes,no answers.txt") == CommandResult { stdout: expected }
+  })
+}
+
+test "a folder, a device and the file that's being read aren't screens" with scenarios {
   contents = each("", "Poll results\nyes\n")
   with_tool(() => {
     write_file("polls/answers.txt", contents)
