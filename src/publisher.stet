@@ -71,9 +71,32 @@ pub type Publisher {
   audience: Audience,
   screen: Screen? = none,
 }
+  claim @option_count >= 2 and @audience.option_count == @option_count
+  claim are_published(@updates, @answers, @option_count, @policy)
+  claim every at, update in @updates {
+    is_truthful(update, tally_of(@answers[..at + 1], @option_count))
+  }
+
+  claim @has_given_up == (@updates.last() is some(latest) and schedule.gives_up(latest))
+  claim @tally == tally_of(@answers, @option_count)
+  claim @has_given_up or @audience.screens == screens_of(@updates)
+  claim @has_given_up or is_up(@screen, screens_of(@updates), @policy)
+
+// These are the updates that the rules call for, one for each answer, and they give none away.
+pub spec fn are_published(
+  updates: [Update],
+  answers: [Int],
+  option_count: Size,
+  policy: Policy,
+) -> Bool {
+  fits(answers, option_count, screens_of(updates))
+    and hides_every_vote(option_count, screens_of(updates))
+    and all_keep_rules(updates, option_count, policy)
+}
 
 pub fn Publisher.new(option_count: Size, policy: Policy) -> Publisher {
   require option_count >= 2
+  claim result.option_count == option_count and result.policy == policy and result.answers == []
 
   Publisher {
     option_count,
@@ -86,7 +109,14 @@ pub fn Publisher.new(option_count: Size, policy: Policy) -> Publisher {
 // Takes one more answer, and adds its update.
 pub fn Publisher.add(edit self, answer: Size) {
   require answer < @option_count, @updates.size < Size.max_items()
+  claim never panics
+  claim @option_count == old @option_count and @policy == old @policy
+  claim @answers == old @answers + [answer]
+  claim (old @updates).is_prefix_of(@updates)
 
+  spec earlier = @updates
+  proof doubt.tally_grows(@answers, @option_count, answer)
+  proof doubt.hidden_after_withholding(@option_count, screens_of(earlier))
   @answers = proof_only(@answers + [answer])
   @tally[answer] += 1
 
@@ -94,18 +124,42 @@ pub fn Publisher.add(edit self, answer: Size) {
   if @has_given_up or not @audience.add_voter(@policy.max_counts) {
     @has_given_up = true
     @updates.push(:withheld(:too_many_counts))
+    proof one_more_update(
+      earlier,
+      @updates[earlier.size],
+      old @answers,
+      answer,
+      @option_count,
+      @policy,
+    )
     return
   }
 
   match plan(@audience, @screen, @policy) {
-    :withhold(obstacle) => @updates.push(:withheld(obstacle))
+    :withhold(obstacle) => {
+      @updates.push(:withheld(obstacle))
+      prove screens_of(@updates) == screens_of(earlier) + [none]
+    }
     :show(step, finer) => {
+      proof doubt.tally_adds_up(@answers, @option_count)
       shown = display.round(@tally, step)
+      proof doubt.hidden_after_showing(@option_count, @audience.screens, shown)
       @audience.see(shown)
+      proof doubt.is_witness(Poll { answers: @answers }, @option_count, @audience.screens)
       @screen = Screen { step, voters: @audience.voters }
       @updates.push(:shown(shown, @audience.vote_ranges(), finer))
+      prove screens_of(@updates) == @audience.screens
     }
   }
+
+  proof one_more_update(
+    earlier,
+    @updates[earlier.size],
+    old @answers,
+    answer,
+    @option_count,
+    @policy,
+  )
 }
 
 // Returns the update that follows each answer. None of them depends on a later answer.
@@ -170,6 +224,7 @@ pub fn publish(answers: [Size], option_count: Size, policy: Policy) -> List<Upda
     publisher.add(answer)
   }
 
+  proof none_is_exposed(answers, option_count, screens_of(publisher.updates))
   take publisher.updates
 }
 
@@ -263,6 +318,28 @@ pub proof fn ignores_later_answers(
     option_count,
     policy,
     count,
+  )
+}
+
+// A publisher's updates are those of `publish`, so all that's claimed of that holds for them.
+pub proof fn same_as_publish(
+  updates: [Update],
+  answers: [Size],
+  option_count: Size,
+  policy: Policy,
+) {
+  require option_count >= 2, answers.size <= Size.max_items()
+  require are_published(updates, answers, option_count, policy)
+  claim publish(answers, option_count, policy) == updates
+
+  updates_follow(answers, option_count, policy)
+  same_updates(
+    answers,
+    updates,
+    publish(answers, option_count, policy),
+    option_count,
+    policy,
+    answers.size,
   )
 }
 

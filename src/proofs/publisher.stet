@@ -1,69 +1,30 @@
 part of publisher
 
-// The screens so far are true to the answers, and give none of them away.
-spec fn is_sound(answers: [Int], option_count: Size, screens: [Display?]) -> Bool {
-  screens.size <= answers.size
-    and fits(answers[..screens.size], option_count, screens)
-    and hides_every_vote(option_count, screens)
-}
-
-proof fn sound_after_withholding(answers: [Int], option_count: Size, screens: [Display?]) {
-  require option_count >= 2, every answer in answers { 0 <= answer < option_count }
-  require is_sound(answers, option_count, screens), screens.size < answers.size
-  claim is_sound(answers, option_count, screens + [none])
-
-  doubt.hidden_after_withholding(option_count, screens)
-}
-
-// `all` is `screens`, with every remaining update withheld.
-proof fn sound_at_the_end(
-  answers: [Size],
-  option_count: Size,
-  screens: [Display?],
-  all: [Display?],
-) {
-  require option_count >= 2, every answer in answers { answer < option_count }
-  require is_sound(answers, option_count, screens), all.size == answers.size <= 1 << 56
-  require all[..screens.size] == screens, every at in screens.size..all.size { all[at] is none }
-  claim fits(answers, option_count, all)
-  claim every voter in 0..answers.size {
-    any other: Poll {
-      fits(other.answers, option_count, all) and other.answers[voter] != answers[voter]
-    }
-  }
-
-  claim every voter in 0..answers.size {
-    every classmate in 0..answers.size {
-      classmate == voter or any other: Poll {
-        fits(other.answers, option_count, all)
-          and other.answers[classmate] == answers[classmate]
-          and other.answers[voter] != answers[voter]
-      }
-    }
-  }
-
-  decreases all.size - screens.size
-
-  if screens.size < all.size {
-    sound_after_withholding(answers, option_count, screens)
-    sound_at_the_end(answers, option_count, screens + [none], all)
-  }
-}
-
-// What holds of each update until the publisher gives up.
-spec fn was_checked(
+proof fn one_more_update(
+  earlier: [Update],
   update: Update,
+  answers: [Int],
+  answer: Int,
   option_count: Size,
-  earlier: [Display?],
   policy: Policy,
-) -> Bool {
-  waiting = earlier + [none]
-  schedule.is_justified(update, option_count, waiting, policy)
-    and not schedule.gives_up(update)
-    and not doubt.has_too_many_counts(option_count, waiting, policy.max_counts)
-    and if update is :shown(shown, ranges, _) {
-      are_exact(ranges, option_count, earlier + [some(shown)])
-    }
+) {
+  require are_published(earlier, answers, option_count, policy), 0 <= answer < option_count
+  require keeps_rules(update, earlier, option_count, policy)
+  require hides_every_vote(option_count, screens_of(earlier + [update]))
+  require if update is :shown(shown, _, _) {
+    display.rounds_to(tally_of(answers + [answer], option_count), shown)
+  }
+
+  claim are_published(earlier + [update], answers + [answer], option_count, policy)
+}
+
+proof fn none_is_exposed(answers: [Size], option_count: Size, screens: [Display?]) {
+  require fits(answers, option_count, screens), hides_every_vote(option_count, screens)
+  claim every voter in 0..answers.size {
+    not doubt.is_exposed(answers, option_count, screens, voter)
+  }
+
+  doubt.is_witness(Poll { answers }, option_count, screens)
 }
 
 // `screen` describes the latest of the displays.
