@@ -2,24 +2,92 @@
 import io
 import unix { Stderr }
 import ./ballot { Ballot }
-import ./publisher { Policy, Publisher, Update }
+import ./publisher { Policy, Publisher, Update, publish, same_as_publish, screens_of }
 import ./report
+import ./schedule
 import ./screen
 
 // Giving up outranks a skipped line.
 pub type Outcome = complete | skipped_lines | gave_up
 
+// The answers among the lines that have been read so far.
+spec fn accepted(poll: Ballot) -> [Size] {
+  io.Reader.read_line.calls.filter_map(call => {
+    line = try try call.result
+    if poll.read_entry(line) is :answer(answer) { some(answer) } else { none }
+  })
+}
+
+spec fn lines_for(labels: [Text], updates: [Update]) -> [u8] {
+  latest = updates.last() else return []
+  lines_for(labels, updates[..updates.size - 1]) + report.line(labels, updates.size, latest).bytes
+}
+
+// The text is the latest display among the updates, or the waiting text if there's none.
+spec fn is_screen_for(text: Str, labels: [Text], updates: [Update]) -> Bool {
+  answers = schedule.counted(screens_of(updates))
+  if answers == 0 { return text == screen.waiting }
+  updates[answers - 1] is :shown(shown, _, _) and text == screen.format(labels, answers, shown)
+}
+
+spec fn is_up(screen_path: Path?, labels: [Text], updates: [Update]) -> Bool {
+  if screen_path is some(path) {
+    last screen.put(path, text) returned _ and is_screen_for(text, labels, updates)
+  } else {
+    true
+  }
+}
+
 // Announces each answer's update before it reads the next line, until the input ends.
 pub fn follow(take input: io.Reader, poll: Ballot, policy: Policy, screen_path: Path?) -> Outcome {
+  // Whenever it waits for input, it has printed the table's updates and put up the latest display.
+  claim before io.Reader.read_line(_, _) {
+    updates = publish(accepted(poll), poll.labels.size, policy)
+    io.printed() == lines_for(poll.labels, updates) and is_up(screen_path, poll.labels, updates)
+  }
+
+  // Nothing else is ever printed, and a display is up before its line is.
+  claim before io.write_stdout(text) {
+    updates = publish(accepted(poll), poll.labels.size, policy)
+    is_up(screen_path, poll.labels, updates)
+      and (text == report.ending(updates).bytes
+        or (updates.last() is some(update)
+          and text == report.line(poll.labels, updates.size, update).bytes))
+  }
+
+  // Nothing else is ever put on the screen.
+  claim before screen.put(path, text) {
+    updates = publish(accepted(poll), poll.labels.size, policy)
+    identical(screen_path, some(path)) and is_screen_for(text, poll.labels, updates)
+  }
+
+  // It reads to the end, and then prints the summary.
+  claim if succeeds {
+    updates = publish(accepted(poll), poll.labels.size, policy)
+    last io.Reader.read_line returned none
+      and io.printed() == lines_for(poll.labels, updates) + report.ending(updates).bytes
+      and (result == :gave_up) == updates.has(:withheld(:too_many_counts))
+  }
+
   if screen_path is some(path) { screen.put(path, screen.waiting) }
 
   var publisher = Publisher(poll.labels.size, policy), line_number = 0, has_skipped = false
   while input.read_line() is some(line) {
+    invariant publisher.option_count == poll.labels.size and publisher.policy == policy
+    invariant publisher.answers == accepted(poll)
+    invariant publisher.updates == publish(publisher.answers, poll.labels.size, policy)
+    invariant io.printed() == lines_for(poll.labels, publisher.updates)
+    invariant is_up(screen_path, poll.labels, publisher.updates)
+    invariant publisher.has_given_up == publisher.updates.has(:withheld(:too_many_counts))
+
     line_number += 1
     match poll.read_entry(line) {
       :answer(answer) => {
         had_given_up = publisher.has_given_up
+        spec earlier = publisher.updates
         publisher.add(answer)
+        prove publisher.updates[..publisher.updates.size - 1] == earlier
+        proof same_as_publish(publisher.updates, publisher.answers, poll.labels.size, policy)
         if publisher.has_given_up and not had_given_up { warn(report.gave_up) }
         announce(poll.labels, publisher.updates, screen_path)
       }

@@ -95,6 +95,20 @@ fn open_input(file: Path?) -> io.Reader {
 
 // Returns the exit code.
 fn run_live(arguments: Arguments) -> u8 {
+  // The poll has the lecturer's options and limits.
+  claim before Ballot.parse(options) { options == arguments.options }
+  claim before live.follow(_, poll, policy, _) {
+    Ballot.parse returned poll
+      and policy.finest == arguments.finest
+      and policy.coarsest == arguments.coarsest
+      and policy.min_batch == arguments.batch
+      and policy.max_counts == arguments.max_counts
+  }
+
+  // No file is written before the input is open, and that file has been checked.
+  claim before screen.put(path, _) { open_input returned _ and screen.check(path) returned _ }
+  claim never uses files except [files.read, screen.put]
+
   poll = Ballot.parse(arguments.options)
   input = open_input(arguments.file?.path())
   screen_path = arguments.screen?.path()
