@@ -332,7 +332,6 @@ pub proof fn same_as_publish(
   require are_published(updates, answers, option_count, policy)
   claim publish(answers, option_count, policy) == updates
 
-  updates_follow(answers, option_count, policy)
   same_updates(
     answers,
     updates,

@@ -23,8 +23,6 @@ proof fn none_is_exposed(answers: [Size], option_count: Size, screens: [Display?
   claim every voter in 0..answers.size {
     not doubt.is_exposed(answers, option_count, screens, voter)
   }
-
-  doubt.is_witness(Poll { answers }, option_count, screens)
 }
 
 // `screen` describes the latest of the displays.
