@@ -47,6 +47,8 @@ pub fn follow(take input: io.Reader, poll: Ballot, policy: Policy, screen_path: 
   }
 
   // Nothing else is ever printed, and a display is up before its line is.
+  claim never uses Stdout except [io.write_stdout]
+  claim never uses Console except [io.write_stdout]
   claim before io.write_stdout(text) {
     updates = publish(accepted(poll), poll.labels.size, policy)
     is_up(screen_path, poll.labels, updates)
