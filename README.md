@@ -41,9 +41,61 @@ the options or limits during a poll, which the program can't detect, though it's
 | `--finest N`, `--coarsest N` | Limit the step, which is 1, 2, 4, 5, 10, 20, 25 or 50 points. |
 | `--batch N` | Wait for at least N new answers before each display. |
 | `--max-counts N` | Give up, and withhold the rest, when there are more possible counts than this. |
+| `--live` | Print each answer's line at once, and skip a line that isn't an option. |
+| `--screen PATH` | With `--live`, keep the latest display in this file, for the projector. |
 
 It exits with 1 for a line that isn't an option, with 2 for a wrong command line, unreadable input
-or output that can't be written, and with 3 if it gave up.
+or output that can't be written, and with 3 if it gave up. With `--live`, 2 stops it at once, and
+the others come at the end, where 3 outranks 1.
+
+## A lecture, live
+Say that whatever collects the answers adds each to the end of answers.txt. Before the poll opens,
+follow that file:
+
+    $ touch answers.txt
+    $ tail -n +1 -f answers.txt | (trap '' INT; tmp/main --options yes,no --live --screen screen.txt)
+
+`-n +1` starts from the first line, where a plain `tail -f` would start from the last ten. If you
+give answers.txt as FILE, the program reads what's there, and ends. On the projector, show the
+screen with something that opens it afresh each time, such as `watch -t -n 1 cat screen.txt`:
+
+    Poll results
+    Waiting for enough answers.
+
+As the class answers, your own terminal gets a line for each. Here someone mistypes the tenth line:
+
+    1: withheld: even a step of 50 could reveal answer 1
+    ...
+    8: withheld: even a step of 50 could reveal answer 8
+    9: step 50, yes 50% (3-6), no 50% (3-6); coarsened: a step of 25 could reveal answer 9
+    poll-protect: line 10 isn't one of the options, so it was skipped
+    10: step 50, yes 50% (3-7), no 50% (3-7); coarsened: a step of 25 could reveal answer 10
+    ...
+    14: step 25, yes 75% (9-11), no 25% (3-5); coarsened: a step of 20 could reveal answer 14
+    15: withheld: a step of 25 could reveal answer 15, and coarser is too vague
+
+Each display replaces the screen, and stays there until the next:
+
+    Poll results
+    yes   75% ###############
+    no    25% #####
+    From the first 14 answers, rounded in steps of 25%.
+
+Once the voting has closed, press Ctrl-C. Thanks to the `trap`, that stops only `tail`, so the input
+ends and the summary is printed. The last display stays up.
+
+    4 displays for 15 answers. The last one counts 14 of them.
+
+**Two differing sequences can reveal an answer,** to someone who sees displays from both. So:
+- **A restart must replay every answer from the first,** in the same order, with the same options
+  and limits. The command above does that. The screen goes back to waiting, and then runs through
+  the same displays. If it gave up, you may raise `--max-counts`.
+- **A skipped line may be deleted, but never corrected.** A corrected line would be a new answer in
+  the middle of the sequence. Stop the program before you edit the file, or `tail` may lose its
+  place or send the answers twice.
+
+`--screen` replaces only an empty file, or one whose first line is "Poll results". Any other might
+be your answers, so it says that the file isn't a screen, and exits with 2.
 
 ## How long you'll wait
 With the default limits, **the first display comes at answer 9 with two options, and at answer 7
@@ -65,6 +117,8 @@ Each that finished is the slowest of several random, lopsided and unanimous clas
 | 6 | 40 | 4 s |
 | 6 | 100 | gave up at answer 88, after 142 s and with 1.6 GB in use |
 | 10 | 40 | gave up at answer 25, after 33 s |
+
+`--live` takes about as long. With a screen, two options with 10,000 answers took under a second.
 
 Limits that make the displays rarer or coarser add a lot of work. Six options with `--batch 60` gave
 up before the first display, after 73 s, and so did four with `--batch 400`, after nine minutes and
@@ -111,6 +165,15 @@ Of `run` in src/main.stet, it's proved that the lecturer's options, lines and li
 as they were given, and that a report is laid out from the options and those updates alone. A
 mistake in the options or the answers prints nothing on standard output.
 
+Of a live poll, `follow` in src/live.stet, it's proved that:
+- Whenever it waits for input, it has printed one line for each accepted answer, in order, laid out
+  from the update that `publish` gives for those answers. So all that's proved above holds for live
+  updates too. Nothing else goes to standard output but the summary, once the input ends.
+- Before each line is printed, and whenever it waits for input, the last text that it put on the
+  screen is that of the latest display, or the waiting text if there's none. It puts no other there.
+- It has the lecturer's options and limits. It writes no file but the screen, and only after the
+  input is open and that file has been checked.
+
 ## Where the proofs stop
 - **They don't protect anyone from students who pool their answers,** or from one who has learned a
   classmate's some other way. After no, no and seven yeses, the display is 100% (7-9) to 0% (0-2).
@@ -129,7 +192,11 @@ mistake in the options or the answers prints nothing on standard output.
   model's. test/run.sh and slow/run.sh check the printed percentages and ranges for classes of up to
   10,000.
 - That two options with 1,000 answers, four with 100 and five with 40 each finish within ten
-  seconds, without giving up.
+  seconds, without giving up. So do those last two and two options with 10,000, live with a screen.
+- In a live poll: splitting the input into lines however it arrives, telling which are answers, that
+  each line is printed at once, the wording of the lines and the screen, and the warnings.
+- Telling a screen from another file, that only a display touches it, and that a reader sees a whole
+  one, even after a kill. That isn't promised after a power cut.
 - That every option which is accepted can be given as an answer.
 - That raising `--max-counts` repeats the rows from before it gave up.
 - That the rules leave something to show in a real class, and when the first display comes.
