@@ -48,6 +48,8 @@ None.
   start.
 - With --live, a line is taken only once its line break arrives or the input ends. A FILE that's a
   plain file ends at the size that it had when it was opened.
+- With --live, a warning that can't be written to standard error stops it with 2, like any other
+  failure to write.
 - A display goes on the screen before its answer's line is printed. Nothing else touches the screen,
   apart from the waiting text at the start.
 - A screen is a plain file that's empty, or whose first line is "Poll results", where a byte-order
