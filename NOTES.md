@@ -1,22 +1,32 @@
 # Notes
 
 ## Open questions
-None.
+- **Is it acceptable that --ranked doesn't always order equal percentages by their votes?** Its
+  ticket asks for the most votes first, but there that breaks rule 3. After four yeses and five
+  noes, the display is 50% to 50%, with no on top. If the next is 50% to 50% with yes on top, then
+  answer 10 was yes. The ticket rules out other steps or delays, and an order that's harmless now can
+  give an answer away with a later display. So rule 3 wins, and the order uses only the percentages
+  and the ranges (see "Other rules"). The top line may then not be the winner, if the next has the
+  same percentage. Ordering those by their votes would take coarser or rarer displays.
 
 ## Rules that must always hold
 1. The percentages on a display total 100.
 2. Each percentage is within one display step of the true share of the answers that it counts.
 3. No classmate can be certain of my answer from their own answer and everything that's printed: the
-   displays, ranges, steps, delays and reasons. Nor can a watcher who knows no answers. That's for
-   all the displays together, and not just two in a row.
+   displays, ranges, steps, delays, reasons and the order of the options. Nor can a watcher who
+   knows no answers. That's for all the displays together, and not just two in a row.
 4. An update is coarsened or withheld only as far as that and the other rules here require.
 5. An update that can't meet those rules is withheld, and the lecturer is told why.
-6. An option with more votes is never shown below one with fewer.
+6. An option with more votes never has a lower percentage than one with fewer.
 7. Live updates are exactly those that the table gives for the accepted answers, however the input
    is split or timed.
 8. After each answer, the screen holds the latest display, or the waiting text if there's none, and
    nothing else. Whoever reads it sees one whole screen, even if the program is killed.
 9. A file that isn't a screen is never replaced.
+10. Ranking only moves the options about. Each is listed exactly once, and every step, percentage,
+    range, delay and reason is what it would be without --ranked.
+11. The screen lists the options in the same order as its display's line. With --ranked, no bar is
+    longer than the one above it.
 
 ## Other rules
 - The audience is taken to know the options, how this program works, and who had answered at each
@@ -50,6 +60,11 @@ None.
   plain file ends at the size that it had when it was opened.
 - With --live, a warning that can't be written to standard error stops it with 2, like any other
   failure to write.
+- With --ranked, one option is ahead of another if its percentage is higher, or if that's the same
+  and its whole range is above the other's. The options are placed in their --options order, each
+  just above the first that it's ahead of, or else last. So it can pass a third with the same
+  percentage on the way, even one with as many votes. Only that display's own line is used, though
+  the earlier ones can, rarely, settle an order that its ranges leave open.
 - A display goes on the screen before its answer's line is printed. Nothing else touches the screen,
   apart from the waiting text at the start.
 - A screen is a plain file that's empty, or whose first line is "Poll results", where a byte-order
