@@ -3,6 +3,7 @@ import io
 import unix { Stderr }
 import ./ballot { Ballot }
 import ./publisher { Policy, Publisher, Update, publish, same_as_publish, screens_of }
+import ./ranking
 import ./report
 import ./schedule
 import ./screen
@@ -18,32 +19,48 @@ spec fn accepted(poll: Ballot) -> [Size] {
   })
 }
 
-spec fn lines_for(labels: [Text], updates: [Update]) -> [u8] {
-  latest = updates.last() else return []
-  lines_for(labels, updates[..updates.size - 1]) + report.line(labels, updates.size, latest).bytes
+spec fn last_line(labels: [Text], updates: [Update], is_ranked: Bool) -> [u8] {
+  require updates.size > 0
+
+  latest = updates[updates.size - 1]
+  report.line(labels, updates.size, latest, ranking.order(latest, is_ranked)).bytes
+}
+
+spec fn lines_for(labels: [Text], updates: [Update], is_ranked: Bool) -> [u8] {
+  if updates.size == 0 { return [] }
+  lines_for(labels, updates[..updates.size - 1], is_ranked) + last_line(labels, updates, is_ranked)
 }
 
 // The text is the latest display among the updates, or the waiting text if there's none.
-spec fn is_screen_for(text: Str, labels: [Text], updates: [Update]) -> Bool {
+spec fn is_screen_for(text: Str, labels: [Text], updates: [Update], is_ranked: Bool) -> Bool {
   answers = schedule.counted(screens_of(updates))
   if answers == 0 { return text == screen.waiting }
-  updates[answers - 1] is :shown(shown, _, _) and text == screen.format(labels, answers, shown)
+  latest = updates[answers - 1]
+  latest is :shown(shown, _, _)
+    and text == screen.format(labels, answers, shown, ranking.order(latest, is_ranked))
 }
 
-spec fn is_up(screen_path: Path?, labels: [Text], updates: [Update]) -> Bool {
+spec fn is_up(screen_path: Path?, labels: [Text], updates: [Update], is_ranked: Bool) -> Bool {
   if screen_path is some(path) {
-    last screen.put(path, text) returned _ and is_screen_for(text, labels, updates)
+    last screen.put(path, text) returned _ and is_screen_for(text, labels, updates, is_ranked)
   } else {
     true
   }
 }
 
 // Announces each answer's update before it reads the next line, until the input ends.
-pub fn follow(take input: io.Reader, poll: Ballot, policy: Policy, screen_path: Path?) -> Outcome {
+pub fn follow(
+  take input: io.Reader,
+  poll: Ballot,
+  policy: Policy,
+  is_ranked: Bool,
+  screen_path: Path?,
+) -> Outcome {
   // Whenever it waits for input, it has printed the table's updates and put up the latest display.
   claim before io.Reader.read_line(_, _) {
     updates = publish(accepted(poll), poll.labels.size, policy)
-    io.printed() == lines_for(poll.labels, updates) and is_up(screen_path, poll.labels, updates)
+    io.printed() == lines_for(poll.labels, updates, is_ranked)
+      and is_up(screen_path, poll.labels, updates, is_ranked)
   }
 
   // Nothing else is ever printed, and a display is up before its line is.
@@ -51,23 +68,22 @@ pub fn follow(take input: io.Reader, poll: Ballot, policy: Policy, screen_path: 
   claim never uses Console except [io.write_stdout]
   claim before io.write_stdout(text) {
     updates = publish(accepted(poll), poll.labels.size, policy)
-    is_up(screen_path, poll.labels, updates)
+    is_up(screen_path, poll.labels, updates, is_ranked)
       and (text == report.ending(updates).bytes
-        or (updates.last() is some(update)
-          and text == report.line(poll.labels, updates.size, update).bytes))
+        or (updates.size > 0 and text == last_line(poll.labels, updates, is_ranked)))
   }
 
   // Nothing else is ever put on the screen.
   claim before screen.put(path, text) {
     updates = publish(accepted(poll), poll.labels.size, policy)
-    identical(screen_path, some(path)) and is_screen_for(text, poll.labels, updates)
+    identical(screen_path, some(path)) and is_screen_for(text, poll.labels, updates, is_ranked)
   }
 
   // It reads to the end, and then prints the summary.
   claim if succeeds {
     updates = publish(accepted(poll), poll.labels.size, policy)
     last io.Reader.read_line returned none
-      and io.printed() == lines_for(poll.labels, updates) + report.ending(updates).bytes
+      and io.printed() == lines_for(poll.labels, updates, is_ranked) + report.ending(updates).bytes
       and (result == :gave_up) == updates.has(:withheld(:too_many_counts))
   }
 
@@ -78,8 +94,8 @@ pub fn follow(take input: io.Reader, poll: Ballot, policy: Policy, screen_path: 
     invariant publisher.option_count == poll.labels.size and publisher.policy == policy
     invariant publisher.answers == accepted(poll)
     invariant publisher.updates == publish(publisher.answers, poll.labels.size, policy)
-    invariant io.printed() == lines_for(poll.labels, publisher.updates)
-    invariant is_up(screen_path, poll.labels, publisher.updates)
+    invariant io.printed() == lines_for(poll.labels, publisher.updates, is_ranked)
+    invariant is_up(screen_path, poll.labels, publisher.updates, is_ranked)
     invariant publisher.has_given_up == publisher.updates.has(:withheld(:too_many_counts))
 
     line_number += 1
@@ -91,7 +107,7 @@ pub fn follow(take input: io.Reader, poll: Ballot, policy: Policy, screen_path: 
         prove publisher.updates[..publisher.updates.size - 1] == earlier
         proof same_as_publish(publisher.updates, publisher.answers, poll.labels.size, policy)
         if publisher.has_given_up and not had_given_up { warn(report.gave_up) }
-        announce(poll.labels, publisher.updates, screen_path)
+        announce(poll.labels, publisher.updates, is_ranked, screen_path)
       }
       :blank => {}
       :unknown => {
@@ -106,15 +122,16 @@ pub fn follow(take input: io.Reader, poll: Ballot, policy: Policy, screen_path: 
 }
 
 // Announces the last of the updates.
-fn announce(labels: [Text], updates: [Update], screen_path: Path?) {
+fn announce(labels: [Text], updates: [Update], is_ranked: Bool, screen_path: Path?) {
   require updates.size > 0
 
   update = updates[updates.size - 1]
+  order = ranking.order(update, is_ranked)
   if screen_path is some(path) and update is :shown(shown, _, _) {
-    screen.put(path, screen.format(labels, updates.size, shown))
+    screen.put(path, screen.format(labels, updates.size, shown, order))
   }
 
-  io.write_stdout(report.line(labels, updates.size, update))
+  io.write_stdout(report.line(labels, updates.size, update, order))
 }
 
 // Unlike the log, this fails if it can't be written.

@@ -1,4 +1,4 @@
-// poll-protect --options LIST [--live [--screen PATH]] [FILE]
+// poll-protect --options LIST [--live [--ranked] [--screen PATH]] [FILE]
 //
 // Reads a poll's answers, and prints the sequence of displays that keeps each of them in doubt.
 import cli
@@ -23,9 +23,11 @@ data Arguments {
   // give up beyond N possible counts, to save memory
   max_counts: Positive = publisher.default_max_counts,
   live: Bool,         // print each answer's line at once, and skip a line that isn't an option
+  ranked: Bool,       // with --live, list the most popular first, as far as the display shows
   screen: cli.File?,  // with --live, keep the latest display in this file, for the projector
 }
   where finest <= coarsest, "--finest is above --coarsest",
+    live or not ranked, "--ranked needs --live",
     live or screen is none, "--screen needs --live"
 
 type Positive = Int where it >= 1
@@ -97,8 +99,9 @@ fn open_input(file: Path?) -> io.Reader {
 fn run_live(arguments: Arguments) -> u8 {
   // The poll has the lecturer's options and limits.
   claim before Ballot.parse(options) { options == arguments.options }
-  claim before live.follow(_, poll, policy, _) {
+  claim before live.follow(_, poll, policy, is_ranked, _) {
     Ballot.parse returned poll
+      and is_ranked == arguments.ranked
       and policy.finest == arguments.finest
       and policy.coarsest == arguments.coarsest
       and policy.min_batch == arguments.batch
@@ -113,7 +116,7 @@ fn run_live(arguments: Arguments) -> u8 {
   input = open_input(arguments.file?.path())
   screen_path = arguments.screen?.path()
   if screen_path is some(path) { screen.check(path, arguments.file?.path()) }
-  match live.follow(input, poll, arguments.policy(), screen_path) {
+  match live.follow(input, poll, arguments.policy(), arguments.ranked, screen_path) {
     :complete => 0
     :skipped_lines => 1
     :gave_up => 3

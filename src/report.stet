@@ -19,13 +19,13 @@ pub fn format(labels: [Text], updates: [Update]) -> Text {
   unicode.format_table(rows, [:right, :right]) + ending(updates)
 }
 
-// A live poll's line for the update after this many answers.
-pub fn line(labels: [Text], answers: Int, update: Update) -> Text {
+// A live poll's line for the update after this many answers, with the options in that order.
+pub fn line(labels: [Text], answers: Int, update: Update, order: [Size]) -> Text {
   var text = "{answers}: "
   if update is :shown(shown, ranges, _) {
     text.add("step {shown.step}")
-    for option, percent in shown.percents {
-      text.add(", {labels[option]} {percent}% ({format_range(ranges[option])})")
+    for option in order {
+      text.add(", {labels[option]} {shown.percents[option]}% ({format_range(ranges[option])})")
     }
 
     text.add("; ")

@@ -13,10 +13,11 @@ pub const waiting = "{heading}\nWaiting for enough answers.\n"
 // The file might be the lecturer's answers.
 pub data NotAScreen { name: Text }
 
-// The screen for a display that counts this many answers.
-pub fn format(labels: [Text], answers: Int, shown: Display) -> Text {
+// The screen for a display that counts this many answers, with the options in that order.
+pub fn format(labels: [Text], answers: Int, shown: Display, order: [Size]) -> Text {
   var rows = List<List<Text>>()
-  for option, percent in shown.percents {
+  for option in order {
+    percent = shown.percents[option]
     bar = if percent < 5 { "" } else { " " + "#".repeat(percent / 5) }
     rows.push([labels[option], "{percent}%".pad_start(4) + bar])
   }

@@ -1,0 +1,173 @@
+// These tests run the real main with --ranked, on a simulated machine.
+import server/scenarios { CommandResult, read_file, run_command, write_file }
+import ./main
+
+fn with_tool(scene: fn()) { scenarios.run(main.main, autostart: false, scene) }
+
+// Each of the answers ends in a comma.
+fn run_live(arguments: Str, answers: Str) -> CommandResult {
+  run_command("--live {arguments}", input: answers.replace(",", "\n"))
+}
+
+// The lines for a stretch of answers that are withheld for one reason.
+fn withheld(first: Int, last: Int, reason: Str) -> Text {
+  var lines = ""
+  for number in first..=last { lines.add("{number}: withheld: {reason}\n") }
+  lines
+}
+
+fn unsafe(first: Int, last: Int, step: Int) -> Text {
+  var lines = ""
+  for number in first..=last {
+    lines.add("{number}: withheld: even a step of {step} could reveal answer {number}\n")
+  }
+
+  lines
+}
+
+test "the line and the screen list the most popular option first" with scenarios {
+  answers = "blue,blue,red,red,blue,blue,blue,green,blue,blue,blue,red,green,green,blue,"
+    + "blue,blue,blue,green,red,red,red,green,green,green,blue,blue,blue,red,red,"
+    + "green,red,blue,"
+  expected = unsafe(1, 30, 10)
+    + "31: step 10, blue 50% (14-17), red 30% (8-11), green 20% (5-8); "
+    + "coarsened: a step of 5 could reveal answer 31\n"
+    + unsafe(32, 33, 10)
+    + "\n1 display for 33 answers. The last one counts 31 of them.\n"
+  screen = """
+    Poll results
+    blue    50% ##########
+    red     30% ######
+    green   20% ####
+    From the first 31 answers, rounded in steps of 10%.
+
+    """
+  with_tool(() => {
+    expect run_live("--options red,green,blue --ranked --coarsest 10 --screen screen.txt", answers)
+      == CommandResult { stdout: expected }
+    expect read_file("screen.txt") == screen
+  })
+}
+
+test "an option at 0% is still listed, and no screen is needed" with scenarios {
+  answers = "no,no,yes,no,no,no,no,no,no,no,no,no,no,no,no,"
+  expected = unsafe(1, 8, 50)
+    + "9: step 50, no 100% (7-9), yes 0% (0-2); coarsened: a step of 25 could reveal answer 9\n"
+    + unsafe(10, 11, 50)
+    + "12: step 50, no 100% (10-12), yes 0% (0-2); coarsened: a step of 25 could reveal answer 12\n"
+    + "13: step 50, no 100% (10-13), yes 0% (0-3); coarsened: a step of 25 could reveal answer 13\n"
+    + unsafe(14, 15, 50)
+    + "\n3 displays for 15 answers. The last one counts 13 of them.\n"
+  with_tool(() => {
+    expect run_live("--options yes,no --ranked", answers) == CommandResult { stdout: expected }
+  })
+}
+
+test "an option moves up when it overtakes another, but only with --ranked" with scenarios {
+  answers = "no,no,no,no,yes,no,no,no,no,yes,yes,no,yes,yes,no,yes,yes,yes,no,yes,yes,no,"
+    + "no,yes,yes,no,yes,yes,yes,no,yes,no,"
+  expected = unsafe(1, 20, 20)
+    + "21: step 20, no 60% (11-14), yes 40% (7-10); safe at the finest step\n"
+    + unsafe(22, 30, 20)
+    + "31: step 20, yes 60% (16-20), no 40% (11-15); safe at the finest step\n"
+    + "32: step 20, yes 60% (16-21), no 40% (11-16); safe at the finest step\n"
+    + "\n3 displays for 32 answers. The last one counts 32 of them.\n"
+  unranked = expected.replace("no 60% (11-14), yes 40% (7-10)", "yes 40% (7-10), no 60% (11-14)")
+  arguments = "--options yes,no --finest 20 --coarsest 20"
+  with_tool(() => {
+    expect run_live("{arguments} --ranked --screen screen.txt", answers)
+      == CommandResult { stdout: expected }
+    expect read_file("screen.txt") is some(screen) and screen.starts_with("Poll results\nyes ")
+    expect run_live(arguments, answers) == CommandResult { stdout: unranked }
+  })
+}
+
+test "a file with a mistake in it is ranked, with the usual warning" with scenarios {
+  answers = "disagree,disagree,agree,agree,disagree,agre,disagree,disagree,not sure,,"
+    + "disagree,disagree,disagree,not sure,not sure,not sure,disagree,disagree,"
+    + "disagree,disagree,not sure,not sure,agree,agree,not sure,not sure,not sure,"
+    + "disagree,disagree,disagree,not sure,agree,not sure,not sure,no opinion,"
+    + "disagree,"
+  expected = unsafe(1, 30, 10)
+    + "31: step 10, disagree 50% (14-17), not sure 30% (8-11), agree 20% (5-7), "
+    + "no opinion 0% (0-1); coarsened: a step of 5 could reveal answer 31\n"
+    + unsafe(32, 34, 10)
+    + "\n1 display for 34 answers. The last one counts 31 of them.\n"
+  screen = """
+    Poll results
+    disagree     50% ##########
+    not sure     30% ######
+    agree        20% ####
+    no opinion    0%
+    From the first 31 answers, rounded in steps of 10%.
+
+    """
+  warning = "poll-protect: line 6 isn't one of the options, so it was skipped\n"
+  options = "--options 'agree,not sure,no opinion,disagree'"
+  with_tool(() => {
+    write_file("answers.txt", answers.replace(",", "\n"))
+    expect run_live("{options} --ranked --coarsest 10 --screen screen.txt answers.txt", "")
+      == CommandResult { exit_code: 1, stdout: expected, stderr: warning }
+    expect read_file("screen.txt") == screen
+  })
+}
+
+test "each batch is ranked afresh" with scenarios {
+  answers = "red,blue,red,red,blue,red,red,red,green,blue,red,red,blue,green,blue,red,"
+    + "blue,red,blue,red,blue,red,blue,green,red,green,red,red,green,green,red,"
+    + "green,blue,red,blue,blue,blue,blue,blue,green,blue,green,red,blue,blue,blue,"
+    + "blue,blue,blue,blue,blue,blue,blue,blue,blue,"
+  expected = withheld(1, 19, "waiting for a full batch of new answers")
+    + unsafe(20, 30, 10)
+    + "31: step 10, red 50% (14-17), blue 30% (8-11), green 20% (5-7); "
+    + "coarsened: a step of 5 could reveal answer 31\n"
+    + withheld(32, 50, "waiting for a full batch of new answers")
+    + "51: step 10, blue 50% (23-28), red 30% (14-18), green 20% (7-13); "
+    + "coarsened: a step of 5 could reveal answer 51\n"
+    + withheld(52, 55, "waiting for a full batch of new answers")
+    + "\n2 displays for 55 answers. The last one counts 51 of them.\n"
+  with_tool(() => {
+    expect run_live("--options red,green,blue --ranked --coarsest 10 --batch 20", answers)
+      == CommandResult { stdout: expected }
+  })
+}
+
+test "a ranked poll gives up as usual" with scenarios {
+  answers = "no,no,yes," + "no,".repeat(45)
+  expected = unsafe(1, 8, 50)
+    + "9: step 50, no 100% (7-9), yes 0% (0-2); safe at the finest step\n"
+    + unsafe(10, 11, 50)
+    + "12: step 50, no 100% (10-12), yes 0% (0-2); safe at the finest step\n"
+    + "13: step 50, no 100% (10-13), yes 0% (0-3); safe at the finest step\n"
+    + unsafe(14, 15, 50)
+    + "16: step 50, no 100% (13-16), yes 0% (0-3); safe at the finest step\n"
+    + "17: step 50, no 100% (13-17), yes 0% (0-4); safe at the finest step\n"
+    + unsafe(18, 19, 50)
+    + "20: step 50, no 100% (16-20), yes 0% (0-4); safe at the finest step\n"
+    + "21: step 50, no 100% (16-21), yes 0% (0-5); safe at the finest step\n"
+    + unsafe(22, 23, 50)
+    + "24: step 50, no 100% (19-24), yes 0% (0-5); safe at the finest step\n"
+    + "25: step 50, no 100% (19-25), yes 0% (0-6); safe at the finest step\n"
+    + unsafe(26, 27, 50)
+    + "28: step 50, no 100% (22-28), yes 0% (0-6); safe at the finest step\n"
+    + "29: step 50, no 100% (22-29), yes 0% (0-7); safe at the finest step\n"
+    + unsafe(30, 31, 50)
+    + withheld(32, 48, "there are too many possible counts to check")
+    + "\n11 displays for 48 answers. The last one counts 29 of them.\n"
+  warning = "poll-protect: gave up checking. Raise --max-counts, and change nothing else\n"
+  with_tool(() => {
+    expect run_live("--options yes,no --ranked --finest 50 --max-counts 20", answers)
+      == CommandResult { exit_code: 3, stdout: expected, stderr: warning }
+  })
+}
+
+test "--ranked needs --live, and the help describes it" with scenarios {
+  with_tool(() => {
+    arguments = "--options yes,no --ranked {each("", "--screen screen.txt")}"
+    outcome = run_command(arguments, input: "no\nno\nyes\n")
+    expect outcome.exit_code == 2 and outcome.stdout == ""
+    expect outcome.stderr.contains("--ranked needs --live")
+    expect read_file("screen.txt") is none
+    expect run_command("--help").stdout.contains("--ranked        with --live, list the most")
+  })
+}
