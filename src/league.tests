@@ -1,5 +1,6 @@
 // These tests run the real main with --ranked, on a simulated machine.
-import server/scenarios { CommandResult, read_file, run_command, write_file }
+import tasks
+import server/scenarios { CommandResult, read_file, run_command, start_command, write_file }
 import ./main
 
 fn with_tool(scene: fn()) { scenarios.run(main.main, autostart: false, scene) }
@@ -169,5 +170,98 @@ test "--ranked needs --live, and the help describes it" with scenarios {
     expect outcome.stderr.contains("--ranked needs --live")
     expect read_file("screen.txt") is none
     expect run_command("--help").stdout.contains("--ranked        with --live, list the most")
+  })
+}
+
+// Ranked by their votes, only the first class would get yes on top, which would show that its tenth
+// answer was yes.
+test "overtaking behind equal percentages doesn't give the answer away" with scenarios {
+  answers = "yes,yes,yes,yes,no,no,no,no,no," + each("yes,", "no,")
+  expected = unsafe(1, 8, 50)
+    + "9: step 50, yes 50% (3-6), no 50% (3-6); coarsened: a step of 25 could reveal answer 9\n"
+    + "10: step 50, yes 50% (3-7), no 50% (3-7); coarsened: a step of 25 could reveal answer 10\n"
+    + "\n2 displays for 10 answers. The last one counts 10 of them.\n"
+  with_tool(() => {
+    expect run_live("--options yes,no --ranked", answers) == CommandResult { stdout: expected }
+  })
+}
+
+// With c above b, the one who chose c would know that all the others chose a.
+test "options at 0% don't show which of them has a vote" with scenarios {
+  with_tool(() => {
+    expect run_live("--options a,b,c --ranked", "a,a,a,a,a,a," + each("a,", "b,", "c,")).stdout
+      .contains("\n7: step 50, a 100% (5-7), b 0% (0-1), c 0% (0-1); ")
+  })
+}
+
+test "equal percentages are ranked when their ranges already show the winner" with scenarios {
+  answers = "no,no,no,yes,yes,no,no,no,no,yes,yes,yes,"
+  with_tool(() => {
+    expect run_live("--options yes,no --ranked --screen screen.txt", answers).stdout
+      .contains("\n12: step 50, no 50% (7-9), yes 50% (3-5); ")
+    expect read_file("screen.txt") is some(screen) and screen.starts_with("Poll results\nno ")
+  })
+}
+
+// A display's line has its step, a share for each option, and its reason.
+fn shares_in(line: Str) -> List<Text> {
+  parts = line.cut(';').0.split_text(", ").list()
+  parts[1..].map(share => "{share}")
+}
+
+fn screen_for(line: Str) -> Text {
+  (answers, some(step)) = line.cut(',').0.cut_text(": step ") else panic("the line has a step")
+  var text = "Poll results\n"
+  for share in shares_in(line) {
+    (label, some(digits)) = share.cut('%').0.cut(' ') else panic("a share has a percentage")
+    percent = digits.to_int() else panic("a percentage is a number")
+    text.add("{label}  {digits.pad_start(3)}% {"#".repeat(percent / 5)}".trim_end() + "\n")
+  }
+
+  text + "From the first {answers} answers, rounded in steps of {step}%.\n"
+}
+
+data Run { answer: Answer, length: RunLength }
+type Answer = Size where it < 3
+type RunLength = Size where 1 <= it <= 6
+
+const labels: List<Text> = ["a", "b", "c"]
+
+const limits: List<Text> = ["", "--finest 10 --coarsest 25 --batch 3", "--max-counts 120"]
+
+test "ranking only moves the options, and the screen follows the line with no bar out of place" (
+  runs: [Run; 8],
+  limit: u8,
+) with scenarios {
+  set_time_limit(120s)
+  arguments = "--options a,b,c {limits[Int(limit) % limits.size]}"
+  answers = runs.flat_map(run => List.filled(run.length, "{labels[run.answer]},"))
+  with_tool(() => {
+    unranked = run_live(arguments, answers.join(""))
+    process = start_command("--live {arguments} --ranked --screen screen.txt")
+    var screen: Text = "Poll results\nWaiting for enough answers.\n"
+    for at, answer in answers {
+      process.type_bytes(answer.replace(",", "\n"))
+      _ = tasks.sleep(1s)
+      printed = process.stdout()
+      line = printed.lines()[at]
+      if line.contains(": step ") {
+        screen = screen_for(line)
+        expect screen.lines()[1..4].map(row => -row.count("#")).is_sorted()
+      }
+
+      expect read_file("screen.txt") == screen
+    }
+
+    process.close_input()
+    expect process.wait_for_exit(1s) == unranked.exit_code and process.stderr() == unranked.stderr
+    expect process.stdout().lines().map(line => {
+      shares = shares_in(line)
+      if line.contains(": step ") {
+        line.replace(shares.join(", "), shares.sorted().join(", "))
+      } else {
+        "{line}"
+      }
+    }) == unranked.stdout.lines().map(line => "{line}")
   })
 }

@@ -3,6 +3,7 @@
 import ./display { Display }
 import ./model { model_percents, tally_of }
 import ./publisher { Policy, Risk, Update, publish }
+import ./ranking
 
 table Class | option_count: Size | voters: Size {
   yes_or_no | 2                  | 13
@@ -45,9 +46,12 @@ test "everything that's published fits two answers for each voter, whatever a cl
   class = each(Class.all)
   policy = each(policies)
 
-  // The steps, the delays and the reasons are all part of what the student sees.
-  alike = every_poll(class.option_count, class.voters)
-    .group_by(poll => "{publish(poll, class.option_count, policy)}")
+  // The steps, the delays, the reasons and the ranking are all part of what the student sees.
+  alike = every_poll(class.option_count, class.voters).group_by(poll => {
+    updates = publish(poll, class.option_count, policy)
+    "{updates} {updates.map(update => ranking.order(update, is_ranked: true))}"
+  })
+
   for _, polls in alike {
     for voter in 0..class.voters { expect not is_exposed(polls, voter) }
   }

@@ -21,10 +21,38 @@ check_live() {
       print line "; " $0
     }' | cmp - out
   grep -q "^From the first $(sed -n 's/.*last one counts \(.*\) of them.$/\1/p' out) answers," screen
+  check_ranked "$3"
+}
+
+# With --ranked, the same answers have to finish as soon, and get the same lines but for the order of
+# the options, which are $1. The percentages never rise, and the screen is in the last line's order.
+check_ranked() {
+  cat in | timeout 10 "$PROGRAM" --options "$1" --live --ranked --screen screen > ranked
+  awk -F '[,;] ' -v options="$1" '
+    BEGIN { option_count = split(options, label, ",") }
+    $1 !~ /: step / { print; next }
+    {
+      split("", share)
+      above = 100
+      rows = ""
+      for (i = 2; i <= option_count + 1; i++) {
+        split($i, word, " ")
+        if (word[2] + 0 > above) print "a percentage rises"
+        above = word[2] + 0
+        share[word[1]] = $i
+        rows = rows word[1] " " word[2] "\n"
+      }
+      line = $1
+      for (i = 1; i <= option_count; i++) line = line ", " share[label[i]]
+      print line substr($0, index($0, ";"))
+    }
+    END { printf "%s", rows > "rows" }' ranked | cmp - out
+  sed '1d;$d' screen | awk '{ print $1, $2 }' | cmp - rows
 }
 
 check_live ab 10000 a,b
 check_live a 10000 a,b
+check_live abb 10000 a,b
 check_live abcd 100 a,b,c,d
 check_live abcde 40 a,b,c,d,e
 
