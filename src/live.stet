@@ -3,7 +3,6 @@ import io
 import unix { Stderr }
 import ./ballot { Ballot }
 import ./publisher { Policy, Publisher, Update, publish, same_as_publish, screens_of }
-import ./ranking
 import ./report
 import ./schedule
 import ./screen
@@ -19,25 +18,18 @@ spec fn accepted(poll: Ballot) -> [Size] {
   })
 }
 
-spec fn last_line(labels: [Text], updates: [Update], is_ranked: Bool) -> [u8] {
-  require updates.size > 0
-
-  latest = updates[updates.size - 1]
-  report.line(labels, updates.size, latest, ranking.order(latest, is_ranked)).bytes
-}
-
 spec fn lines_for(labels: [Text], updates: [Update], is_ranked: Bool) -> [u8] {
-  if updates.size == 0 { return [] }
-  lines_for(labels, updates[..updates.size - 1], is_ranked) + last_line(labels, updates, is_ranked)
+  latest = updates.last() else return []
+  lines_for(labels, updates[..updates.size - 1], is_ranked)
+    + report.line(labels, updates.size, latest, is_ranked).bytes
 }
 
 // The text is the latest display among the updates, or the waiting text if there's none.
 spec fn is_screen_for(text: Str, labels: [Text], updates: [Update], is_ranked: Bool) -> Bool {
   answers = schedule.counted(screens_of(updates))
   if answers == 0 { return text == screen.waiting }
-  latest = updates[answers - 1]
-  latest is :shown(shown, _, _)
-    and text == screen.format(labels, answers, shown, ranking.order(latest, is_ranked))
+  updates[answers - 1] is :shown(shown, ranges, _)
+    and text == screen.format(labels, answers, shown, ranges, is_ranked)
 }
 
 spec fn is_up(screen_path: Path?, labels: [Text], updates: [Update], is_ranked: Bool) -> Bool {
@@ -70,7 +62,8 @@ pub fn follow(
     updates = publish(accepted(poll), poll.labels.size, policy)
     is_up(screen_path, poll.labels, updates, is_ranked)
       and (text == report.ending(updates).bytes
-        or (updates.size > 0 and text == last_line(poll.labels, updates, is_ranked)))
+        or (updates.last() is some(update)
+          and text == report.line(poll.labels, updates.size, update, is_ranked).bytes))
   }
 
   // Nothing else is ever put on the screen.
@@ -126,12 +119,11 @@ fn announce(labels: [Text], updates: [Update], is_ranked: Bool, screen_path: Pat
   require updates.size > 0
 
   update = updates[updates.size - 1]
-  order = ranking.order(update, is_ranked)
-  if screen_path is some(path) and update is :shown(shown, _, _) {
-    screen.put(path, screen.format(labels, updates.size, shown, order))
+  if screen_path is some(path) and update is :shown(shown, ranges, _) {
+    screen.put(path, screen.format(labels, updates.size, shown, ranges, is_ranked))
   }
 
-  io.write_stdout(report.line(labels, updates.size, update, order))
+  io.write_stdout(report.line(labels, updates.size, update, is_ranked))
 }
 
 // Unlike the log, this fails if it can't be written.

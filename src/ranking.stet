@@ -3,28 +3,145 @@
 // It must not be given the real tally. If two options with the same percentage changed places when
 // one overtook the other, that would reveal the answer that did it.
 import ./audience { VoteRange }
-import ./publisher { Update }
+import ./display { Display }
+import ./doubt { tally_of }
+import ./publisher { Policy, publish, screens_of }
 
-// Returns the numbers of the options, from the top. A withheld update lists none.
-pub fn order(update: Update, is_ranked: Bool) -> List<Size> {
-  :shown(shown, ranges, _) = update else return []
-  if is_ranked { return rank(shown.percents, ranges) }
-  List.filled_by(shown.percents.size, option => option)
+spec fn lists_each_once(listed: [Int], option_count: Int) -> Bool {
+  listed.size == option_count
+    and (every option in listed { 0 <= option < option_count })
+    and every option in 0..option_count { listed.count_of(option) == 1 }
 }
 
-// Puts the most votes first, as far as the percentages and the ranges show. This can't be a sort,
-// since one range may overlap two others that don't overlap each other.
-fn rank(percents: [Size], ranges: [VoteRange]) -> List<Size> {
-  var ranked = List<Size>()
-  for option in 0..percents.size {
-    place = ranked.find_where(other => is_ahead(option, other, percents, ranges))
-    ranked.insert(place else ranked.size, option)
+// The display itself puts the option above the other.
+spec fn outranks(option: Int, other: Int, percents: [Int], ranges: [VoteRange]) -> Bool {
+  0 <= option < percents.size == ranges.size
+    and 0 <= other < percents.size
+    and if percents[option] == percents[other] {
+      ranges[other].most < ranges[option].fewest
+    } else {
+      percents[other] < percents[option]
+    }
+}
+
+// No option is below one that it outranks.
+spec fn is_descending(listed: [Int], percents: [Int], ranges: [VoteRange]) -> Bool {
+  every lower in 0..listed.size {
+    every upper in 0..lower { not outranks(listed[lower], listed[upper], percents, ranges) }
+  }
+}
+
+// An option passes an earlier one only if it outranks that, or one that's between them.
+spec fn moves_only_to_pass(listed: [Int], percents: [Int], ranges: [VoteRange]) -> Bool {
+  every lower in 0..listed.size {
+    every upper in 0..lower {
+      listed[upper] < listed[lower] or any passed in upper + 1..=lower {
+        outranks(listed[upper], listed[passed], percents, ranges)
+      }
+    }
+  }
+}
+
+spec fn has_ranges(percents: [Int], ranges: [VoteRange]) -> Bool {
+  ranges.size == percents.size and every range in ranges { range.fewest <= range.most }
+}
+
+// The options are in their own order, or if they're ranked, in the display's.
+spec fn is_in_order(listed: [Int], percents: [Int], ranges: [VoteRange], is_ranked: Bool) -> Bool {
+  if not is_ranked {
+    return every place, option in listed { option == place }
   }
 
-  ranked
+  if has_ranges(percents, ranges) {
+    is_descending(listed, percents, ranges) and moves_only_to_pass(listed, percents, ranges)
+  } else {
+    true
+  }
+}
+
+// Returns the numbers of the options, from the top.
+//
+// Ranking puts the most votes first, as far as the percentages and the ranges show. It can't be a
+// sort, since one range may overlap two others that don't overlap each other.
+pub fn order(shown: Display, ranges: [VoteRange], is_ranked: Bool) -> List<Size> {
+  claim lists_each_once(result, shown.percents.size)
+  claim is_in_order(result, shown.percents, ranges, is_ranked)
+
+  var listed = List<Size>()
+  for option in 0..shown.percents.size {
+    invariant lists_each_once(listed, option)
+    invariant is_in_order(listed, shown.percents, ranges, is_ranked)
+
+    place =
+      listed.find_where(other => is_ranked and is_ahead(option, other, shown.percents, ranges))
+    listed.insert(place else listed.size, option)
+  }
+
+  listed
 }
 
 fn is_ahead(option: Size, other: Size, percents: [Size], ranges: [VoteRange]) -> Bool {
   percents[option] > percents[other]
     or (percents[option] == percents[other] and ranges[option].fewest > ranges[other].most)
+}
+
+// Two options are in the order of their votes, and then of the list, unless they have the same
+// percentage and their ranges overlap.
+spec fn is_by_votes(listed: [Int], votes: [Int], percents: [Int], ranges: [VoteRange]) -> Bool {
+  lists_each_once(listed, votes.size)
+    and percents.size == ranges.size == votes.size
+    and every place, lower in listed {
+      every upper in listed[..place] {
+        percents[upper] >= percents[lower]
+          and (votes[upper] > votes[lower]
+            or (votes[upper] == votes[lower] and upper < lower)
+            or (percents[upper] == percents[lower]
+              and ranges[upper].fewest <= ranges[lower].most
+              and ranges[lower].fewest <= ranges[upper].most))
+      }
+    }
+}
+
+// So although it never sees the votes, every display of a real poll is ranked by them.
+pub proof fn follows_the_votes(answers: [Size], option_count: Size, policy: Policy, at: Size) {
+  require option_count >= 2, every answer in answers { answer < option_count }
+  require at < answers.size <= Size.max_items()
+  claim if publish(answers, option_count, policy) returns updates {
+    if updates[at] is :shown(shown, ranges, _) {
+      if order(shown, ranges, is_ranked: true) returns listed {
+        is_by_votes(listed, tally_of(answers[..at + 1], option_count), shown.percents, ranges)
+          and moves_only_to_pass(listed, shown.percents, ranges)
+      }
+    }
+  }
+
+  updates = publish(answers, option_count, policy)
+  if updates[at] is :shown(shown, ranges, _) {
+    votes = tally_of(answers[..at + 1], option_count)
+    screens = screens_of(updates)[..at + 1]
+    prove doubt.fits(answers[..at + 1], option_count, screens)
+    doubt.is_witness(doubt.Poll { answers: answers[..at + 1] }, option_count, screens)
+    prove audience.are_exact(ranges, option_count, screens)
+    prove every option, range in ranges { range.fewest <= votes[option] <= range.most }
+    doubt.tally_adds_up(answers[..at + 1], option_count)
+    prove display.rounds_to(votes, shown)
+    descends_by_votes(order(shown, ranges, is_ranked: true), votes, shown, ranges)
+  }
+}
+
+proof fn descends_by_votes(listed: [Int], votes: [Int], shown: Display, ranges: [VoteRange]) {
+  require votes.sum() > 0, display.rounds_to(votes, shown), ranges.size == votes.size
+  require every option, range in ranges { range.fewest <= votes[option] <= range.most }
+  require lists_each_once(listed, votes.size), is_descending(listed, shown.percents, ranges)
+  claim is_by_votes(listed, votes, shown.percents, ranges)
+
+  prove every higher in 0..votes.size {
+    every lower in 0..votes.size {
+      if shown.percents[higher] > shown.percents[lower] {
+        votes[higher] > votes[lower] or (votes[higher] == votes[lower] and higher < lower)
+      }
+    }
+  } by {
+    display.a_step_apart(shown.percents[lower], shown.percents[higher], shown.step, votes.sum())
+  }
 }

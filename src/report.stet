@@ -5,6 +5,7 @@
 import unicode
 import ./audience { VoteRange }
 import ./publisher { Obstacle, Risk, Update }
+import ./ranking
 
 // Any other change would start a second sequence, and the two together could reveal answers.
 pub const gave_up = "gave up checking. Raise --max-counts, and change nothing else"
@@ -19,12 +20,12 @@ pub fn format(labels: [Text], updates: [Update]) -> Text {
   unicode.format_table(rows, [:right, :right]) + ending(updates)
 }
 
-// A live poll's line for the update after this many answers, with the options in that order.
-pub fn line(labels: [Text], answers: Int, update: Update, order: [Size]) -> Text {
+// A live poll's line for the update after this many answers.
+pub fn line(labels: [Text], answers: Int, update: Update, is_ranked: Bool) -> Text {
   var text = "{answers}: "
   if update is :shown(shown, ranges, _) {
     text.add("step {shown.step}")
-    for option in order {
+    for option in ranking.order(shown, ranges, is_ranked) {
       text.add(", {labels[option]} {shown.percents[option]}% ({format_range(ranges[option])})")
     }
 

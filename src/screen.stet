@@ -1,7 +1,9 @@
 // Keeps a text file for the projector.
 import io
 import unicode
+import ./audience { VoteRange }
 import ./display { Display }
+import ./ranking
 
 const heading = "Poll results"
 
@@ -13,10 +15,16 @@ pub const waiting = "{heading}\nWaiting for enough answers.\n"
 // The file might be the lecturer's answers.
 pub data NotAScreen { name: Text }
 
-// The screen for a display that counts this many answers, with the options in that order.
-pub fn format(labels: [Text], answers: Int, shown: Display, order: [Size]) -> Text {
+// The screen for a display that counts this many answers.
+pub fn format(
+  labels: [Text],
+  answers: Int,
+  shown: Display,
+  ranges: [VoteRange],
+  is_ranked: Bool,
+) -> Text {
   var rows = List<List<Text>>()
-  for option in order {
+  for option in ranking.order(shown, ranges, is_ranked) {
     percent = shown.percents[option]
     bar = if percent < 5 { "" } else { " " + "#".repeat(percent / 5) }
     rows.push([labels[option], "{percent}%".pad_start(4) + bar])

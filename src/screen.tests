@@ -10,7 +10,7 @@ test "a bar has a # for each full five points, and no line ends in a space" {
 
     """
   shown = Display { step: 1, percents: [86, 9, 4, 1, 0] }
-  expect format(["yes", "no", "not sure", "x", "y"], 1204, shown, [0, 1, 2, 3, 4]) == expected
+  expect format(["yes", "no", "not sure", "x", "y"], 1204, shown, [], is_ranked: false) == expected
 }
 
 test "options are padded to their width in a terminal" {
@@ -23,5 +23,5 @@ test "options are padded to their width in a terminal" {
 
     """
   shown = Display { step: 50, percents: [100, 0, 0] }
-  expect format(["はい", "si\u{301}", "a\tb"], 7, shown, [0, 1, 2]) == expected
+  expect format(["はい", "si\u{301}", "a\tb"], 7, shown, [], is_ranked: false) == expected
 }

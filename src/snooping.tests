@@ -49,7 +49,12 @@ test "everything that's published fits two answers for each voter, whatever a cl
   // The steps, the delays, the reasons and the ranking are all part of what the student sees.
   alike = every_poll(class.option_count, class.voters).group_by(poll => {
     updates = publish(poll, class.option_count, policy)
-    "{updates} {updates.map(update => ranking.order(update, is_ranked: true))}"
+    rankings = updates.filter_map(update => {
+      :shown(shown, ranges, _) = update else return none
+      ranking.order(shown, ranges, is_ranked: true)
+    })
+
+    "{updates} {rankings}"
   })
 
   for _, polls in alike {

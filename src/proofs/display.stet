@@ -32,7 +32,7 @@ proof fn one_is_understated(tally: [Int], percents: [Int]) {
   }
 }
 
-proof fn a_step_apart(low: Int, high: Int, step: Step, voters: Int) {
+pub proof fn a_step_apart(low: Int, high: Int, step: Step, voters: Int) {
   require low % step == 0, high % step == 0, voters > 0
   claim if low < high { high * voters - low * voters >= step * voters }
 }
