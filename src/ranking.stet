@@ -2,6 +2,8 @@
 //
 // It must not be given the real tally. If two options with the same percentage changed places when
 // one overtook the other, that would reveal the answer that did it.
+part proofs/ranking
+
 import ./audience { VoteRange }
 import ./display { Display }
 import ./doubt { tally_of }
@@ -120,28 +122,8 @@ pub proof fn follows_the_votes(answers: [Size], option_count: Size, policy: Poli
     votes = tally_of(answers[..at + 1], option_count)
     screens = screens_of(updates)[..at + 1]
     prove doubt.fits(answers[..at + 1], option_count, screens)
-    doubt.is_witness(doubt.Poll { answers: answers[..at + 1] }, option_count, screens)
     prove audience.are_exact(ranges, option_count, screens)
-    prove every option, range in ranges { range.fewest <= votes[option] <= range.most }
     doubt.tally_adds_up(answers[..at + 1], option_count)
-    prove display.rounds_to(votes, shown)
     descends_by_votes(order(shown, ranges, is_ranked: true), votes, shown, ranges)
-  }
-}
-
-proof fn descends_by_votes(listed: [Int], votes: [Int], shown: Display, ranges: [VoteRange]) {
-  require votes.sum() > 0, display.rounds_to(votes, shown), ranges.size == votes.size
-  require every option, range in ranges { range.fewest <= votes[option] <= range.most }
-  require lists_each_once(listed, votes.size), is_descending(listed, shown.percents, ranges)
-  claim is_by_votes(listed, votes, shown.percents, ranges)
-
-  prove every higher in 0..votes.size {
-    every lower in 0..votes.size {
-      if shown.percents[higher] > shown.percents[lower] {
-        votes[higher] > votes[lower] or (votes[higher] == votes[lower] and higher < lower)
-      }
-    }
-  } by {
-    display.a_step_apart(shown.percents[lower], shown.percents[higher], shown.step, votes.sum())
   }
 }
