@@ -43,6 +43,7 @@ the options or limits during a poll, which the program can't detect, though it's
 | `--max-counts N` | Give up, and withhold the rest, when there are more possible counts than this. |
 | `--live` | Print each answer's line at once, and skip a line that isn't an option. |
 | `--screen PATH` | With `--live`, keep the latest display in this file, for the projector. |
+| `--ranked` | With `--live`, list the most popular option first, in each line and on the screen. |
 
 It exits with 1 for a line that isn't an option, with 2 for a wrong command line, unreadable input
 or output that can't be written, and with 3 if it gave up. With `--live`, 2 stops it at once, and
@@ -97,6 +98,24 @@ ends and the summary is printed. The last display stays up.
 `--screen` replaces only an empty file, or one whose first line is "Poll results". Any other might
 be your answers, so it says that the file isn't a screen, and exits with 2.
 
+## The most popular answer first
+With `--ranked`, each display is a league table, ranked afresh. Nothing changes but the order, so a
+restart may add or drop it. With `--options red,green,blue`, a line and its screen might be:
+
+    31: step 10, blue 50% (14-17), red 30% (8-11), green 20% (5-8); coarsened: a step of 5 could reveal answer 31
+
+    Poll results
+    blue    50% ##########
+    red     30% ######
+    green   20% ####
+    From the first 31 answers, rounded in steps of 10%.
+
+**If the top two have the same percentage, the first may not be winning.** Ordering equal percentages
+by their votes would give answers away: if yes overtook no while both stayed at 50%, the class would
+know that the newest answer was yes. So they keep their `--options` order, unless their ranges
+already tell them apart, as in `no 50% (7-9), yes 50% (3-5)`. Equal percentages are common at the
+coarse steps of a small class. NOTES.md has the exact rule.
+
 ## How long you'll wait
 With the default limits, **the first display comes at answer 9 with two options, and at answer 7
 with three to ten,** whatever the answers are. Its step is 50. With `--coarsest 25` it comes at
@@ -118,7 +137,8 @@ Each that finished is the slowest of several random, lopsided and unanimous clas
 | 6 | 100 | gave up at answer 88, after 142 s and with 1.6 GB in use |
 | 10 | 40 | gave up at answer 25, after 33 s |
 
-`--live` takes about as long. With a screen, two options with 10,000 answers took under a second.
+`--live` takes about as long. With a screen, two options with 10,000 answers took under a second,
+with or without `--ranked`.
 
 Limits that make the displays rarer or coarser add a lot of work. Six options with `--batch 60` gave
 up before the first display, after 73 s, and so did four with `--batch 400`, after nine minutes and
@@ -140,7 +160,7 @@ outside the promise (see "Where the proofs stop"). NOTES.md lists the assumption
 These hold for the updates that `publish` in src/publisher.stet returns, for any answers and limits:
 - A display's percentages total 100, and each is less than one step from the true share of the
   answers so far.
-- An option with more votes is never shown below one with fewer.
+- An option with more votes never has a lower percentage than one with fewer.
 - For each voter, there's another way that the class could have answered, in which that voter chose
   differently, and which gets exactly the same updates: the same displays, steps, ranges, delays and
   reasons. So neither two displays in a row, nor all the updates together, determine an answer for
@@ -168,11 +188,18 @@ mistake in the options or the answers prints nothing on standard output.
 Of a live poll, `follow` in src/live.stet, it's proved that:
 - Whenever it waits for input, it has printed one line for each accepted answer, in order, laid out
   from the update that `publish` gives for those answers. So all that's proved above holds for live
-  updates too. Nothing else goes to standard output but the summary, once the input ends.
+  updates too, ranked or not, since the order comes from that update alone. Nothing else goes to
+  standard output but the summary, once the input ends.
 - Before each line is printed, and whenever it waits for input, the last text that it put on the
   screen is that of the latest display, or the waiting text if there's none. It puts no other there.
 - It has the lecturer's options and limits. It writes no file but the screen, and only after the
   input is open and that file has been checked.
+
+Of the order that `order` in src/ranking.stet gives for any display of a poll, it's proved that:
+- Each option is listed exactly once. Without `--ranked`, they're in their `--options` order.
+- With it, no percentage is higher than the one before. Any two options are in the order of their
+  real votes, with a tie in `--options` order, unless they have the same percentage and their ranges
+  overlap. Then the later goes first only to get above another whose range is wholly below its own.
 
 ## Where the proofs stop
 - **They don't protect anyone from students who pool their answers,** or from one who has learned a
@@ -192,9 +219,12 @@ Of a live poll, `follow` in src/live.stet, it's proved that:
   model's. test/run.sh and slow/run.sh check the printed percentages and ranges for classes of up to
   10,000.
 - That two options with 1,000 answers, four with 100 and five with 40 each finish within ten
-  seconds, without giving up. So do those last two and two options with 10,000, live with a screen.
+  seconds, without giving up. So do those last two and two options with 10,000, live with a screen,
+  ranked or not.
 - In a live poll: splitting the input into lines however it arrives, telling which are answers, that
   each line is printed at once, the wording of the lines and the screen, and the warnings.
+- That a line and its screen both follow that order, and that each option takes its own percentage,
+  range and bar with it.
 - Telling a screen from another file, that only a display touches it, and that a reader sees a whole
   one, even after a kill. That isn't promised after a power cut.
 - That every option which is accepted can be given as an answer.
