@@ -113,8 +113,9 @@ restart may add or drop it. With `--options red,green,blue`, a line and its scre
 **If the top two have the same percentage, the first may not be winning.** Ordering equal percentages
 by their votes would give answers away: if yes overtook no while both stayed at 50%, the class would
 know that the newest answer was yes. So they keep their `--options` order, unless their ranges
-already tell them apart, as in `no 50% (7-9), yes 50% (3-5)`. Equal percentages are common at the
-coarse steps of a small class. NOTES.md has the exact rule.
+already tell them apart, as in `no 50% (7-9), yes 50% (3-5)`. An option that moves up for that reason
+may pass others with the same percentage on the way. Equal percentages are common at the coarse steps
+of a small class, and can hide a wide gap, such as 7 votes against 27. NOTES.md has the exact rule.
 
 ## How long you'll wait
 With the default limits, **the first display comes at answer 9 with two options, and at answer 7
@@ -157,60 +158,71 @@ It guards against certainty alone, so a good guess is allowed. Students who pool
 outside the promise (see "Where the proofs stop"). NOTES.md lists the assumptions.
 
 ## What's proved
-These hold for the updates that `publish` in src/publisher.stet returns, for any answers and limits:
+The proofs are about the *updates*: the display or the delay that's chosen after each answer, with
+its reason. **Reading the answers, and turning an update into the text that you see, are only
+tested.** So it's proved that a display's percentages total 100, but only tested that they're printed
+correctly, each beside its own option.
+
+For any answers and limits (`publish` in src/publisher.stet):
 - A display's percentages total 100, and each is less than one step from the true share of the
-  answers so far.
+  answers that it counts.
 - An option with more votes never has a lower percentage than one with fewer.
-- For each voter, there's another way that the class could have answered, in which that voter chose
-  differently, and which gets exactly the same updates: the same displays, steps, ranges, delays and
-  reasons. So neither two displays in a row, nor all the updates together, determine an answer for
-  someone who knows no answers.
-- That's still so if any one classmate's answer is kept as it really was, whether they voted before
-  or after. So no classmate can be certain of an answer from their own and all the updates.
+- Someone who knows no answers can't be certain of any, even from all the updates together. For each
+  voter, the class could have answered in a way in which that voter chose differently, and got
+  exactly the same displays, steps, ranges, delays and reasons.
+- Nor can a classmate who knows only their own answer be certain of another's, whether they voted
+  before or after.
 - A range of votes runs from the fewest to the most that its option has, over all the ways of
   answering that fit the displays so far.
 - An update is shown at the finest step from `--finest` to `--coarsest` that couldn't reveal an
-  answer, to an outsider or to one classmate. It's withheld only if there are fewer new answers than
-  `--batch`, if each of those steps could reveal an answer or is too vague, or if it has given up.
-  It's never shown in those cases.
-- "Too vague" falls exactly where NOTES.md says, and it gives up exactly when the possible counts
-  first pass `--max-counts`.
+  answer, to an outsider or to one classmate. It's withheld exactly when there are fewer new answers
+  than `--batch`, each of those steps could reveal an answer or is too vague, or it has given up.
+- A step is "too vague" exactly when it's coarser than the display that's up could now be wrong by.
+  That's the display's step, plus the share of the voters who came after it.
+- It gives up exactly when the possible tallies, times the number of options, first pass
+  `--max-counts`.
 - Every reason is true. If it says that a step could reveal an answer, then some display with that
   step could have appeared, and would have made that answer certain to an outsider, or to a
   classmate with one of the answers that they could have given. No later answer was at such a risk.
 - Running again with more answers at the end repeats the earlier updates.
-- `publish` finishes and doesn't crash, unless it runs out of memory.
+- Choosing the updates finishes and doesn't crash, unless it runs out of memory.
 
-Of `run` in src/main.stet, it's proved that the lecturer's options, lines and limits are passed on
-as they were given, and that a report is laid out from the options and those updates alone. A
-mistake in the options or the answers prints nothing on standard output.
+For the table (`run` in src/main.stet):
+- It uses your options and limits, and is made from the options and those updates alone. So it gives
+  away no more than they do.
+- If it refuses the options or an answer, it prints nothing on standard output.
 
-Of a live poll, `follow` in src/live.stet, it's proved that:
-- Whenever it waits for input, it has printed one line for each accepted answer, in order, laid out
-  from the update that `publish` gives for those answers. So all that's proved above holds for live
-  updates too, ranked or not, since the order comes from that update alone. Nothing else goes to
-  standard output but the summary, once the input ends.
-- Before each line is printed, and whenever it waits for input, the last text that it put on the
-  screen is that of the latest display, or the waiting text if there's none. It puts no other there.
-- It has the lecturer's options and limits. It writes no file but the screen, and only after the
-  input is open and that file has been checked.
+For a live poll, ranked or not (`run_live` in src/main.stet, and `follow` in src/live.stet):
+- It uses your options and limits, and its updates are the table's for the answers that it accepted.
+- Whenever it waits for input, it has printed one line for each of those answers, in order. Nothing
+  else goes to standard output but the summary, once the input ends.
+- Before each line is printed, and whenever it waits for input, the last thing that it put on the
+  screen is the latest display, or the waiting text if there's none. It puts nothing else there.
+- The lines and the screen are made from the options and the updates alone, so they too give away no
+  more. That doesn't cover the warnings on standard error.
+- It writes no file but the screen, and only after it has opened the input and checked that file.
 
-Of the order that `order` in src/ranking.stet gives for any display of a poll, it's proved that:
+For the order of a display's options (`order` in src/ranking.stet):
 - Each option is listed exactly once. Without `--ranked`, they're in their `--options` order.
-- With it, no percentage is higher than the one before. Any two options are in the order of their
-  real votes, with a tie in `--options` order, unless they have the same percentage and their ranges
-  overlap. Then the later goes first only to get above another whose range is wholly below its own.
+- With it, no percentage is higher than the one before.
+- Two options are ranked by their real votes, with a tie in `--options` order, unless they have the
+  same percentage and their ranges overlap. Such a pair keeps its `--options` order, except where the
+  later one has to get above a third option, whose range is wholly below its own.
 
 ## Where the proofs stop
 - **They don't protect anyone from students who pool their answers,** or from one who has learned a
   classmate's some other way. After no, no and seven yeses, the display is 100% (7-9) to 0% (0-2).
   If the first two compare their answers, they know the other seven.
+- **They assume that each student answers once,** which the program can't check. One who answers
+  twice knows as much as two who pool their answers.
 - They assume that every option could really have been chosen. If you list one that the class knows
   wasn't on offer, the displays can make answers certain.
 - They rule out certainty about one answer, and not a good guess. A display of 100% makes each
   answer likely. An option can also be ruled out for a voter, as long as two are left.
 - They cover one report. Running the same poll with other options or limits often makes an answer
   certain, for someone who sees displays from both runs.
+- They don't keep your answers safe from `--screen`. If you name the file that `tail` is following
+  while it's still empty, it's taken for a screen, and the displays overwrite the answers.
 - They say nothing about how long a run takes, or how much memory it needs.
 
 ## What's only tested
@@ -218,13 +230,14 @@ Of the order that `order` in src/ranking.stet gives for any display of a poll, i
   that those parts don't crash. For classes of 20 to 40, each printed row is compared with a plain
   model's. test/run.sh and slow/run.sh check the printed percentages and ranges for classes of up to
   10,000.
-- That two options with 1,000 answers, four with 100 and five with 40 each finish within ten
-  seconds, without giving up. So do those last two and two options with 10,000, live with a screen,
-  ranked or not.
-- In a live poll: splitting the input into lines however it arrives, telling which are answers, that
-  each line is printed at once, the wording of the lines and the screen, and the warnings.
-- That a line and its screen both follow that order, and that each option takes its own percentage,
-  range and bar with it.
+- That with the default limits, two options with 1,000 answers, four with 100 and five with 40 each
+  finish within ten seconds, without giving up. So do those last two and two options with 10,000,
+  live with a screen, ranked or not.
+- In a live poll: that it uses the FILE and the `--screen` that you name, splitting the input into
+  lines however it arrives, telling which are answers, that each line is printed at once, the text of
+  the lines and the screen, and the warnings, which never quote a line.
+- That a line and its screen both list the options in the proved order, each with its own
+  percentage, range and bar.
 - Telling a screen from another file, that only a display touches it, and that a reader sees a whole
   one, even after a kill. That isn't promised after a power cut.
 - That every option which is accepted can be given as an answer.
