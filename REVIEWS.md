@@ -54,3 +54,62 @@ Worst first. Each letter in a string such as `abba` is one line of input.
    - A good guess: after 19 a's and a b, answer 19 is a in 90% of the classes that fit.
    - Ruling an option out: `acccbacabbbaccc` with `--options a,b,c` shows that none of the last
      four chose b.
+
+## 2027-01-07, a second look (9eff8e5)
+**I found no bug.** I looked where the review above didn't. As there, README.md, NOTES.md or a ticket
+allows each of the cases further down, so they're for the owner to decide.
+
+### What I tried
+- Odd command lines: options that start with a dash, repeated flags, huge or malformed numbers, and
+  up to 5,000 options. Screen paths that are dangling or looping links, 255 bytes long, not UTF-8,
+  or in a folder that's removed during the poll.
+- Input from a terminal, a socket, a named pipe with a late writer and a half-read file. Streams
+  that are slow and non-blocking, and signals while it's idle or busy.
+- 600 classes with mixed limits, and options that look like the output, such as `50%` and
+  `withheld:`. The table matched the live lines, the percentages matched my own rounding, and each
+  range held the true count.
+- A search of about 2,500 classes for the slowest at four options with 100 answers, five with 40 and
+  two with 1,000. None took a second. A like search for the longest wait between displays.
+- Adding or dropping `--ranked` on a restart, which gave nothing away in 200 classes.
+
+### For the owner to decide
+Worst first, and numbered on from those above.
+
+7. **The last screen can leave out much of the class.** With `--options a,b,c,d`,
+   `ccaaccacccaabbccacbdbdcdbdbbbcbabdaccbbc` has no display after answer 17 of 40. The screen ends
+   with b at 0%, though b came second, with 12 votes. It does say "From the first 17 answers", but
+   not of how many. I found that class by searching. In random classes of 40, ten or more answers
+   were never counted in 40 of 200 with five options, and in 5 of 200 with four. NOTES.md says "the
+   last few", and README.md doesn't warn of it. Should it?
+8. **One answer that everyone knows can give away many,** as when the lecturer shows how to vote.
+   With `--options a,b` and `abbbbbabb`, if the first answer is public, voter 7 is certain of the
+   other seven. With one answer made public at random, someone was certain of another in 16 of 200
+   classes of 30. README.md names learning a classmate's answer, but not a test vote.
+9. **A slip in --options puts a false result on the projector.** Give `--options yes,No --live
+   --screen screen.txt` the answers yes, no, no, ten times over. The screen says yes 100% and No 0%,
+   where two thirds said no. Only the lecturer's terminal has the 20 warnings. Mending the slip then
+   starts a second sequence. Should it hold the screen back when most lines are skipped?
+10. **A second question can be mixed with the first.** In the README's lecture, add 30 yeses, empty
+    answers.txt for the next question, and add 10 noes. The screen says yes 80%, and only `tail`
+    mentions that the file was cut. README.md says to stop before editing the file, but has no steps
+    for a second question. Also, two polls can be given one screen, and neither says so.
+11. **More ways to get two sequences,** each of which tells an outsider an answer:
+    - Listing the same options in another order on a restart. `aabbbbbbbbbabb`, with `--options a,b`
+      and then `b,a`, gives away answer 13. That happened in 54 of 200 classes of 30. README.md asks
+      for "the same options", which a lecturer may not take to cover their order.
+    - Correcting a skipped line, as README.md warns. With `--options a,b`, `aaaaaaabbbaa` with its
+      fourth line mistyped, and then corrected, gives away answers 4 and 10.
+    - Reading a FILE whose last line is half written. With `--options 'yes,no,not sure'`, give yes,
+      yes, no, no, not sure, not sure, and the `no` of a third "not sure". Display 7 has no at 50%,
+      and a rerun on the whole line has it at 0%. Nothing warns of the missing line break.
+12. **A low --coarsest can take minutes too** (see 5). With `--options a,b,c,d --coarsest 1 --live`,
+    `abcdb` 50 times over took 244 s. Every line N only said "even a step of 1 could reveal answer
+    N", as it would for any 250 answers. Five options, 100 answers and `--coarsest 2` had used 2 GB
+    when I stopped it at 200 s. README.md warns that rarer displays add work, but the ticket on
+    classmates asked that checking take "no longer than it has to".
+13. **Answers under the heading "Poll results" are taken for a screen.** With that line and then 15
+    answers in export.txt, `--options yes,no --live --screen export.txt < export.txt` replaces them
+    with a display. The ticket allows it, and only a file that's given as FILE is protected.
+14. **A good guess can be very good** (see 6). In random yes/no classes of 40, the most exposed
+    answer was typically the same in 82% of the classes that fit the displays, and at worst in 93%.
+    In classes of 100, it was 85%, and at worst 97%.
