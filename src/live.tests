@@ -213,30 +213,31 @@ fn even_screen(answers: Int, step: Int) -> Text {
     + "From the first {answers} answers, rounded in steps of {step}%.\n"
 }
 
+const class_lines = """
+  1: withheld: even a step of 50 could reveal answer 1
+  2: withheld: even a step of 50 could reveal answer 2
+  3: withheld: even a step of 50 could reveal answer 3
+  4: withheld: even a step of 50 could reveal answer 4
+  5: withheld: even a step of 50 could reveal answer 5
+  6: withheld: even a step of 50 could reveal answer 6
+  7: withheld: even a step of 50 could reveal answer 7
+  8: withheld: even a step of 50 could reveal answer 8
+  9: step 50, yes 50% (3-6), no 50% (3-6); coarsened: a step of 25 could reveal answer 9
+  10: step 50, yes 50% (3-7), no 50% (3-7); coarsened: a step of 25 could reveal answer 10
+  11: step 50, yes 50% (3-8), no 50% (3-8); coarsened: a step of 25 could reveal answer 11
+  12: withheld: even a step of 50 could reveal answer 12
+  13: withheld: even a step of 50 could reveal answer 13
+  14: step 25, yes 75% (9-11), no 25% (3-5); coarsened: a step of 20 could reveal answer 14
+  15: withheld: a step of 25 could reveal answer 15, and coarser is too vague
+
+  4 displays for 15 answers. The last one counts 14 of them.
+
+  """
+
 test "a lecture leaves its last display on the screen" with scenarios {
-  expected = """
-    1: withheld: even a step of 50 could reveal answer 1
-    2: withheld: even a step of 50 could reveal answer 2
-    3: withheld: even a step of 50 could reveal answer 3
-    4: withheld: even a step of 50 could reveal answer 4
-    5: withheld: even a step of 50 could reveal answer 5
-    6: withheld: even a step of 50 could reveal answer 6
-    7: withheld: even a step of 50 could reveal answer 7
-    8: withheld: even a step of 50 could reveal answer 8
-    9: step 50, yes 50% (3-6), no 50% (3-6); coarsened: a step of 25 could reveal answer 9
-    10: step 50, yes 50% (3-7), no 50% (3-7); coarsened: a step of 25 could reveal answer 10
-    11: step 50, yes 50% (3-8), no 50% (3-8); coarsened: a step of 25 could reveal answer 11
-    12: withheld: even a step of 50 could reveal answer 12
-    13: withheld: even a step of 50 could reveal answer 13
-    14: step 25, yes 75% (9-11), no 25% (3-5); coarsened: a step of 20 could reveal answer 14
-    15: withheld: a step of 25 could reveal answer 15, and coarser is too vague
-
-    4 displays for 15 answers. The last one counts 14 of them.
-
-    """
   with_tool(() => {
     expect run_command("--options yes,no --live --screen screen.txt", input: class)
-      == CommandResult { stdout: expected }
+      == CommandResult { stdout: class_lines }
     expect read_file("screen.txt") == after_class
   })
 }
@@ -409,5 +410,40 @@ test "a wrong command line or a FILE that can't be opened leaves the screen" wit
     expect outcome.exit_code == 2 and outcome.stdout == ""
     expect outcome.stderr.contains(mistake.message)
     expect read_file("screen.txt") == before
+  })
+}
+
+// The second is an export, and the third is a screen that answers were added to.
+const mistaken_for_screens: List<Text> = ["", "Poll results\n{class}", "{waiting}yes\nno\n"]
+
+test "answers aren't replaced because their file is empty or starts like a screen" with scenarios {
+  contents = each(mistaken_for_screens)
+  with_tool(() => {
+    write_file("answers.txt", contents)
+    expect_refusal("--screen answers.txt")
+    expect read_file("answers.txt") == contents
+  })
+}
+
+test "an export that was mistaken for the screen still gives its lines" with scenarios {
+  with_tool(() => {
+    write_file("export.txt", "Poll results\n{class}")
+    expect_refusal("--screen export.txt")
+    expect run_command("--options yes,no --live export.txt")
+      == CommandResult { exit_code: 1, stdout: class_lines, stderr: skipped([1]) }
+  })
+}
+
+const has_changed = "poll-protect: screen.txt has changed, so it was left alone\n"
+
+test "notes that are saved over the screen stop the poll, and are kept" with scenarios {
+  with_tool(() => {
+    process = start_command("--options yes,no --live --screen screen.txt")
+    send(process, "yes\n".repeat(8))
+    write_file("screen.txt", "My notes\n")
+    send(process, "yes\n")
+    expect read_file("screen.txt") == "My notes\n"
+    expect process.exit_code() == 2 and process.stderr() == has_changed
+    expect process.stdout().lines().size == 8
   })
 }
