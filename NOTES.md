@@ -8,6 +8,10 @@
   give an answer away with a later display. So rule 3 wins, and the order uses only the percentages
   and the ranges (see "Other rules"). The top line may then not be the winner, if the next has the
   same percentage. Ordering those by their votes would take coarser or rarer displays.
+- **Should a file that starts and ends like a screen be refused if it has an answer in it?** The
+  ticket only names the first and last lines. But an export headed "Poll results" can end with an
+  answer or a note such as "From the first lecture". So under rule 9, a file is also refused if any
+  line below its heading is one of this poll's options.
 
 ## Rules that must always hold
 1. The percentages on a display total 100.
@@ -22,7 +26,7 @@
    is split or timed.
 8. After each answer, the screen holds the latest display, or the waiting text if there's none, and
    nothing else. Whoever reads it sees one whole screen, even if the program is killed.
-9. A file that isn't a screen is never replaced.
+9. A file that might hold my answers is never replaced.
 10. Ranking only moves the options about. Each is listed exactly once, and every step, percentage,
     range, delay and reason is what it would be without --ranked.
 11. The screen lists the options in the same order as its display's line. With --ranked, no bar is
@@ -67,9 +71,11 @@
   the earlier ones can, rarely, settle an order that its ranges leave open.
 - A display goes on the screen before its answer's line is printed. Nothing else touches the screen,
   apart from the waiting text at the start.
-- A screen is a plain file that's empty, or whose first line is "Poll results", where a byte-order
-  mark and a CR LF are allowed, as in the input. A folder, a pipe or a device isn't one, and nor is
-  FILE itself, whatever it holds. That's checked once, at the start.
+- When a file is checked at the start, a byte-order mark and CR LF are allowed, as in the input, and
+  a blank line at the end counts as its last. A folder, a pipe or a device isn't a screen, and nor
+  is FILE itself, whatever it holds.
+- A screen that has changed is only noticed when it's next due to be replaced. One that's missing
+  is made again then.
 - A wrong command line, or a FILE that can't be opened or is a folder, leaves the screen as it was.
 - The screen isn't synced to the disk, so a power cut can damage it.
 - A control character in an option is shown as U+FFFD in a live line and on the screen, as it is in

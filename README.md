@@ -45,9 +45,9 @@ the options or limits during a poll, which the program can't detect, though it's
 | `--screen PATH` | With `--live`, keep the latest display in this file, for the projector. |
 | `--ranked` | With `--live`, list the most popular option first, in each line and on the screen. |
 
-It exits with 1 for a line that isn't an option, with 2 for a wrong command line, unreadable input
-or output that can't be written, and with 3 if it gave up. With `--live`, 2 stops it at once, and
-the others come at the end, where 3 outranks 1.
+It exits with 1 for a line that isn't an option, with 2 for a wrong command line, unreadable input,
+output that can't be written or a file that `--screen` won't replace, and with 3 if it gave up. With
+`--live`, 2 stops it at once, and the others come at the end, where 3 outranks 1.
 
 ## A lecture, live
 Say that whatever collects the answers adds each to the end of answers.txt. Before the poll opens,
@@ -95,8 +95,16 @@ ends and the summary is printed. The last display stays up.
   the middle of the sequence. Stop the program before you edit the file, or `tail` may lose its
   place or send the answers twice.
 
-`--screen` replaces only an empty file, or one whose first line is "Poll results". Any other might
-be your answers, so it says that the file isn't a screen, and exits with 2.
+**`--screen` only replaces a screen,** since any other file might hold your answers.
+- At the start, an existing file's first line has to be "Poll results", and its last has to be
+  "Waiting for enough answers." or begin "From the first ". No line below the first may be one of
+  the options. For any other file, even an empty one, it says that the file isn't a screen, and
+  exits with 2.
+- Before each later replacement, the file has to be missing, or hold exactly what this run last put
+  there. Otherwise it says that the file has changed, leaves it alone, and exits with 2 without
+  printing that answer's line.
+- Looking and replacing are two steps, so **a write that comes between them can be missed,** and
+  lost.
 
 ## The most popular answer first
 With `--ranked`, each display is a league table, ranked afresh. Nothing changes but the order, so a
@@ -221,8 +229,7 @@ For the order of a display's options (`order` in src/ranking.stet):
   answer likely. An option can also be ruled out for a voter, as long as two are left.
 - They cover one report. Running the same poll with other options or limits often makes an answer
   certain, for someone who sees displays from both runs.
-- They don't keep your answers safe from `--screen`. If you name the file that `tail` is following
-  while it's still empty, it's taken for a screen, and the displays overwrite the answers.
+- They don't cover a write to the screen's path between the program's look and its replacement.
 - They say nothing about how long a run takes, or how much memory it needs.
 
 ## What's only tested

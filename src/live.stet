@@ -5,7 +5,7 @@ import ./ballot { Ballot }
 import ./publisher { Policy, Publisher, Update, publish, same_as_publish, screens_of }
 import ./report
 import ./schedule
-import ./screen
+import ./screen { ScreenFile }
 
 // Giving up outranks a skipped line.
 pub type Outcome = complete | skipped_lines | gave_up
@@ -80,8 +80,7 @@ pub fn follow(
       and (result == :gave_up) == updates.has(:withheld(:too_many_counts))
   }
 
-  if screen_path is some(path) { screen.put(path, screen.waiting) }
-
+  var screen_file = if screen_path is some(path) { some(screen.start(path)) } else { none }
   var publisher = Publisher(poll.labels.size, policy), line_number = 0, has_skipped = false
   while input.read_line() is some(line) {
     invariant publisher.option_count == poll.labels.size and publisher.policy == policy
@@ -89,6 +88,7 @@ pub fn follow(
     invariant publisher.updates == publish(publisher.answers, poll.labels.size, policy)
     invariant io.printed() == lines_for(poll.labels, publisher.updates, is_ranked)
     invariant is_up(screen_path, poll.labels, publisher.updates, is_ranked)
+    invariant identical(screen_file?.path, screen_path)
     invariant publisher.has_given_up == publisher.updates.has(:withheld(:too_many_counts))
 
     line_number += 1
@@ -100,7 +100,7 @@ pub fn follow(
         prove publisher.updates[..publisher.updates.size - 1] == earlier
         proof same_as_publish(publisher.updates, publisher.answers, poll.labels.size, policy)
         if publisher.has_given_up and not had_given_up { warn(report.gave_up) }
-        announce(poll.labels, publisher.updates, is_ranked, screen_path)
+        announce(poll.labels, publisher.updates, is_ranked, edit screen_file)
       }
       :blank => {}
       :unknown => {
@@ -115,12 +115,12 @@ pub fn follow(
 }
 
 // Announces the last of the updates.
-fn announce(labels: [Text], updates: [Update], is_ranked: Bool, screen_path: Path?) {
+fn announce(labels: [Text], updates: [Update], is_ranked: Bool, edit screen_file: ScreenFile?) {
   require updates.size > 0
 
   update = updates[updates.size - 1]
-  if screen_path is some(path) and update is :shown(shown, ranges, _) {
-    screen.put(path, screen.format(labels, updates.size, shown, ranges, is_ranked))
+  if edit screen_file is some(file) and update is :shown(shown, ranges, _) {
+    file.show(screen.format(labels, updates.size, shown, ranges, is_ranked))
   }
 
   io.write_stdout(report.line(labels, updates.size, update, is_ranked))

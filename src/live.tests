@@ -282,6 +282,10 @@ test "a file of answers is read under the lecturer's limits, over an old screen"
   })
 }
 
+fn remove_screen() {
+  main_host().edit_disk(disk => { _ = disk.files.swap_remove("screen.txt") })
+}
+
 test "the screen waits from the start, and then only a display touches it" with scenarios {
   with_tool(() => {
     process = start_command("--options a,b,c,d --live --screen screen.txt --max-counts 600")
@@ -289,15 +293,15 @@ test "the screen waits from the start, and then only a display touches it" with 
     expect read_file("screen.txt") == waiting
 
     for at, answer in "a b a c a d b a a c b a b d".words().list() {
-      write_file("screen.txt", "untouched")
+      remove_screen()
       send(process, "maybe\n\n{answer}\n")
       printed = process.stdout().lines()[at]
-      expect (read_file("screen.txt") == "untouched") == printed.contains("withheld")
+      expect (read_file("screen.txt") is none) == printed.contains("withheld")
     }
 
     expect process.stderr().contains(gave_up)
     process.close_input()
-    expect process.wait_for_exit(1s) == 3 and read_file("screen.txt") == "untouched"
+    expect process.wait_for_exit(1s) == 3 and read_file("screen.txt") is none
   })
 }
 
@@ -325,9 +329,9 @@ test "a kill or a failing disk leaves one whole screen" with scenarios {
   })
 }
 
-test "an empty file or an old screen is replaced" with scenarios {
+test "an old screen is replaced" with scenarios {
   with_tool(() => {
-    write_file("old", each("", "Poll results", "\u{feff}Poll results\r\nyes\r\n", after_class))
+    write_file("old", each(waiting, "\u{feff}{waiting.replace("\n", "\r\n")}", after_class))
     expect run_command("--options yes,no --live --screen old").exit_code == 0
     expect read_file("old") == waiting
   })
@@ -339,6 +343,8 @@ const not_screens: List<Text> = [
   "\u{feff}",
   "\nPoll results\n",
   "Poll result",
+  "Poll results",
+  "\u{feff}Poll results\r\nyes\r\n",
   "Poll results \n",
   "Poll results from last week\n",
 ]
@@ -382,7 +388,7 @@ test "answers that were mistaken for the screen still give their table" with sce
 }
 
 test "a folder, a device and the file that's being read aren't screens" with scenarios {
-  contents = each("", "Poll results\nyes\n")
+  contents = each("", "Poll results\nyes\n", waiting)
   with_tool(() => {
     write_file("polls/answers.txt", contents)
     expect_refusal(

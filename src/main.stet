@@ -9,7 +9,7 @@ import ./display { Step }
 import ./live
 import ./publisher { Policy }
 import ./report
-import ./screen { NotAScreen }
+import ./screen { NotAScreen, ScreenChanged }
 
 // Chooses how coarsely and how often to show a poll's percentages, so that the displays never
 // make an answer certain, even to another voter who knows their own. Voters who pool their answers
@@ -115,7 +115,7 @@ fn run_live(arguments: Arguments) -> u8 {
   poll = Ballot.parse(arguments.options)
   input = open_input(arguments.file?.path())
   screen_path = arguments.screen?.path()
-  if screen_path is some(path) { screen.check(path, arguments.file?.path()) }
+  if screen_path is some(path) { screen.check(path, arguments.file?.path(), poll) }
   match live.follow(input, poll, arguments.policy(), arguments.ranked, screen_path) {
     :complete => 0
     :skipped_lines => 1
@@ -136,6 +136,8 @@ fn main() -> u8 {
       GaveUp(_) => io.report(3, "poll-protect: {system.unquoted_line(report.gave_up)}")
       NotAScreen(file) =>
         io.report(2, "poll-protect: {file.name} isn't a screen, so it was left alone")
+      ScreenChanged(file) =>
+        io.report(2, "poll-protect: {file.name} has changed, so it was left alone")
       io.Error(reason) => io.report(2, "poll-protect: {reason}")
     }
   }

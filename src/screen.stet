@@ -2,6 +2,7 @@
 import io
 import unicode
 import ./audience { VoteRange }
+import ./ballot { Ballot }
 import ./display { Display }
 import ./ranking
 
@@ -10,10 +11,20 @@ const heading = "Poll results"
 // The first line of a screen, with room for a byte-order mark and CR LF.
 const max_heading_bytes = heading.size + 5
 
-pub const waiting = "{heading}\nWaiting for enough answers.\n"
+// A screen's last line is the first of these, or starts with the second.
+const waiting_line = "Waiting for enough answers."
+const basis_start = "From the first "
+
+pub const waiting = "{heading}\n{waiting_line}\n"
 
 // The file might be the lecturer's answers.
 pub data NotAScreen { name: Text }
+
+// Something else has written to the screen's path during the poll.
+pub data ScreenChanged { name: Text }
+
+// The file, and what this run last put there.
+pub type ScreenFile { pub readonly path: Path, pub readonly text: Text }
 
 // The screen for a display that counts this many answers.
 pub fn format(
@@ -30,29 +41,60 @@ pub fn format(
     rows.push([labels[option], "{percent}%".pad_start(4) + bar])
   }
 
-  basis = "From the first {answers.with_commas()} answers, rounded in steps of {shown.step}%."
+  basis = "{basis_start}{answers.with_commas()} answers, rounded in steps of {shown.step}%."
   "{heading}\n{unicode.format_table(rows, [])}{basis}\n"
 }
 
 // Fails unless the file may be replaced. `input` is the file of answers, if there is one.
-pub fn check(path: Path, input: Path?) {
+pub fn check(path: Path, input: Path?, poll: Ballot) {
   is_input = input is some(answers) and io.is_same_file(path, answers)
-  if is_input or not is_replaceable(path) { fail NotAScreen { name: path.display() } }
+  if is_input or not is_replaceable(path, poll) { fail NotAScreen { name: path.display() } }
+}
+
+// Puts up the waiting text, in a file that has passed `check`.
+pub fn start(path: Path) -> ScreenFile {
+  put(path, waiting)
+  ScreenFile { path, text: waiting }
+}
+
+// A write that comes between the look and the replacement is missed.
+pub fn ScreenFile.show(edit self, take text: Text) {
+  if not is_missing_or_holds(@path, @text) { fail ScreenChanged { name: @path.display() } }
+  put(@path, text)
+  @text = text
 }
 
 // Replaces the whole file at once. A sync for each display would be slow, and a restart makes the
 // screen again.
-pub fn put(path: Path, text: Str) { io.save(path, text, durable: false) }
+fn put(path: Path, text: Str) { io.save(path, text, durable: false) }
 
-fn is_replaceable(path: Path) -> Bool {
+fn is_replaceable(path: Path, poll: Ballot) -> Bool {
   stat = io.stat(path) else return true
   if stat.kind != :file { return false }
-  if stat.size == 0 { return true }
 
   var contents = io.reader(path)
   first = contents.read_line(max_heading_bytes) catch io.Error { reason: :too_large, .. } {
     return false
   }
 
-  first is some(line) and line == heading.bytes
+  if not (first is some(title) and title == heading.bytes) { return false }
+
+  var ends_like_screen = false
+  while contents.read_line() is some(line) {
+    // An export's last answer, or a note below it, can start like a screen's last line.
+    if poll.read_entry(line) is :answer(_) { return false }
+    ends_like_screen = line == waiting_line.bytes or line.starts_with(basis_start)
+  }
+
+  ends_like_screen
+}
+
+fn is_missing_or_holds(path: Path, text: Str) -> Bool {
+  stat = io.stat(path) else return true
+
+  // Reading a pipe would wait for its writer.
+  if stat.kind != :file or stat.size != text.size { return false }
+
+  contents = io.read(path) catch io.Error { reason: :missing, .. } { return true }
+  contents == text.bytes
 }

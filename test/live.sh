@@ -96,6 +96,17 @@ expect_exit() {
 expect_exit 2 --screen to in 2> err
 grep -q "isn't a screen" err
 
+# Nor must looking at one that has taken the screen's place during a poll.
+rm screen
+{
+  timeout 10 sh -c 'until [ -f screen ]; do sleep 0.1; done'
+  rm screen
+  mkfifo screen
+  answers a 9
+} | expect_exit 2 --screen screen > out 2> err
+grep -q "has changed" err
+[ -p screen ]
+
 # A stream that can't be read or written stops it, though the answers never end.
 expect_exit 2 < . 2> err
 if [ -w /dev/full ]; then
