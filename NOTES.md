@@ -62,6 +62,7 @@
   start.
 - With --live, a line is taken only once its line break arrives or the input ends. A FILE that's a
   plain file ends at the size that it had when it was opened.
+- A line break is LF or CR LF, so a last line that ends in just a CR has none.
 - With --live, a warning that can't be written to standard error stops it with 2, like any other
   failure to write.
 - With --ranked, one option is ahead of another if its percentage is higher, or if that's the same

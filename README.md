@@ -45,6 +45,10 @@ the options or limits during a poll, which the program can't detect, though it's
 | `--screen PATH` | With `--live`, keep the latest display in this file, for the projector. |
 | `--ranked` | With `--live`, list the most popular option first, in each line and on the screen. |
 
+If any option is the start of another, as "no" is of "not sure", a last line with no line break is
+never an answer, whatever it says. Unless it's blank, it's treated like a line that isn't an option,
+but the message says that it "has no line break and may be unfinished". Finishing that line is safe.
+
 It exits with 1 for a line that isn't an option, with 2 for a wrong command line, unreadable input,
 output that can't be written or a file that `--screen` won't replace, and with 3 if it gave up. With
 `--live`, 2 stops it at once, and the others come at the end, where 3 outranks 1.
@@ -94,6 +98,8 @@ ends and the summary is printed. The last display stays up.
 - **A skipped line may be deleted, but never corrected.** A corrected line would be a new answer in
   the middle of the sequence. Stop the program before you edit the file, or `tail` may lose its
   place or send the answers twice.
+- **It's safe to finish a last line that "may be unfinished",** and run again. It was never counted,
+  so it just adds an answer at the end.
 
 **`--screen` only replaces a screen,** since any other file might hold your answers.
 - At the start, an existing file's first line has to be "Poll results", and its last has to be
@@ -247,6 +253,7 @@ For the order of a display's options (`order` in src/ranking.stet):
   percentage, range and bar.
 - Telling a screen from another file, that only a display touches it, and that a reader sees a whole
   one, even after a kill. That isn't promised after a power cut.
+- That a half-written last line is never counted as another option, wherever it's cut.
 - That every option which is accepted can be given as an answer.
 - That raising `--max-counts` repeats the rows from before it gave up.
 - That the rules leave something to show in a real class, and when the first display comes.

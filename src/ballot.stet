@@ -1,6 +1,7 @@
 // Reads a poll's options, and its answers.
 import system
 import unicode
+import ./reading { Line }
 
 // The options are declared and not collected from the answers, since listing an option would then
 // show that somebody had chosen it.
@@ -16,11 +17,17 @@ pub table BadOptions | message: LogLine {
   byte_order_mark    | "--options has a byte-order mark before an option"
 }
 
+// Why a line that isn't blank isn't an answer.
+pub table Problem | message: LogLine {
+  unknown         | "isn't one of the options"
+  unfinished      | "has no line break and may be unfinished"
+}
+
 // This leaves out the line's text, which is somebody's answer.
-pub data UnknownAnswer { line_number: Int }
+pub data BadLine { line_number: Int, problem: Problem }
 
 // What a line of input holds.
-pub type Entry = answer(Size) | blank | unknown
+pub type Entry = answer(Size) | blank | bad(Problem)
 
 // Reads an argument such as "yes, no". It refuses an option that a line of input couldn't name,
 // since the publisher would count on that option to keep answers in doubt.
@@ -42,20 +49,33 @@ pub fn Ballot.parse(argument: Str) -> Ballot {
   Ballot { labels }
 }
 
-pub fn Ballot.read_entry(self, line: [u8]) -> Entry {
-  label = unicode.trim(line.utf8() else return :unknown)
+// Reads the text of a whole line.
+pub fn Ballot.read_label(self, text: [u8]) -> Entry {
+  label = unicode.trim(text.utf8() else return :bad(:unknown))
   if label.is_empty() { return :blank }
-  :answer(@labels.find(label) else return :unknown)
+  :answer(@labels.find(label) else return :bad(:unknown))
+}
+
+// Where "no" could be the start of "not sure", a line with no break isn't an answer. That mustn't
+// depend on which option it names, or leaving it out would give it away.
+pub fn Ballot.read_entry(self, line: Line) -> Entry {
+  entry = @read_label(line.bytes)
+  if line.has_break or entry is :blank or not @has_prefix_option() { return entry }
+  :bad(:unfinished)
+}
+
+fn Ballot.has_prefix_option(self) -> Bool {
+  @labels.any(start => @labels.any(label => label != start and label.starts_with(start)))
 }
 
 // Returns the option that each line names, and skips blank lines.
-pub fn Ballot.read_answers(self, lines: [List<u8>]) -> List<Size> {
+pub fn Ballot.read_answers(self, lines: [Line]) -> List<Size> {
   var answers = List<Size>()
   for index, line in lines {
     match @read_entry(line) {
       :answer(answer) => answers.push(answer)
       :blank => {}
-      :unknown => fail UnknownAnswer { line_number: index + 1 }
+      :bad(problem) => fail BadLine { line_number: index + 1, problem }
     }
   }
 

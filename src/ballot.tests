@@ -1,5 +1,7 @@
+fn whole(bytes: [u8]) -> Line { Line { bytes, has_break: true } }
+
 fn answers_in(lines: [Str]) -> List<Size> {
-  Ballot.parse("yes,no,not sure").read_answers(lines.map(line => copy line.bytes))
+  Ballot.parse("yes,no,not sure").read_answers(lines.map(line => whole(line)))
 }
 
 test "options are split at commas and trimmed" {
@@ -25,9 +27,13 @@ test "each line that isn't blank is an answer" {
 }
 
 test "any other line is refused" {
-  expect answers_in(["yes", "", each("maybe", "Yes", "yes,no")]) fails UnknownAnswer {
+  expect answers_in(["yes", "", each("maybe", "Yes", "yes,no")]) fails BadLine {
     line_number: 3,
+    problem: :unknown,
   }
 
-  expect Ballot.parse("a,b").read_answers([[0xff]]) fails UnknownAnswer { line_number: 1 }
+  expect Ballot.parse("a,b").read_answers([whole([0xff])]) fails BadLine {
+    line_number: 1,
+    problem: :unknown,
+  }
 }

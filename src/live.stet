@@ -3,6 +3,7 @@ import io
 import unix { Stderr }
 import ./ballot { Ballot }
 import ./publisher { Policy, Publisher, Update, publish, same_as_publish, screens_of }
+import ./reading
 import ./report
 import ./schedule
 import ./screen { ScreenFile }
@@ -12,7 +13,7 @@ pub type Outcome = complete | skipped_lines | gave_up
 
 // The answers among the lines that have been read so far.
 spec fn accepted(poll: Ballot) -> [Size] {
-  io.Reader.read_line.calls.filter_map(call => {
+  reading.next_line.calls.filter_map(call => {
     line = try try call.result
     if poll.read_entry(line) is :answer(answer) { some(answer) } else { none }
   })
@@ -49,7 +50,7 @@ pub fn follow(
   screen_path: Path?,
 ) -> Outcome {
   // Whenever it waits for input, it has printed the table's updates and put up the latest display.
-  claim before io.Reader.read_line(_, _) {
+  claim before reading.next_line(_) {
     updates = publish(accepted(poll), poll.labels.size, policy)
     io.printed() == lines_for(poll.labels, updates, is_ranked)
       and is_up(screen_path, poll.labels, updates, is_ranked)
@@ -75,14 +76,14 @@ pub fn follow(
   // It reads to the end, and then prints the summary.
   claim if succeeds {
     updates = publish(accepted(poll), poll.labels.size, policy)
-    last io.Reader.read_line returned none
+    last reading.next_line returned none
       and io.printed() == lines_for(poll.labels, updates, is_ranked) + report.ending(updates).bytes
       and (result == :gave_up) == updates.has(:withheld(:too_many_counts))
   }
 
   var screen_file = if screen_path is some(path) { some(screen.start(path)) } else { none }
   var publisher = Publisher(poll.labels.size, policy), line_number = 0, has_skipped = false
-  while input.read_line() is some(line) {
+  while reading.next_line(edit input) is some(line) {
     invariant publisher.option_count == poll.labels.size and publisher.policy == policy
     invariant publisher.answers == accepted(poll)
     invariant publisher.updates == publish(publisher.answers, poll.labels.size, policy)
@@ -103,9 +104,9 @@ pub fn follow(
         announce(poll.labels, publisher.updates, is_ranked, edit screen_file)
       }
       :blank => {}
-      :unknown => {
+      :bad(problem) => {
         has_skipped = true
-        warn("line {line_number} isn't one of the options, so it was skipped")
+        warn("line {line_number} {problem.message}, so it was skipped")
       }
     }
   }

@@ -24,7 +24,7 @@ fn send(process: HostProcess, input: [u8]) {
 }
 
 test "a line that isn't an option is skipped, and gets no number" with scenarios {
-  expected = """
+  first_ten = """
     1: withheld: even a step of 50 could reveal answer 1
     2: withheld: even a step of 50 could reveal answer 2
     3: withheld: even a step of 50 could reveal answer 3
@@ -35,15 +35,25 @@ test "a line that isn't an option is skipped, and gets no number" with scenarios
     8: withheld: even a step of 50 could reveal answer 8
     9: withheld: even a step of 50 could reveal answer 9
     10: withheld: even a step of 50 could reveal answer 10
+
+    """
+  finished = first_ten + """
     11: step 25, yes 50% (4-7), no 25% (2-4), not sure 25% (2-4); coarsened: a step of 20 could reveal answer 11
 
     2 displays for 11 answers. The last one counts 11 of them.
 
     """
   lines = "yes,not sure,,yse,  no  ,yes,yes,Yes,not sure,yes,not,no,yes,yes,not sure"
+  input = lines.replace(",", "\r\n")
   with_tool(() => {
-    expect run_command("--options 'yes,no,not sure' --live", input: lines.replace(",", "\r\n"))
-      == CommandResult { exit_code: 1, stdout: expected, stderr: skipped([4, 8, 11]) }
+    expect run_command("--options 'yes,no,not sure' --live", input: input + "\r\n")
+      == CommandResult { exit_code: 1, stdout: finished, stderr: skipped([4, 8, 11]) }
+    expect run_command("--options 'yes,no,not sure' --live", input: input) == CommandResult {
+      exit_code: 1,
+      stdout: first_ten + "\n1 display for 10 answers. The last one counts 7 of them.\n",
+      stderr: skipped([4, 8, 11])
+        + "poll-protect: line 15 has no line break and may be unfinished, so it was skipped\n",
+    }
   })
 }
 

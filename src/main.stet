@@ -4,10 +4,11 @@
 import cli
 import io
 import system
-import ./ballot { BadOptions, Ballot, UnknownAnswer }
+import ./ballot { BadLine, BadOptions, Ballot }
 import ./display { Step }
 import ./live
 import ./publisher { Policy }
+import ./reading { Line }
 import ./report
 import ./screen { NotAScreen, ScreenChanged }
 
@@ -43,9 +44,9 @@ fn Arguments.policy(self) -> Policy {
 // The report was printed, but its last updates were withheld without being checked.
 type GaveUp {}
 
-fn read_lines(file: cli.FileOrDash?) -> List<List<u8>> {
-  var lines = List<List<u8>>()
-  io.reader_or_stdin(file?.path()).each_line(f: line => lines.push(line))
+fn read_lines(file: cli.FileOrDash?) -> List<Line> {
+  var input = io.reader_or_stdin(file?.path()), lines = List<Line>()
+  while reading.next_line(edit input) is some(line) { lines.push(line) }
   lines
 }
 
@@ -78,7 +79,7 @@ fn run(arguments: Arguments) {
   }
 
   // A mistake in the options or the answers prints nothing.
-  claim if fails BadOptions(_) or fails UnknownAnswer(_) { io.printed() == [] }
+  claim if fails BadOptions(_) or fails BadLine(_) { io.printed() == [] }
 
   claim never uses Log
 
@@ -131,8 +132,7 @@ fn main() -> u8 {
   } catch e {
     return match e {
       BadOptions(problem) => cli.report(cli.invalid("poll-protect", problem.message))
-      UnknownAnswer(answer) =>
-        io.report(1, "poll-protect: line {answer.line_number} isn't one of the options")
+      BadLine(bad) => io.report(1, "poll-protect: line {bad.line_number} {bad.problem.message}")
       GaveUp(_) => io.report(3, "poll-protect: {system.unquoted_line(report.gave_up)}")
       NotAScreen(file) =>
         io.report(2, "poll-protect: {file.name} isn't a screen, so it was left alone")

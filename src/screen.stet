@@ -82,7 +82,7 @@ fn is_replaceable(path: Path, poll: Ballot) -> Bool {
   var ends_like_screen = false
   while contents.read_line() is some(line) {
     // An export's last answer, or a note below it, can start like a screen's last line.
-    if poll.read_entry(line) is :answer(_) { return false }
+    if poll.read_label(line) is :answer(_) { return false }
     ends_like_screen = line == waiting_line.bytes or line.starts_with(basis_start)
   }
 

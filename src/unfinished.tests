@@ -85,3 +85,20 @@ test "wherever the input is cut, the last line is counted as it will be, or else
     }
   })
 }
+
+test "a blank last line needs no line break" with scenarios {
+  arguments = "--options 'yes,no,not sure' {each("", "--live")}"
+  with_tool(() => {
+    expect run_command(arguments, input: each("\u{feff}", " \t", "\r", "\n\u{a0}"))
+      == CommandResult { stdout: "There are no answers yet.\n" }
+  })
+}
+
+test "a byte-order mark is only dropped at the start, and isn't a line break" with scenarios {
+  with_tool(() => {
+    expect run_command("--options no,not", input: "\u{feff}no").stderr
+      == "poll-protect: line 1 has no line break and may be unfinished\n"
+    expect run_command("--options no,not", input: "\u{feff}no\n\u{feff}no\n").stderr
+      == "poll-protect: line 2 isn't one of the options\n"
+  })
+}
