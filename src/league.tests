@@ -265,3 +265,57 @@ test "ranking only moves the options, and the screen follows the line with no ba
     }) == unranked.stdout.lines().map(line => "{line}")
   })
 }
+
+fn vague(first: Int, last: Int, step: Int = 25) -> Text {
+  var lines = ""
+  for number in first..=last { lines.add(vague_for(number, number, step)) }
+  lines
+}
+
+fn vague_for(number: Int, answer: Int, step: Int = 25) -> Text {
+  "{number}: withheld: a step of {step} could reveal answer {answer}, and coarser is too vague\n"
+}
+
+fn shown(number: Int, shares: Str, finer: Int) -> Text {
+  "{number}: {shares}; coarsened: a step of {finer} could reveal answer {number}\n"
+}
+
+test "the screen warns when 7 votes are above 27" with scenarios {
+  answers = "cbcbccbcacbcccccccccacccbbcbcccaaaccccac".bytes.map(letter => "{Char(letter)},")
+  expected = unsafe(1, 6, 50)
+    + shown(7, "step 50, b 50% (2-5), c 50% (2-5), a 0% (0-1)", 25)
+    + unsafe(8, 12, 50)
+    + shown(13, "step 25, c 75% (8-11), b 25% (2-4), a 0% (0-1)", 20)
+    + vague(14, 17)
+    + shown(18, "step 50, b 50% (4-9), c 50% (8-13), a 0% (0-4)", 25)
+    + shown(19, "step 25, c 75% (12-14), b 25% (4-7), a 0% (0-2)", 20)
+    + vague(20, 21)
+    + shown(22, "step 20, c 80% (15-17), b 20% (4-6), a 0% (0-2)", 10)
+    + vague(23, 23, step: 20)
+    + vague(24, 24)
+    + shown(25, "step 20, c 80% (18-20), b 20% (4-7), a 0% (0-2)", 10)
+    + vague(26, 26, step: 20)
+    + vague(27, 27)
+    + shown(28, "step 20, c 80% (19-23), b 20% (4-8), a 0% (0-3)", 10)
+    + vague(29, 29, step: 20)
+    + vague(30, 34)
+    + vague_for(35, 22)
+    + vague_for(36, 22)
+    + vague(37, 39)
+    + shown(40, "step 50, b 50% (7-20), c 50% (19-30), a 0% (0-10)", 25)
+    + "\n8 displays for 40 answers. The last one counts 40 of them.\n"
+  screen = """
+    Poll results
+    b   50% ##########
+    c   50% ##########
+    a    0%
+    Equal percentages may be in the wrong order.
+    From the first 40 answers, rounded in steps of 50%.
+
+    """
+  with_tool(() => {
+    expect run_live("--options a,b,c --ranked --screen screen.txt", answers.join(""))
+      == CommandResult { stdout: expected }
+    expect read_file("screen.txt") == screen
+  })
+}
