@@ -209,6 +209,22 @@ fn shares_in(line: Str) -> List<Text> {
   parts[1..].map(share => "{share}")
 }
 
+const order_warning = "Equal percentages may be in the wrong order.\n"
+
+// Some count is in the ranges of two of these shares, such as "a 50% (3-6)", at one percentage.
+fn has_tie(shares: [Text]) -> Bool {
+  var seen = Set<(Int, Int)>()
+  for share in shares {
+    numbers = share.split_in(ascii_set(" %(-)")).filter_map(word => word.to_int())
+    for votes in numbers[1]..=numbers[numbers.size - 1] {
+      if seen.has((numbers[0], votes)) { return true }
+      seen.add((numbers[0], votes))
+    }
+  }
+
+  false
+}
+
 fn screen_for(line: Str) -> Text {
   (answers, some(step)) = line.cut(',').0.cut_text(": step ") else panic("the line has a step")
   var text = "Poll results\n"
@@ -218,6 +234,7 @@ fn screen_for(line: Str) -> Text {
     text.add("{label}  {digits.pad_start(3)}% {"#".repeat(percent / 5)}".trim_end() + "\n")
   }
 
+  if has_tie(shares_in(line)) { text.add(order_warning) }
   text + "From the first {answers} answers, rounded in steps of {step}%.\n"
 }
 
@@ -248,6 +265,11 @@ test "ranking only moves the options, and the screen follows the line with no ba
       if line.contains(": step ") {
         screen = screen_for(line)
         expect screen.lines()[1..4].map(row => -row.count("#")).is_sorted()
+
+        // Unless it warns, the class can trust the order.
+        up = read_file("screen.txt") else panic("there's a screen")
+        votes = up.lines()[1..4].map(row => answers[..at + 1].count(given => given[0] == row[0]))
+        expect up.contains(order_warning) or votes.reversed().is_sorted()
       }
 
       expect read_file("screen.txt") == screen
