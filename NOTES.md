@@ -1,13 +1,6 @@
 # Notes
 
 ## Open questions
-- **Is it acceptable that --ranked doesn't always order equal percentages by their votes?** Its
-  ticket asks for the most votes first, but there that breaks rule 3. After four yeses and five
-  noes, the display is 50% to 50%, with no on top. If the next is 50% to 50% with yes on top, then
-  answer 10 was yes. The ticket rules out other steps or delays, and an order that's harmless now can
-  give an answer away with a later display. So rule 3 wins, and the order uses only the percentages
-  and the ranges (see "Other rules"). The top line may then not be the winner, if the next has the
-  same percentage. Ordering those by their votes would take coarser or rarer displays.
 - **Should a file that starts and ends like a screen be refused if it has an answer in it?** The
   ticket only names the first and last lines. But an export headed "Poll results" can end with an
   answer or a note such as "From the first lecture". So under rule 9, a file is also refused if any
@@ -31,6 +24,8 @@
     range, delay and reason is what it would be without --ranked.
 11. The screen lists the options in the same order as its display's line. With --ranked, no bar is
     longer than the one above it.
+12. Privacy (rule 3) outranks the order by votes, so the order uses only the percentages and ranges.
+13. A ranked screen without the warning is in the order of the real votes that it counts.
 
 ## Other rules
 - The audience is taken to know the options, how this program works, and who had answered at each

@@ -113,8 +113,9 @@ ends and the summary is printed. The last display stays up.
   lost.
 
 ## The most popular answer first
-With `--ranked`, each display is a league table, ranked afresh. Nothing changes but the order, so a
-restart may add or drop it. With `--options red,green,blue`, a line and its screen might be:
+With `--ranked`, each display is a league table, ranked afresh. Nothing changes but the order and
+the warning below, so a restart may add or drop it. With `--options red,green,blue`, a line and its
+screen might be:
 
     31: step 10, blue 50% (14-17), red 30% (8-11), green 20% (5-8); coarsened: a step of 5 could reveal answer 31
 
@@ -130,6 +131,16 @@ know that the newest answer was yes. So they keep their `--options` order, unles
 already tell them apart, as in `no 50% (7-9), yes 50% (3-5)`. An option that moves up for that reason
 may pass others with the same percentage on the way. Equal percentages are common at the coarse steps
 of a small class, and can hide a wide gap, such as 7 votes against 27. NOTES.md has the exact rule.
+
+So whenever two options have the same percentage, even 0%, and their ranges share a number, a ranked
+screen has one more line. Without that line, it's in the order of the real votes that it counts.
+
+    Poll results
+    b   50% ##########
+    c   50% ##########
+    a    0%
+    Equal percentages may be in the wrong order.
+    From the first 40 answers, rounded in steps of 50%.
 
 ## How long you'll wait
 With the default limits, **the first display comes at answer 9 with two options, and at answer 7

@@ -162,6 +162,16 @@ test "a ranked poll gives up as usual" with scenarios {
   })
 }
 
+test "a screen with the warning is replaced on a restart" with scenarios {
+  arguments = "--options a,b,c --ranked --screen screen.txt"
+  with_tool(() => {
+    expect run_live(arguments, "a,".repeat(each(7, 8))).exit_code == 0
+    expect read_file("screen.txt") is some(screen) and screen.contains(order_warning)
+    expect run_live(arguments, "").exit_code == 0
+    expect read_file("screen.txt") == "Poll results\nWaiting for enough answers.\n"
+  })
+}
+
 test "--ranked needs --live, and the help describes it" with scenarios {
   with_tool(() => {
     arguments = "--options yes,no --ranked {each("", "--screen screen.txt")}"

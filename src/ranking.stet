@@ -87,6 +87,20 @@ fn is_ahead(option: Size, other: Size, percents: [Size], ranges: [VoteRange]) ->
     or (percents[option] == percents[other] and ranges[option].fewest > ranges[other].most)
 }
 
+// Some two options have the same percentage, and ranges that share a number.
+pub fn is_in_doubt(shown: Display, ranges: [VoteRange]) -> Bool {
+  for option in 0..shown.percents.size {
+    for other in 0..option {
+      if not is_ahead(option, other, shown.percents, ranges)
+          and not is_ahead(other, option, shown.percents, ranges) {
+        return true
+      }
+    }
+  }
+
+  false
+}
+
 // Two options are in the order of their votes, and then of the list, unless they have the same
 // percentage and their ranges overlap.
 spec fn is_by_votes(listed: [Int], votes: [Int], percents: [Int], ranges: [VoteRange]) -> Bool {

@@ -15,6 +15,8 @@ const max_heading_bytes = heading.size + 5
 const waiting_line = "Waiting for enough answers."
 const basis_start = "From the first "
 
+const order_warning = "Equal percentages may be in the wrong order.\n"
+
 pub const waiting = "{heading}\n{waiting_line}\n"
 
 // The file might be the lecturer's answers.
@@ -41,8 +43,9 @@ pub fn format(
     rows.push([labels[option], "{percent}%".pad_start(4) + bar])
   }
 
+  warning = if is_ranked and ranking.is_in_doubt(shown, ranges) { order_warning } else { "" }
   basis = "{basis_start}{answers.with_commas()} answers, rounded in steps of {shown.step}%."
-  "{heading}\n{unicode.format_table(rows, [])}{basis}\n"
+  "{heading}\n{unicode.format_table(rows, [])}{warning}{basis}\n"
 }
 
 // Fails unless the file may be replaced. `input` is the file of answers, if there is one.

@@ -25,3 +25,11 @@ test "options are padded to their width in a terminal" {
   shown = Display { step: 50, percents: [100, 0, 0] }
   expect format(["はい", "si\u{301}", "a\tb"], 7, shown, [], is_ranked: false) == expected
 }
+
+test "only a ranked screen warns, and only if equal percentages' ranges share a number" {
+  (fewest, is_ranked) = (each(5, 6), each(true, false))
+  shown = Display { step: 50, percents: [50, 50] }
+  ranges = [VoteRange { fewest: 3, most: 5 }, VoteRange { fewest: Size(fewest), most: 8 }]
+  expect format(["a", "b"], 11, shown, ranges, is_ranked).contains("wrong order")
+    == (is_ranked and fewest == 5)
+}

@@ -47,7 +47,7 @@ check_ranked() {
       print line substr($0, index($0, ";"))
     }
     END { printf "%s", rows > "rows" }' ranked | cmp - out
-  sed '1d;$d' screen | awk '{ print $1, $2 }' | cmp - rows
+  sed '1d;$d;/^Equal percentages may be in the wrong order\.$/d' screen | awk '{ print $1, $2 }' | cmp - rows
 }
 
 check_live ab 10000 a,b
