@@ -463,3 +463,28 @@ test "notes that are saved over the screen stop the poll, and are kept" with sce
     expect process.stdout().lines().size == 8
   })
 }
+
+test "the screen says that it counts only 17 of 40 answers" with scenarios {
+  answers = "ccaaccacccaabbccacbdbdcdbdbbbcbabdaccbbc".bytes.map(letter => "{Char(letter)}")
+  screen = """
+    Poll results
+    a   40% ########
+    b    0%
+    c   60% ############
+    d    0%
+    From the first 17 of 40 answers, rounded in steps of 20%.
+
+    """
+  with_tool(() => {
+    outcome = run_command("--options a,b,c,d --live --screen screen.txt", input: answers.join("\n"))
+    expect outcome == run_command("--options a,b,c,d --live", input: answers.join("\n"))
+    expect outcome.exit_code == 0
+    expect outcome.stdout.contains(
+      "\n17: step 20, a 40% (5-7), b 0% (1-2), c 60% (8-10), d 0% (0-1); coarsened"
+    )
+    expect outcome.stdout.ends_with(
+      "\n3 displays for 40 answers. The last one counts 17 of them.\n"
+    )
+    expect read_file("screen.txt") == screen
+  })
+}
