@@ -282,7 +282,8 @@ test "ranking only moves the options, and the screen follows the line with no ba
         expect up.contains(order_warning) or votes.reversed().is_sorted()
       }
 
-      expect read_file("screen.txt") == screen
+      of_total = if line.contains("withheld") { " of {at + 1}" } else { "" }
+      expect read_file("screen.txt") == screen.replace(" answers,", "{of_total} answers,")
     }
 
     process.close_input()

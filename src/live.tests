@@ -139,7 +139,7 @@ fn as_live_line(row: Str) -> Text {
   "{cells[0]}: step {cells[1]}, {shares}; {cells[cells.size - 1]}\n"
 }
 
-// The screen that goes with the last display among these live lines.
+// The screen that goes with the last display among these live lines, one for each answer.
 fn screen_after(printed: Str) -> Text {
   line = printed.lines().last_where(line => line.contains(": step ")) else return waiting
   (answers, some(rest)) = line.cut_text(": step ") else panic("the line has a step")
@@ -151,7 +151,9 @@ fn screen_after(printed: Str) -> Text {
     text.add("{label}  {digits.pad_start(3)}% {"#".repeat(percent / 5)}".trim_end() + "\n")
   }
 
-  text + "From the first {answers} answers, rounded in steps of {parts[0]}%.\n"
+  total = printed.lines().size
+  of_total = if answers == "{total}" { "" } else { " of {total}" }
+  text + "From the first {answers}{of_total} answers, rounded in steps of {parts[0]}%.\n"
 }
 
 // The options have the first places, and the rest are blank or mistakes.
