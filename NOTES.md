@@ -17,8 +17,9 @@
 6. An option with more votes never has a lower percentage than one with fewer.
 7. Live updates are exactly those that the table gives for the accepted answers, however the input
    is split or timed.
-8. After each answer, the screen holds the latest display, or the waiting text if there's none, and
-   nothing else. Whoever reads it sees one whole screen, even if the program is killed.
+8. After each answer, the screen holds the latest display, or the waiting text if there's none. If
+   the display leaves answers out, the screen says how many there are in all. Whoever reads it sees
+   one whole screen, even if the program is killed.
 9. A file that might hold my answers is never replaced.
 10. Ranking only moves the options about. Each is listed exactly once, and every step, percentage,
     range, delay and reason is what it would be without --ranked.
@@ -26,6 +27,7 @@
     longer than the one above it.
 12. Privacy (rule 3) outranks the order by votes, so the order uses only the percentages and ranges.
 13. A ranked screen without the warning is in the order of the real votes that it counts.
+14. The screen gives away nothing that the printed lines don't.
 
 ## Other rules
 - The audience is taken to know the options, how this program works, and who had answered at each
@@ -41,7 +43,8 @@
   options with the same votes can be shown a step apart, and 0% doesn't mean that nobody chose it.
 - A step isn't used if it's coarser than the display that's up could now be wrong by, which is that
   display's step plus the share of the voters who came after it. The reason then says "too vague".
-- The poll's end gets no special display, so the last few answers may never be counted in one.
+- The poll's end gets no special display, so the answers after the last display are never counted in
+  one. That can be far more than the last few, and even most of the class.
 - An update never depends on a later answer. Running again on a longer file repeats the earlier
   rows. The protection covers one sequence, so the options and limits mustn't change during a poll.
   Each run stands alone, and nothing records or checks them. Only --max-counts may be raised, which
@@ -65,8 +68,8 @@
   just above the first that it's ahead of, or else last. So it can pass a third with the same
   percentage on the way, even one with as many votes. Only that display's own line is used, though
   the earlier ones can, rarely, settle an order that its ranges leave open.
-- A display goes on the screen before its answer's line is printed. Nothing else touches the screen,
-  apart from the waiting text at the start.
+- From the first display on, each answer replaces the screen before its line is printed, even after
+  giving up. Nothing else touches the screen, apart from the waiting text at the start.
 - When a file is checked at the start, a byte-order mark and CR LF are allowed, as in the input, and
   a blank line at the end counts as its last. A folder, a pipe or a device isn't a screen, and nor
   is FILE itself, whatever it holds.

@@ -79,12 +79,13 @@ As the class answers, your own terminal gets a line for each. Here someone misty
     14: step 25, yes 75% (9-11), no 25% (3-5); coarsened: a step of 20 could reveal answer 14
     15: withheld: a step of 25 could reveal answer 15, and coarser is too vague
 
-Each display replaces the screen, and stays there until the next:
+Each display replaces the screen, and stays there until the next. A withheld answer changes just the
+last line, which then says how many answers there are in all, not counting skipped lines:
 
     Poll results
     yes   75% ###############
     no    25% #####
-    From the first 14 answers, rounded in steps of 25%.
+    From the first 14 of 15 answers, rounded in steps of 25%.
 
 Once the voting has closed, press Ctrl-C. Thanks to the `trap`, that stops only `tail`, so the input
 ends and the summary is printed. The last display stays up.
@@ -147,6 +148,9 @@ With the default limits, **the first display comes at answer 9 with two options,
 with three to ten,** whatever the answers are. Its step is 50. With `--coarsest 25` it comes at
 answer 17 with two options, and at 13 with three or four. A class of 40 typically gets 17 displays
 with two options, and 6 to 8 with three to five.
+
+The poll's end gets no special display, so **more than the last few answers can go uncounted.** With
+four options, one class of 40 ends on "From the first 17 of 40 answers", with its runner-up at 0%.
 
 The work grows fast with the number of options. These times were measured with the default limits.
 Each that finished is the slowest of several random, lopsided and unanimous classes.
@@ -262,7 +266,7 @@ For the order of a display's options (`order` in src/ranking.stet):
   the lines and the screen, and the warnings, which never quote a line.
 - That a line and its screen both list the options in the proved order, each with its own
   percentage, range and bar.
-- Telling a screen from another file, that only a display touches it, and that a reader sees a whole
+- Telling a screen from another file, which answers touch it, and that a reader sees a whole
   one, even after a kill. That isn't promised after a power cut.
 - That a half-written last line is never counted as another option, wherever it's cut.
 - That every option which is accepted can be given as an answer.

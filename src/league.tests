@@ -40,7 +40,7 @@ test "the line and the screen list the most popular option first" with scenarios
     blue    50% ##########
     red     30% ######
     green   20% ####
-    From the first 31 answers, rounded in steps of 10%.
+    From the first 31 of 33 answers, rounded in steps of 10%.
 
     """
   with_tool(() => {
@@ -100,7 +100,7 @@ test "a file with a mistake in it is ranked, with the usual warning" with scenar
     not sure     30% ######
     agree        20% ####
     no opinion    0%
-    From the first 31 answers, rounded in steps of 10%.
+    From the first 31 of 34 answers, rounded in steps of 10%.
 
     """
   warning = "poll-protect: line 6 isn't one of the options, so it was skipped\n"

@@ -25,12 +25,12 @@ spec fn lines_for(labels: [Text], updates: [Update], is_ranked: Bool) -> [u8] {
     + report.line(labels, updates.size, latest, is_ranked).bytes
 }
 
-// The text is the latest display among the updates, or the waiting text if there's none.
+// The text is the latest display, with the number of answers, or the waiting text if there's none.
 spec fn is_screen_for(text: Str, labels: [Text], updates: [Update], is_ranked: Bool) -> Bool {
-  answers = schedule.counted(screens_of(updates))
-  if answers == 0 { return text == screen.waiting }
-  updates[answers - 1] is :shown(shown, ranges, _)
-    and text == screen.format(labels, answers, shown, ranges, is_ranked)
+  counted = schedule.counted(screens_of(updates))
+  if counted == 0 { return text == screen.waiting }
+  updates[counted - 1] is :shown(shown, ranges, _)
+    and text == screen.format(labels, counted, updates.size, shown, ranges, is_ranked)
 }
 
 spec fn is_up(screen_path: Path?, labels: [Text], updates: [Update], is_ranked: Bool) -> Bool {
@@ -101,7 +101,7 @@ pub fn follow(
         prove publisher.updates[..publisher.updates.size - 1] == earlier
         proof same_as_publish(publisher.updates, publisher.answers, poll.labels.size, policy)
         if publisher.has_given_up and not had_given_up { warn(report.gave_up) }
-        announce(poll.labels, publisher.updates, is_ranked, edit screen_file)
+        announce(poll.labels, publisher.updates, publisher.counted(), is_ranked, edit screen_file)
       }
       :blank => {}
       :bad(problem) => {
@@ -115,16 +115,23 @@ pub fn follow(
   if publisher.has_given_up { :gave_up } else if has_skipped { :skipped_lines } else { :complete }
 }
 
-// Announces the last of the updates.
-fn announce(labels: [Text], updates: [Update], is_ranked: Bool, edit screen_file: ScreenFile?) {
-  require updates.size > 0
+// Announces the last of the updates. The latest display counts `counted` answers.
+fn announce(
+  labels: [Text],
+  updates: [Update],
+  counted: Size,
+  is_ranked: Bool,
+  edit screen_file: ScreenFile?,
+) {
+  require updates.size > 0, counted <= updates.size
 
-  update = updates[updates.size - 1]
-  if edit screen_file is some(file) and update is :shown(shown, ranges, _) {
-    file.show(screen.format(labels, updates.size, shown, ranges, is_ranked))
+  if edit screen_file is some(file)
+      and counted > 0
+      and updates[counted - 1] is :shown(shown, ranges, _) {
+    file.show(screen.format(labels, counted, updates.size, shown, ranges, is_ranked))
   }
 
-  io.write_stdout(report.line(labels, updates.size, update, is_ranked))
+  io.write_stdout(report.line(labels, updates.size, updates[updates.size - 1], is_ranked))
 }
 
 // Unlike the log, this fails if it can't be written.

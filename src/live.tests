@@ -216,11 +216,11 @@ const after_class = """
   Poll results
   yes   75% ###############
   no    25% #####
-  From the first 14 answers, rounded in steps of 25%.
+  From the first 14 of 15 answers, rounded in steps of 25%.
 
   """
 
-fn even_screen(answers: Int, step: Int) -> Text {
+fn even_screen(answers: Str, step: Int) -> Text {
   "Poll results\nyes   50% ##########\nno    50% ##########\n"
     + "From the first {answers} answers, rounded in steps of {step}%.\n"
 }
@@ -286,11 +286,11 @@ test "a file of answers is read under the lecturer's limits, over an old screen"
     + "no yes yes yes no yes no yes yes yes no yes "
   with_tool(() => {
     write_file("answers.txt", answers.replace(" ", "\n"))
-    write_file("screen.txt", even_screen(9, 50).replace("yes ", "red ").replace("no  ", "blue"))
+    write_file("screen.txt", even_screen("9", 50).replace("yes ", "red ").replace("no  ", "blue"))
     expect run_command(
       "--options yes,no --live --finest 25 --batch 6 --screen screen.txt answers.txt"
     ) == CommandResult { exit_code: 1, stdout: expected, stderr: skipped([11, 12]) }
-    expect read_file("screen.txt") == even_screen(21, 50)
+    expect read_file("screen.txt") == even_screen("21 of 22", 50)
   })
 }
 
@@ -298,7 +298,8 @@ fn remove_screen() {
   main_host().edit_disk(disk => { _ = disk.files.swap_remove("screen.txt") })
 }
 
-test "the screen waits from the start, and then only a display touches it" with scenarios {
+test "the screen waits from the start, and only answers from the first display on touch it"
+    with scenarios {
   with_tool(() => {
     process = start_command("--options a,b,c,d --live --screen screen.txt --max-counts 600")
     send(process, "")
@@ -306,11 +307,15 @@ test "the screen waits from the start, and then only a display touches it" with 
 
     for at, answer in "a b a c a d b a a c b a b d".words().list() {
       remove_screen()
-      send(process, "maybe\n\n{answer}\n")
-      printed = process.stdout().lines()[at]
-      expect (read_file("screen.txt") is none) == printed.contains("withheld")
+      send(process, "maybe\n\n")
+      expect read_file("screen.txt") is none
+      send(process, "{answer}\n")
+      expect (read_file("screen.txt") is none) == (at + 1 < 7)
     }
 
+    expect read_file("screen.txt") is some(screen)
+      and screen.ends_with("\nFrom the first 7 of 14 answers, rounded in steps of 50%.\n")
+    remove_screen()
     expect process.stderr().contains(gave_up)
     process.close_input()
     expect process.wait_for_exit(1s) == 3 and read_file("screen.txt") is none
@@ -325,6 +330,19 @@ test "a display that can't be saved stops it, before that line is printed" with 
     send(process, "yes\n")
     expect process.exit_code() == 2 and process.stdout().lines().size == 8
     expect read_file("screen.txt") == waiting
+  })
+}
+
+test "so does a withheld answer whose screen can't be saved" with scenarios {
+  with_tool(() => {
+    process = start_command("--options yes,no --live --screen screen.txt")
+    send(process, class)
+    main_host().edit_disk(disk => { disk.free_bytes = 0 })
+    expect run_command("--options yes,no --live", input: class + "no\n").stdout
+      .contains("\n16: withheld")
+    send(process, "no\n")
+    expect process.exit_code() == 2 and process.stdout().lines().size == 15
+    expect read_file("screen.txt") == after_class
   })
 }
 

@@ -80,7 +80,7 @@ pub type Publisher {
   claim @has_given_up == (@updates.last() is some(latest) and schedule.gives_up(latest))
   claim @tally == tally_of(@answers, @option_count)
   claim @has_given_up or @audience.screens == screens_of(@updates)
-  claim @has_given_up or is_up(@screen, screens_of(@updates), @policy)
+  claim is_up(@screen, screens_of(@updates), @policy)
 
 // These are the updates that the rules call for, one for each answer, and they give none away.
 pub spec fn are_published(
@@ -104,6 +104,13 @@ pub fn Publisher.new(option_count: Size, policy: Policy) -> Publisher {
     tally: List.filled(option_count, 0),
     audience: Audience(option_count),
   }
+}
+
+// The number of answers that the latest display counts, or 0 if there hasn't been one.
+pub fn Publisher.counted(self) -> Size {
+  claim result == schedule.counted(screens_of(@updates))
+
+  @screen?.voters else 0
 }
 
 // Takes one more answer, and adds its update.

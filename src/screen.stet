@@ -28,9 +28,10 @@ pub data ScreenChanged { name: Text }
 // The file, and what this run last put there.
 pub type ScreenFile { pub readonly path: Path, pub readonly text: Text }
 
-// The screen for a display that counts this many answers.
+// The screen for a display that counts the first `counted` of the answers so far.
 pub fn format(
   labels: [Text],
+  counted: Int,
   answers: Int,
   shown: Display,
   ranges: [VoteRange],
@@ -44,7 +45,8 @@ pub fn format(
   }
 
   warning = if is_ranked and ranking.is_in_doubt(shown, ranges) { order_warning } else { "" }
-  basis = "{basis_start}{answers.with_commas()} answers, rounded in steps of {shown.step}%."
+  of_all = if counted == answers { "" } else { " of {answers.with_commas()}" }
+  basis = "{basis_start}{counted.with_commas()}{of_all} answers, rounded in steps of {shown.step}%."
   "{heading}\n{unicode.format_table(rows, [])}{warning}{basis}\n"
 }
 
@@ -67,7 +69,7 @@ pub fn ScreenFile.show(edit self, take text: Text) {
   @text = text
 }
 
-// Replaces the whole file at once. A sync for each display would be slow, and a restart makes the
+// Replaces the whole file at once. A sync for each answer would be slow, and a restart makes the
 // screen again.
 fn put(path: Path, text: Str) { io.save(path, text, durable: false) }
 

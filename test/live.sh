@@ -20,7 +20,10 @@ check_live() {
       sub(/.*\) */, "")
       print line "; " $0
     }' | cmp - out
-  grep -q "^From the first $(sed -n 's/.*last one counts \(.*\) of them.$/\1/p' out) answers," screen
+  total=$(sed -n 's/.* for \(.*\) answers\. The last one.*/\1/p' out)
+  counted=$(sed -n 's/.*last one counts \(.*\) of them.$/\1/p' out)
+  [ "$counted" = "$total" ] || counted="$counted of $total"
+  grep -q "^From the first $counted answers," screen
   check_ranked "$3"
 }
 
