@@ -143,6 +143,17 @@ test "a mistake on the command line exits with 2" with scenarios {
   })
 }
 
+// Each run is safe alone, and none can see another, so a warning is all that can prevent this.
+test "the help warns that a restart mustn't reorder the options" with scenarios {
+  with_tool(() => {
+    expect run_command("--help").stdout
+      .words()
+      .list()
+      .join(" ")
+      .contains("same limits and the same options, in the same order")
+  })
+}
+
 // No line could name the third option. If it were accepted, it could be all that left an answer in
 // doubt.
 test "an option that no line could name is refused" with scenarios {
