@@ -46,9 +46,9 @@
 - The poll's end gets no special display, so the answers after the last display are never counted in
   one. That can be far more than the last few, and even most of the class.
 - An update never depends on a later answer. Running again on a longer file repeats the earlier
-  rows. The protection covers one sequence, so the options and limits mustn't change during a poll.
-  Each run stands alone, and nothing records or checks them. Only --max-counts may be raised, which
-  repeats the rows from before it gave up.
+  rows. The protection covers one sequence, so the options, their order and the limits mustn't
+  change during a poll. Each run stands alone, and nothing records or checks them. Only --max-counts
+  may be raised, which repeats the rows from before it gave up.
 - A reason numbers the answers from 1, in the order of the input, and never says what one was. Where
   a step could reveal several, it names the highest-numbered, which isn't always the newest.
 - An answer has to match an option exactly, apart from the spaces around it. Blank lines are

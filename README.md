@@ -33,8 +33,8 @@ Each row is the update after one more answer. Its percentages are multiples of i
 brackets are the numbers of votes that could lie behind them, for someone who has seen all the
 displays so far and knows no answers. When an update is withheld, leave the previous display up.
 Don't publish the exact result at the end, since that could undo the protection. So could changing
-the options or limits during a poll, which the program can't detect, though it's safe to raise
-`--max-counts`.
+the options, their order or the limits during a poll, which the program can't detect, though it's
+safe to raise `--max-counts`.
 
 | Option | What it does |
 |-|-|
@@ -96,6 +96,8 @@ ends and the summary is printed. The last display stays up.
 - **A restart must replay every answer from the first,** in the same order, with the same options
   and limits. The command above does that. The screen goes back to waiting, and then runs through
   the same displays. If it gave up, you may raise `--max-counts`.
+- **The options' order mustn't change either.** `--options a,b` and `--options b,a` round a tie
+  differently, so they can give two sequences for the same answers.
 - **A skipped line may be deleted, but never corrected.** A corrected line would be a new answer in
   the middle of the sequence. Stop the program before you edit the file, or `tail` may lose its
   place or send the answers twice.
@@ -248,8 +250,8 @@ For the order of a display's options (`order` in src/ranking.stet):
   wasn't on offer, the displays can make answers certain.
 - They rule out certainty about one answer, and not a good guess. A display of 100% makes each
   answer likely. An option can also be ruled out for a voter, as long as two are left.
-- They cover one report. Running the same poll with other options or limits often makes an answer
-  certain, for someone who sees displays from both runs.
+- They cover one report. Running the same poll with other options or limits, or with the options in
+  another order, often makes an answer certain, for someone who sees displays from both runs.
 - They don't cover a write to the screen's path between the program's look and its replacement.
 - They say nothing about how long a run takes, or how much memory it needs.
 

@@ -14,7 +14,8 @@ import ./screen { NotAScreen, ScreenChanged }
 
 // Chooses how coarsely and how often to show a poll's percentages, so that the displays never
 // make an answer certain, even to another voter who knows their own. Voters who pool their answers
-// can learn more.
+// can learn more. Restart a poll only with the same limits and the same options, in the same
+// order, or the two runs together can reveal an answer. You may raise --max-counts.
 data Arguments {
   file: cli.FileOrDash?,  // the answers, one on each line, in order (default: standard input)
   options: Text,          // all that a voter can choose, with commas between, as in yes,no
