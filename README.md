@@ -228,17 +228,22 @@ For a live poll, ranked or not (`run_live` in src/main.stet, and `follow` in src
 - Whenever it waits for input, it has printed one line for each of those answers, in order. Nothing
   else goes to standard output but the summary, once the input ends.
 - Before each line is printed, and whenever it waits for input, the last thing that it put on the
-  screen is the latest display, or the waiting text if there's none. It puts nothing else there.
+  screen is made from the latest display and the number of answers so far, or is the waiting text if
+  there's no display. It puts nothing else there.
 - The lines and the screen are made from the options and the updates alone, so they too give away no
   more. That doesn't cover the warnings on standard error.
 - It writes no file but the screen, and only after it has opened the input and checked that file.
+- Before each later replacement, and after it last waited for input, it has found the file missing,
+  or read back exactly what it last put there. The check at the start is only tested.
 
-For the order of a display's options (`order` in src/ranking.stet):
+For the order of a display's options (`order` and `is_in_doubt` in src/ranking.stet):
 - Each option is listed exactly once. Without `--ranked`, they're in their `--options` order.
 - With it, no percentage is higher than the one before.
 - Two options are ranked by their real votes, with a tie in `--options` order, unless they have the
   same percentage and their ranges overlap. Such a pair keeps its `--options` order, except where the
   later one has to get above a third option, whose range is wholly below its own.
+- A display is taken to be in doubt exactly when it has such a pair. In any other, no option is
+  ranked above one with more votes. That a ranked screen in doubt has the warning is only tested.
 
 ## Where the proofs stop
 - **They don't protect anyone from students who pool their answers,** or from one who has learned a
@@ -268,8 +273,8 @@ For the order of a display's options (`order` in src/ranking.stet):
   the lines and the screen, and the warnings, which never quote a line.
 - That a line and its screen both list the options in the proved order, each with its own
   percentage, range and bar.
-- Telling a screen from another file, which answers touch it, and that a reader sees a whole
-  one, even after a kill. That isn't promised after a power cut.
+- Telling a screen from another file at the start, which answers touch it, and that a reader sees a
+  whole one, even after a kill. That isn't promised after a power cut.
 - That a half-written last line is never counted as another option, wherever it's cut.
 - That every option which is accepted can be given as an answer.
 - That raising `--max-counts` repeats the rows from before it gave up.

@@ -73,6 +73,19 @@ pub fn follow(
     identical(screen_path, some(path)) and is_screen_for(text, poll.labels, updates, is_ranked)
   }
 
+  // Before each replacement but the first, it has found the file missing or as it left it.
+  claim before screen.put(path, _) {
+    screen.put never called
+      or (last screen.put(path, latest) returned _
+        and last screen.is_missing_or_holds(path, expected) returned true
+        and expected == latest)
+  }
+
+  // That look comes after its last wait for input.
+  claim before screen.put(_, _) {
+    after reading.next_line returned _ { screen.is_missing_or_holds called }
+  }
+
   // It reads to the end, and then prints the summary.
   claim if succeeds {
     updates = publish(accepted(poll), poll.labels.size, policy)
@@ -90,6 +103,10 @@ pub fn follow(
     invariant io.printed() == lines_for(poll.labels, publisher.updates, is_ranked)
     invariant is_up(screen_path, poll.labels, publisher.updates, is_ranked)
     invariant identical(screen_file?.path, screen_path)
+    invariant if screen_file is some(file) {
+      last screen.put(file.path, text) returned _ and text == file.text
+    }
+
     invariant publisher.has_given_up == publisher.updates.has(:withheld(:too_many_counts))
 
     line_number += 1

@@ -89,6 +89,15 @@ fn is_ahead(option: Size, other: Size, percents: [Size], ranges: [VoteRange]) ->
 
 // Some two options have the same percentage, and ranges that share a number.
 pub fn is_in_doubt(shown: Display, ranges: [VoteRange]) -> Bool {
+  require ranges.size == shown.percents.size
+  claim result == any option in 0..shown.percents.size {
+    any other in 0..option {
+      shown.percents[option] == shown.percents[other]
+        and ranges[option].fewest <= ranges[other].most
+        and ranges[other].fewest <= ranges[option].most
+    }
+  }
+
   for option in 0..shown.percents.size {
     for other in 0..option {
       if not is_ahead(option, other, shown.percents, ranges)
@@ -140,4 +149,27 @@ pub proof fn follows_the_votes(answers: [Size], option_count: Size, policy: Poli
     doubt.tally_adds_up(answers[..at + 1], option_count)
     descends_by_votes(order(shown, ranges, is_ranked: true), votes, shown, ranges)
   }
+}
+
+// Unless a display is in doubt, no option is above one with more votes.
+pub proof fn is_right_unless_in_doubt(
+  answers: [Size],
+  option_count: Size,
+  policy: Policy,
+  at: Size,
+) {
+  require option_count >= 2, every answer in answers { answer < option_count }
+  require at < answers.size <= Size.max_items()
+  claim if publish(answers, option_count, policy) returns updates {
+    if updates[at] is :shown(shown, ranges, _) and is_in_doubt(shown, ranges) returns false {
+      if order(shown, ranges, is_ranked: true) returns listed {
+        votes = tally_of(answers[..at + 1], option_count)
+        every place, lower in listed {
+          every upper in listed[..place] { votes[upper] >= votes[lower] }
+        }
+      }
+    }
+  }
+
+  follows_the_votes(answers, option_count, policy, at)
 }

@@ -95,6 +95,12 @@ fn is_replaceable(path: Path, poll: Ballot) -> Bool {
 }
 
 fn is_missing_or_holds(path: Path, text: Str) -> Bool {
+  claim if succeeds and result {
+    io.stat(path) returned none
+      or io.read(path) failed io.Error { reason: :missing, .. }
+      or any io.read(from, _) returned contents { identical(from, path) and contents == text.bytes }
+  }
+
   stat = io.stat(path) else return true
 
   // Reading a pipe would wait for its writer.
