@@ -17,12 +17,12 @@
 6. An option with more votes never has a lower percentage than one with fewer.
 7. Live updates are exactly those that the table gives for the accepted answers, however the input
    is split or timed.
-8. After each answer, the screen holds the latest display, or the waiting text if there's none. If
-   the display leaves answers out, the screen says how many there are in all. Whoever reads it sees
-   one whole screen, even if the program is killed.
+8. After each answer, the screen holds the latest display, or the waiting text if there's none, and
+   no other result. If the display leaves answers out, the screen says how many there are in all.
+   Whoever reads it sees one whole screen, even if the program is killed.
 9. A file that might hold my answers is never replaced.
-10. Ranking only moves the options about. Each is listed exactly once, and every step, percentage,
-    range, delay and reason is what it would be without --ranked.
+10. Ranking only moves the options about, and may add the screen's warning. Each is listed exactly
+    once, and every step, percentage, range, delay and reason is what it would be without --ranked.
 11. The screen lists the options in the same order as its display's line. With --ranked, no bar is
     longer than the one above it.
 12. Privacy (rule 3) outranks the order by votes, so the order uses only the percentages and ranges.

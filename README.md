@@ -169,8 +169,8 @@ Each that finished is the slowest of several random, lopsided and unanimous clas
 | 6 | 100 | gave up at answer 88, after 142 s and with 1.6 GB in use |
 | 10 | 40 | gave up at answer 25, after 33 s |
 
-`--live` takes about as long. With a screen, two options with 10,000 answers took under a second,
-with or without `--ranked`.
+`--live` takes about as long. With a screen, which is saved after each answer, two options with
+10,000 answers took under three seconds, with or without `--ranked`.
 
 Limits that make the displays rarer or coarser add a lot of work. Six options with `--batch 60` gave
 up before the first display, after 73 s, and so did four with `--batch 400`, after nine minutes and
