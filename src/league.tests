@@ -1,9 +1,6 @@
 // These tests run the real main with --ranked, on a simulated machine.
-import tasks
 import server/scenarios { CommandResult, read_file, run_command, start_command, write_file }
-import ./main
-
-fn with_tool(scene: fn()) { scenarios.run(main.main, autostart: false, scene) }
+import ./helpers { Run, answers_in, limits, send, with_tool }
 
 // Each of the answers ends in a comma.
 fn run_live(arguments: Str, answers: Str) -> CommandResult {
@@ -248,28 +245,21 @@ fn screen_for(line: Str) -> Text {
   text + "From the first {answers} answers, rounded in steps of {step}%.\n"
 }
 
-data Run { answer: Answer, length: RunLength }
-type Answer = Size where it < 3
-type RunLength = Size where 1 <= it <= 6
-
 const labels: List<Text> = ["a", "b", "c"]
 
-const limits: List<Text> = ["", "--finest 10 --coarsest 25 --batch 3", "--max-counts 120"]
-
 test "ranking only moves the options, and the screen follows the line with no bar out of place" (
-  runs: [Run; 8],
+  runs: [Run<1, 6>; 8],
   limit: u8,
 ) with scenarios {
   set_time_limit(120s)
   arguments = "--options a,b,c {limits[Int(limit) % limits.size]}"
-  answers = runs.flat_map(run => List.filled(run.length, "{labels[run.answer]},"))
+  answers = answers_in(runs, labels.size).map(answer => "{labels[answer]},")
   with_tool(() => {
     unranked = run_live(arguments, answers.join(""))
     process = start_command("--live {arguments} --ranked --screen screen.txt")
     var screen: Text = "Poll results\nWaiting for enough answers.\n"
     for at, answer in answers {
-      process.type_bytes(answer.replace(",", "\n"))
-      _ = tasks.sleep(1s)
+      send(process, answer.replace(",", "\n"))
       printed = process.stdout()
       line = printed.lines()[at]
       if line.contains(": step ") {

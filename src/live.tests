@@ -1,26 +1,17 @@
 // These tests run the real main with --live, on a simulated machine.
-import tasks
 import server/scenarios {
-  CommandResult, HostProcess, main_host, read_file, run_command, start_command, write_file,
+  CommandResult, main_host, read_file, run_command, start_command, write_file,
 }
-import ./main
+import ./helpers { Between, limits, remove_file, send, with_tool }
 
 const gave_up = "poll-protect: gave up checking. Raise --max-counts, and change nothing else\n"
 
 const waiting = "Poll results\nWaiting for enough answers.\n"
 
-fn with_tool(scene: fn()) { scenarios.run(main.main, autostart: false, scene) }
-
 fn skipped(line_numbers: [Int]) -> Text {
   line_numbers
     .map(number => "poll-protect: line {number} isn't one of the options, so it was skipped\n")
     .join("")
-}
-
-// Gives the program more input, and lets it do all that it can with that.
-fn send(process: HostProcess, input: [u8]) {
-  process.type_bytes(input)
-  _ = tasks.sleep(1s)
 }
 
 test "a line that isn't an option is skipped, and gets no number" with scenarios {
@@ -166,13 +157,8 @@ const spellings: List<List<u8>> = [
   ['s', 0xc3, '\n'],
 ]
 
-// A line comes a few times over, and is sent in pieces of this many bytes.
-data Burst { line: Line, times: Times, piece: Piece }
-type Line = Size where it <= 5
-type Times = Size where 1 <= it <= 4
-type Piece = Size where 1 <= it <= 12
-
-const limits: List<Text> = ["", "--finest 10 --coarsest 25 --batch 3", "--max-counts 120"]
+// One of the spellings comes a few times over, and is sent in pieces of this many bytes.
+data Burst { line: Between<0, 5>, times: Between<1, 4>, piece: Between<1, 12> }
 
 test "the lines and the screen follow the table for the accepted answers, however they're split" (
   bursts: [Burst; 14],
@@ -294,10 +280,6 @@ test "a file of answers is read under the lecturer's limits, over an old screen"
   })
 }
 
-fn remove_screen() {
-  main_host().edit_disk(disk => { _ = disk.files.swap_remove("screen.txt") })
-}
-
 test "the screen waits from the start, and only answers from the first display on touch it"
     with scenarios {
   with_tool(() => {
@@ -306,7 +288,7 @@ test "the screen waits from the start, and only answers from the first display o
     expect read_file("screen.txt") == waiting
 
     for at, answer in "a b a c a d b a a c b a b d".words().list() {
-      remove_screen()
+      remove_file("screen.txt")
       send(process, "maybe\n\n")
       expect read_file("screen.txt") is none
       send(process, "{answer}\n")
@@ -315,7 +297,7 @@ test "the screen waits from the start, and only answers from the first display o
 
     expect read_file("screen.txt") is some(screen)
       and screen.ends_with("\nFrom the first 7 of 14 answers, rounded in steps of 50%.\n")
-    remove_screen()
+    remove_file("screen.txt")
     expect process.stderr().contains(gave_up)
     process.close_input()
     expect process.wait_for_exit(1s) == 3 and read_file("screen.txt") is none

@@ -1,14 +1,11 @@
 // These tests run the real main on a simulated machine.
 import shlex
 import system
-import server/scenarios { CommandResult, run_command }
+import server/scenarios { CommandResult, run_command, write_file }
+import ./helpers { Run, answers_in, with_tool }
 import ./model { Limits, Model, tally_of }
 
 const class = "yes\nno\nyes\nyes\nno\nyes\nno\nno\nyes\nyes\nno\nyes\nyes\n"
-
-fn with_tool(scene: fn()) {
-  scenarios.run(main, autostart: false, files: [("class", class)], scene)
-}
 
 test "prints each update with its reason" with scenarios {
   expected = """
@@ -31,6 +28,7 @@ test "prints each update with its reason" with scenarios {
 
     """
   with_tool(() => {
+    write_file("class", class)
     expect run_command("--options yes,no class") == CommandResult { stdout: expected }
     expect run_command(
       each("--options yes,no", "--options yes,no -"),
@@ -137,6 +135,7 @@ table Mistake   | arguments: Str                        | message: Str {
 test "a mistake on the command line exits with 2" with scenarios {
   mistake = each(Mistake.all)
   with_tool(() => {
+    write_file("class", class)
     outcome = run_command(mistake.arguments)
     expect outcome.exit_code == 2 and outcome.stdout == ""
     expect outcome.stderr.contains(mistake.message)
@@ -244,21 +243,19 @@ test "a lecture's report is the model's, and fits two answers for each voter" wi
   with_tool(() => check_class(answers, lecture.option_count, limits, neighbors))
 }
 
-// A class of 20 to 40. Long runs of one answer are what give a voter away.
-data Run { answer: u8, length: RunLength }
-type RunLength = Size where 2 <= it <= 4
 type OptionCount = Size where 2 <= it <= 3
 type Batch = Int where 1 <= it <= 8
 
+// The class has 20 to 40 answers.
 test "so is that of any class, under any limits" (
-  runs: [Run; 10],
+  runs: [Run<2, 4>; 10],
   option_count: OptionCount,
   steps: (Step, Step),
   batch: Batch,
   seats: (u8, u8),
 ) with scenarios {
   set_time_limit(120s)
-  answers = runs.flat_map(run => List.filled(run.length, Size(Int(run.answer) % option_count)))
+  answers = answers_in(runs, option_count)
   limits = Limits { finest: min(steps.0, steps.1), coarsest: max(steps.0, steps.1), batch }
   voter = Size(Int(seats.0) % answers.size)
   classmate = Size((voter + 1 + Int(seats.1) % (answers.size - 1)) % answers.size)
@@ -279,10 +276,10 @@ type LowLimit = Int where 108 <= it <= 150
 
 // Those rows may have been shown, and a different sequence wouldn't take them into account.
 test "taking the advice on giving up repeats the rows that were checked" (
-  runs: [Run; 10],
+  runs: [Run<2, 4>; 10],
   limit: LowLimit,
 ) with scenarios {
-  input = runs.map(run => "{labels[run.answer % 2]}\n".repeat(run.length)).join("")
+  input = answers_in(runs, 2).map(answer => "{labels[answer]}\n").join("")
   arguments = "--options a,b,c --max-counts {limit}"
   with_tool(() => {
     first = run_command(arguments, input: input)

@@ -1,11 +1,6 @@
 // Whatever is at the screen's path, and whenever it gets there, only a screen is replaced.
-import tasks
-import server/scenarios {
-  CommandResult, HostProcess, main_host, read_file, run_command, start_command, write_file,
-}
-import ./main
-
-fn with_tool(scene: fn()) { scenarios.run(main.main, autostart: false, scene) }
+import server/scenarios { CommandResult, read_file, run_command, start_command, write_file }
+import ./helpers { Between, remove_file, send, with_tool }
 
 table Line    | text: Str                         | ends_screen: Bool {
   heading     | "Poll results"                    | false
@@ -71,11 +66,6 @@ fn edited(screens: [Text], change: Edit) -> Text? {
   }
 }
 
-fn send(process: HostProcess, input: Str) {
-  process.type_bytes(input)
-  _ = tasks.sleep(1s)
-}
-
 // The screen at the start, and after each answer, when nothing else touches it.
 fn undisturbed_screens(answers: [Text]) -> List<Text> {
   process = start_command("--options a,b --live --screen undisturbed")
@@ -90,11 +80,9 @@ fn undisturbed_screens(answers: [Text]) -> List<Text> {
   screens
 }
 
-type AnswerCount = Size where it < 16
-
 test "later, a file is replaced just if it's missing or is what this run last put there" (
   votes: [Bool; 16],
-  moment: AnswerCount,
+  moment: Between<0, 15>,
   change: Edit,
 ) with scenarios {
   set_time_limit(120s)
@@ -104,11 +92,7 @@ test "later, a file is replaced just if it's missing or is what this run last pu
     process = start_command("--options a,b --live --screen file")
     send(process, answers[..moment].join(""))
     left = edited(screens[..moment + 1], change)
-    if left is some(text) {
-      write_file("file", text)
-    } else {
-      main_host().edit_disk(disk => { _ = disk.files.swap_remove("file") })
-    }
+    if left is some(text) { write_file("file", text) } else { remove_file("file") }
 
     expect read_file("file") == left
     for at in moment..answers.size {

@@ -1,3 +1,4 @@
+import ./helpers { Run, answers_in }
 import ./model
 
 // Each share is a percentage, and the ends of its range.
@@ -27,15 +28,10 @@ test "an option passes one that it overlaps only to get above one that it doesn'
   expect order_of([(20, 5, 9), (20, 3, 6), (20, 9, 10), (40, 9, 12)]) == [3, 0, 2, 1]
 }
 
-// Long runs of one answer let an option overtake another.
-data Run { answer: Answer, length: RunLength }
-type Answer = Size where it < 3
-type RunLength = Size where 1 <= it <= 10
-
 test "two options are in the order of their votes, unless the display leaves that open" (
-  runs: [Run; 7],
+  runs: [Run<1, 10>; 7],
 ) {
-  answers = runs.flat_map(run => List.filled(run.length, Size(run.answer)))
+  answers = answers_in(runs, 3)
   for at, update in publish(answers, 3, Policy {}) {
     :shown(shown, ranges, _) = update else continue
     votes = model.tally_of(3, answers[..at + 1])

@@ -1,6 +1,7 @@
 // Plays a student who tries every way that a small class could have answered. None of this uses the
 // program's own reasoning about what the audience knows.
 import ./display { Display }
+import ./helpers { Run, answers_in }
 import ./model { model_percents, tally_of }
 import ./publisher { Policy, Risk, Update, publish }
 import ./ranking
@@ -137,14 +138,8 @@ fn possible_answers(earlier: [List<Size>], later: [List<Size>]) -> Set<Int> {
   found
 }
 
-type Answer = Size where it < 3
-
-// Long runs of one answer are what give a voter away, so the poll is made of runs.
-data Run { answer: Answer, length: RunLength }
-type RunLength = Size where 1 <= it <= 12
-
-test "in a larger class, two displays in a row never settle a new answer" (runs: [Run; 7]) {
-  answers = runs.flat_map(run => List.filled(run.length, Size(run.answer)))
+test "in a larger class, two displays in a row never settle a new answer" (runs: [Run<1, 12>; 7]) {
+  answers = answers_in(runs, 3)
   var earlier: List<List<Size>> = [[0, 0, 0]]
   for at, update in publish(answers, 3, Policy {}) {
     :shown(shown, _, _) = update else continue

@@ -1,8 +1,6 @@
 // These tests run the real main on input whose last line is still being written.
 import server/scenarios { CommandResult, run_command, write_file }
-import ./main
-
-fn with_tool(scene: fn()) { scenarios.run(main.main, autostart: false, scene) }
+import ./helpers { Between, with_tool }
 
 const six_answers = "yes\nyes\nno\nno\nnot sure\nnot sure\n"
 
@@ -44,15 +42,13 @@ table Poll     | options: Str        | has_prefix: Bool {
   same_end     | "sure,not sure,yes" | false
 }
 
-type Choice = Size where it < 3
-
 fn complaint(problem: Str, is_live: Bool) -> Text {
   "poll-protect: line 7 {problem}{if is_live { ", so it was skipped" } else { "" }}\n"
 }
 
 // The seventh answer gets the first display, so counting it wrongly shows.
 test "wherever the input is cut, the last line is counted as it will be, or else left out" (
-  choices: [Choice; 7],
+  choices: [Between<0, 2>; 7],
   poll: Poll,
   is_live: Bool,
   is_from_windows: Bool,
