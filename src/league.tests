@@ -1,26 +1,13 @@
 // These tests run the real main with --ranked, on a simulated machine.
 import server/scenarios { CommandResult, read_file, run_command, start_command, write_file }
 import ./helpers { Run, answers_in, limits, send, with_tool }
+import ./wording {
+  coarsened, gave_up, order_warning, skipped, small_batch, too_many_counts, unsafe, vague, waiting,
+}
 
 // Each of the answers ends in a comma.
 fn run_live(arguments: Str, answers: Str) -> CommandResult {
   run_command("--live {arguments}", input: answers.replace(",", "\n"))
-}
-
-// The lines for a stretch of answers that are withheld for one reason.
-fn withheld(first: Int, last: Int, reason: Str) -> Text {
-  var lines = ""
-  for number in first..=last { lines.add("{number}: withheld: {reason}\n") }
-  lines
-}
-
-fn unsafe(first: Int, last: Int, step: Int) -> Text {
-  var lines = ""
-  for number in first..=last {
-    lines.add("{number}: withheld: even a step of {step} could reveal answer {number}\n")
-  }
-
-  lines
 }
 
 test "the line and the screen list the most popular option first" with scenarios {
@@ -28,8 +15,7 @@ test "the line and the screen list the most popular option first" with scenarios
     + "blue,blue,blue,green,red,red,red,green,green,green,blue,blue,blue,red,red,"
     + "green,red,blue,"
   expected = unsafe(1, 30, 10)
-    + "31: step 10, blue 50% (14-17), red 30% (8-11), green 20% (5-8); "
-    + "coarsened: a step of 5 could reveal answer 31\n"
+    + coarsened(31, "step 10, blue 50% (14-17), red 30% (8-11), green 20% (5-8)", 5)
     + unsafe(32, 33, 10)
     + "\n1 display for 33 answers. The last one counts 31 of them.\n"
   screen = """
@@ -50,10 +36,10 @@ test "the line and the screen list the most popular option first" with scenarios
 test "an option at 0% is still listed, and no screen is needed" with scenarios {
   answers = "no,no,yes,no,no,no,no,no,no,no,no,no,no,no,no,"
   expected = unsafe(1, 8, 50)
-    + "9: step 50, no 100% (7-9), yes 0% (0-2); coarsened: a step of 25 could reveal answer 9\n"
+    + coarsened(9, "step 50, no 100% (7-9), yes 0% (0-2)", 25)
     + unsafe(10, 11, 50)
-    + "12: step 50, no 100% (10-12), yes 0% (0-2); coarsened: a step of 25 could reveal answer 12\n"
-    + "13: step 50, no 100% (10-13), yes 0% (0-3); coarsened: a step of 25 could reveal answer 13\n"
+    + coarsened(12, "step 50, no 100% (10-12), yes 0% (0-2)", 25)
+    + coarsened(13, "step 50, no 100% (10-13), yes 0% (0-3)", 25)
     + unsafe(14, 15, 50)
     + "\n3 displays for 15 answers. The last one counts 13 of them.\n"
   with_tool(() => {
@@ -87,8 +73,11 @@ test "a file with a mistake in it is ranked, with the usual warning" with scenar
     + "disagree,disagree,disagree,not sure,agree,not sure,not sure,no opinion,"
     + "disagree,"
   expected = unsafe(1, 30, 10)
-    + "31: step 10, disagree 50% (14-17), not sure 30% (8-11), agree 20% (5-7), "
-    + "no opinion 0% (0-1); coarsened: a step of 5 could reveal answer 31\n"
+    + coarsened(
+      31,
+      "step 10, disagree 50% (14-17), not sure 30% (8-11), agree 20% (5-7), no opinion 0% (0-1)",
+      5,
+    )
     + unsafe(32, 34, 10)
     + "\n1 display for 34 answers. The last one counts 31 of them.\n"
   screen = """
@@ -100,12 +89,11 @@ test "a file with a mistake in it is ranked, with the usual warning" with scenar
     From the first 31 of 34 answers, rounded in steps of 10%.
 
     """
-  warning = "poll-protect: line 6 isn't one of the options, so it was skipped\n"
   options = "--options 'agree,not sure,no opinion,disagree'"
   with_tool(() => {
     write_file("answers.txt", answers.replace(",", "\n"))
     expect run_live("{options} --ranked --coarsest 10 --screen screen.txt answers.txt", "")
-      == CommandResult { exit_code: 1, stdout: expected, stderr: warning }
+      == CommandResult { exit_code: 1, stdout: expected, stderr: skipped([6]) }
     expect read_file("screen.txt") == screen
   })
 }
@@ -115,14 +103,12 @@ test "each batch is ranked afresh" with scenarios {
     + "blue,red,blue,red,blue,red,blue,green,red,green,red,red,green,green,red,"
     + "green,blue,red,blue,blue,blue,blue,blue,green,blue,green,red,blue,blue,blue,"
     + "blue,blue,blue,blue,blue,blue,blue,blue,blue,"
-  expected = withheld(1, 19, "waiting for a full batch of new answers")
+  expected = small_batch(1, 19)
     + unsafe(20, 30, 10)
-    + "31: step 10, red 50% (14-17), blue 30% (8-11), green 20% (5-7); "
-    + "coarsened: a step of 5 could reveal answer 31\n"
-    + withheld(32, 50, "waiting for a full batch of new answers")
-    + "51: step 10, blue 50% (23-28), red 30% (14-18), green 20% (7-13); "
-    + "coarsened: a step of 5 could reveal answer 51\n"
-    + withheld(52, 55, "waiting for a full batch of new answers")
+    + coarsened(31, "step 10, red 50% (14-17), blue 30% (8-11), green 20% (5-7)", 5)
+    + small_batch(32, 50)
+    + coarsened(51, "step 10, blue 50% (23-28), red 30% (14-18), green 20% (7-13)", 5)
+    + small_batch(52, 55)
     + "\n2 displays for 55 answers. The last one counts 51 of them.\n"
   with_tool(() => {
     expect run_live("--options red,green,blue --ranked --coarsest 10 --batch 20", answers)
@@ -150,12 +136,11 @@ test "a ranked poll gives up as usual" with scenarios {
     + "28: step 50, no 100% (22-28), yes 0% (0-6); safe at the finest step\n"
     + "29: step 50, no 100% (22-29), yes 0% (0-7); safe at the finest step\n"
     + unsafe(30, 31, 50)
-    + withheld(32, 48, "there are too many possible counts to check")
+    + too_many_counts(32, 48)
     + "\n11 displays for 48 answers. The last one counts 29 of them.\n"
-  warning = "poll-protect: gave up checking. Raise --max-counts, and change nothing else\n"
   with_tool(() => {
     expect run_live("--options yes,no --ranked --finest 50 --max-counts 20", answers)
-      == CommandResult { exit_code: 3, stdout: expected, stderr: warning }
+      == CommandResult { exit_code: 3, stdout: expected, stderr: gave_up }
   })
 }
 
@@ -165,7 +150,7 @@ test "a screen with the warning is replaced on a restart" with scenarios {
     expect run_live(arguments, "a,".repeat(each(7, 8))).exit_code == 0
     expect read_file("screen.txt") is some(screen) and screen.contains(order_warning)
     expect run_live(arguments, "").exit_code == 0
-    expect read_file("screen.txt") == "Poll results\nWaiting for enough answers.\n"
+    expect read_file("screen.txt") == waiting
   })
 }
 
@@ -185,8 +170,8 @@ test "--ranked needs --live, and the help describes it" with scenarios {
 test "overtaking behind equal percentages doesn't give the answer away" with scenarios {
   answers = "yes,yes,yes,yes,no,no,no,no,no," + each("yes,", "no,")
   expected = unsafe(1, 8, 50)
-    + "9: step 50, yes 50% (3-6), no 50% (3-6); coarsened: a step of 25 could reveal answer 9\n"
-    + "10: step 50, yes 50% (3-7), no 50% (3-7); coarsened: a step of 25 could reveal answer 10\n"
+    + coarsened(9, "step 50, yes 50% (3-6), no 50% (3-6)", 25)
+    + coarsened(10, "step 50, yes 50% (3-7), no 50% (3-7)", 25)
     + "\n2 displays for 10 answers. The last one counts 10 of them.\n"
   with_tool(() => {
     expect run_live("--options yes,no --ranked", answers) == CommandResult { stdout: expected }
@@ -215,8 +200,6 @@ fn shares_in(line: Str) -> List<Text> {
   parts = line.cut(';').0.split_text(", ").list()
   parts[1..].map(share => "{share}")
 }
-
-const order_warning = "Equal percentages may be in the wrong order.\n"
 
 // Some count is in the ranges of two of these shares, such as "a 50% (3-6)", at one percentage.
 fn has_tie(shares: [Text]) -> Bool {
@@ -257,7 +240,7 @@ test "ranking only moves the options, and the screen follows the line with no ba
   with_tool(() => {
     unranked = run_live(arguments, answers.join(""))
     process = start_command("--live {arguments} --ranked --screen screen.txt")
-    var screen: Text = "Poll results\nWaiting for enough answers.\n"
+    var screen: Text = waiting
     for at, answer in answers {
       send(process, answer.replace(",", "\n"))
       printed = process.stdout()
@@ -289,43 +272,28 @@ test "ranking only moves the options, and the screen follows the line with no ba
   })
 }
 
-fn vague(first: Int, last: Int, step: Int = 25) -> Text {
-  var lines = ""
-  for number in first..=last { lines.add(vague_for(number, number, step)) }
-  lines
-}
-
-fn vague_for(number: Int, answer: Int, step: Int = 25) -> Text {
-  "{number}: withheld: a step of {step} could reveal answer {answer}, and coarser is too vague\n"
-}
-
-fn shown(number: Int, shares: Str, finer: Int) -> Text {
-  "{number}: {shares}; coarsened: a step of {finer} could reveal answer {number}\n"
-}
-
 test "the screen warns when 7 votes are above 27" with scenarios {
   answers = "cbcbccbcacbcccccccccacccbbcbcccaaaccccac".bytes.map(letter => "{Char(letter)},")
   expected = unsafe(1, 6, 50)
-    + shown(7, "step 50, b 50% (2-5), c 50% (2-5), a 0% (0-1)", 25)
+    + coarsened(7, "step 50, b 50% (2-5), c 50% (2-5), a 0% (0-1)", 25)
     + unsafe(8, 12, 50)
-    + shown(13, "step 25, c 75% (8-11), b 25% (2-4), a 0% (0-1)", 20)
-    + vague(14, 17)
-    + shown(18, "step 50, b 50% (4-9), c 50% (8-13), a 0% (0-4)", 25)
-    + shown(19, "step 25, c 75% (12-14), b 25% (4-7), a 0% (0-2)", 20)
-    + vague(20, 21)
-    + shown(22, "step 20, c 80% (15-17), b 20% (4-6), a 0% (0-2)", 10)
-    + vague(23, 23, step: 20)
-    + vague(24, 24)
-    + shown(25, "step 20, c 80% (18-20), b 20% (4-7), a 0% (0-2)", 10)
-    + vague(26, 26, step: 20)
-    + vague(27, 27)
-    + shown(28, "step 20, c 80% (19-23), b 20% (4-8), a 0% (0-3)", 10)
-    + vague(29, 29, step: 20)
-    + vague(30, 34)
-    + vague_for(35, 22)
-    + vague_for(36, 22)
-    + vague(37, 39)
-    + shown(40, "step 50, b 50% (7-20), c 50% (19-30), a 0% (0-10)", 25)
+    + coarsened(13, "step 25, c 75% (8-11), b 25% (2-4), a 0% (0-1)", 20)
+    + vague(14, 17, 25)
+    + coarsened(18, "step 50, b 50% (4-9), c 50% (8-13), a 0% (0-4)", 25)
+    + coarsened(19, "step 25, c 75% (12-14), b 25% (4-7), a 0% (0-2)", 20)
+    + vague(20, 21, 25)
+    + coarsened(22, "step 20, c 80% (15-17), b 20% (4-6), a 0% (0-2)", 10)
+    + vague(23, 23, 20)
+    + vague(24, 24, 25)
+    + coarsened(25, "step 20, c 80% (18-20), b 20% (4-7), a 0% (0-2)", 10)
+    + vague(26, 26, 20)
+    + vague(27, 27, 25)
+    + coarsened(28, "step 20, c 80% (19-23), b 20% (4-8), a 0% (0-3)", 10)
+    + vague(29, 29, 20)
+    + vague(30, 34, 25)
+    + vague(35, 36, 25, at_risk: 22)
+    + vague(37, 39, 25)
+    + coarsened(40, "step 50, b 50% (7-20), c 50% (19-30), a 0% (0-10)", 25)
     + "\n8 displays for 40 answers. The last one counts 40 of them.\n"
   screen = """
     Poll results

@@ -3,37 +3,15 @@ import server/scenarios {
   CommandResult, main_host, read_file, run_command, start_command, write_file,
 }
 import ./helpers { Between, limits, remove_file, send, with_tool }
-
-const gave_up = "poll-protect: gave up checking. Raise --max-counts, and change nothing else\n"
-
-const waiting = "Poll results\nWaiting for enough answers.\n"
-
-fn skipped(line_numbers: [Int]) -> Text {
-  line_numbers
-    .map(number => "poll-protect: line {number} isn't one of the options, so it was skipped\n")
-    .join("")
-}
+import ./wording { coarsened, gave_up, skipped, small_batch, too_many_counts, unsafe, waiting }
 
 test "a line that isn't an option is skipped, and gets no number" with scenarios {
-  first_ten = """
-    1: withheld: even a step of 50 could reveal answer 1
-    2: withheld: even a step of 50 could reveal answer 2
-    3: withheld: even a step of 50 could reveal answer 3
-    4: withheld: even a step of 50 could reveal answer 4
-    5: withheld: even a step of 50 could reveal answer 5
-    6: withheld: even a step of 50 could reveal answer 6
-    7: step 50, yes 50% (2-5), no 0% (0-2), not sure 50% (2-5); coarsened: a step of 25 could reveal answer 7
-    8: withheld: even a step of 50 could reveal answer 8
-    9: withheld: even a step of 50 could reveal answer 9
-    10: withheld: even a step of 50 could reveal answer 10
-
-    """
-  finished = first_ten + """
-    11: step 25, yes 50% (4-7), no 25% (2-4), not sure 25% (2-4); coarsened: a step of 20 could reveal answer 11
-
-    2 displays for 11 answers. The last one counts 11 of them.
-
-    """
+  first_ten = unsafe(1, 6, 50)
+    + coarsened(7, "step 50, yes 50% (2-5), no 0% (0-2), not sure 50% (2-5)", 25)
+    + unsafe(8, 10, 50)
+  finished = first_ten
+    + coarsened(11, "step 25, yes 50% (4-7), no 25% (2-4), not sure 25% (2-4)", 20)
+    + "\n2 displays for 11 answers. The last one counts 11 of them.\n"
   lines = "yes,not sure,,yse,  no  ,yes,yes,Yes,not sure,yes,not,no,yes,yes,not sure"
   input = lines.replace(",", "\r\n")
   with_tool(() => {
@@ -49,25 +27,11 @@ test "a line that isn't an option is skipped, and gets no number" with scenarios
 }
 
 test "giving up is said once, and outranks a skipped line" with scenarios {
-  expected = """
-    1: withheld: even a step of 50 could reveal answer 1
-    2: withheld: even a step of 50 could reveal answer 2
-    3: withheld: even a step of 50 could reveal answer 3
-    4: withheld: even a step of 50 could reveal answer 4
-    5: withheld: even a step of 50 could reveal answer 5
-    6: withheld: even a step of 50 could reveal answer 6
-    7: step 50, a 50% (1-5), b 50% (1-5), c 0% (0-2), d 0% (0-2); coarsened: a step of 25 could reveal answer 7
-    8: withheld: even a step of 50 could reveal answer 8
-    9: withheld: even a step of 50 could reveal answer 9
-    10: withheld: even a step of 50 could reveal answer 10
-    11: withheld: even a step of 50 could reveal answer 11
-    12: withheld: there are too many possible counts to check
-    13: withheld: there are too many possible counts to check
-    14: withheld: there are too many possible counts to check
-
-    1 display for 14 answers. The last one counts 7 of them.
-
-    """
+  expected = unsafe(1, 6, 50)
+    + coarsened(7, "step 50, a 50% (1-5), b 50% (1-5), c 0% (0-2), d 0% (0-2)", 25)
+    + unsafe(8, 11, 50)
+    + too_many_counts(12, 14)
+    + "\n1 display for 14 answers. The last one counts 7 of them.\n"
   input = "a b a c e a d b a a c b a b d ".replace(" ", "\n")
   with_tool(() => {
     expect run_command("--options a,b,c,d --live --max-counts 600", input: input)
@@ -86,8 +50,8 @@ test "with no answers, that's all that it prints" with scenarios {
 }
 
 test "each line is dealt with once it's whole, without waiting for more" with scenarios {
-  first = "1: withheld: even a step of 50 could reveal answer 1\n"
-  second = "2: withheld: there are too many possible counts to check\n"
+  first = unsafe(1, 1, 50)
+  second = too_many_counts(2, 2)
   with_tool(() => {
     process = start_command("--options 'y,no,not sure' --live --max-counts 9")
     send(process, "y\nno")
@@ -241,33 +205,15 @@ test "a lecture leaves its last display on the screen" with scenarios {
 }
 
 test "a file of answers is read under the lecturer's limits, over an old screen" with scenarios {
-  expected = """
-    1: withheld: waiting for a full batch of new answers
-    2: withheld: waiting for a full batch of new answers
-    3: withheld: waiting for a full batch of new answers
-    4: withheld: waiting for a full batch of new answers
-    5: withheld: waiting for a full batch of new answers
-    6: withheld: even a step of 50 could reveal answer 6
-    7: withheld: even a step of 50 could reveal answer 7
-    8: withheld: even a step of 50 could reveal answer 8
-    9: step 50, yes 50% (3-6), no 50% (3-6); coarsened: a step of 25 could reveal answer 9
-    10: withheld: waiting for a full batch of new answers
-    11: withheld: waiting for a full batch of new answers
-    12: withheld: waiting for a full batch of new answers
-    13: withheld: waiting for a full batch of new answers
-    14: withheld: waiting for a full batch of new answers
-    15: step 25, yes 50% (6-9), no 50% (6-9); safe at the finest step
-    16: withheld: waiting for a full batch of new answers
-    17: withheld: waiting for a full batch of new answers
-    18: withheld: waiting for a full batch of new answers
-    19: withheld: waiting for a full batch of new answers
-    20: withheld: waiting for a full batch of new answers
-    21: step 50, yes 50% (6-15), no 50% (6-15); coarsened: a step of 25 could reveal answer 21
-    22: withheld: waiting for a full batch of new answers
-
-    3 displays for 22 answers. The last one counts 21 of them.
-
-    """
+  expected = small_batch(1, 5)
+    + unsafe(6, 8, 50)
+    + coarsened(9, "step 50, yes 50% (3-6), no 50% (3-6)", 25)
+    + small_batch(10, 14)
+    + "15: step 25, yes 50% (6-9), no 50% (6-9); safe at the finest step\n"
+    + small_batch(16, 20)
+    + coarsened(21, "step 50, yes 50% (6-15), no 50% (6-15)", 25)
+    + small_batch(22, 22)
+    + "\n3 displays for 22 answers. The last one counts 21 of them.\n"
   answers = "yes no yes yes no yes no no yes yes maybe maybe "
     + "no yes yes yes no yes no yes yes yes no yes "
   with_tool(() => {

@@ -4,6 +4,7 @@ import system
 import server/scenarios { CommandResult, run_command, write_file }
 import ./helpers { Run, answers_in, with_tool }
 import ./model { Limits, Model, tally_of }
+import ./wording
 
 const class = "yes\nno\nyes\nyes\nno\nyes\nno\nno\nyes\nyes\nno\nyes\nyes\n"
 
@@ -114,11 +115,8 @@ test "giving up prints the report so far, and exits with 3" with scenarios {
 
     """
   with_tool(() => {
-    expect run_command("--options a,b --max-counts 4", input: "a\nb\n") == CommandResult {
-      exit_code: 3,
-      stdout: expected,
-      stderr: "poll-protect: gave up checking. Raise --max-counts, and change nothing else\n",
-    }
+    expect run_command("--options a,b --max-counts 4", input: "a\nb\n")
+      == CommandResult { exit_code: 3, stdout: expected, stderr: wording.gave_up }
   })
 }
 

@@ -1,6 +1,7 @@
 // Whatever is at the screen's path, and whenever it gets there, only a screen is replaced.
 import server/scenarios { CommandResult, read_file, run_command, start_command, write_file }
 import ./helpers { Between, remove_file, send, with_tool }
+import ./wording
 
 table Line    | text: Str                         | ends_screen: Bool {
   heading     | "Poll results"                    | false
@@ -36,7 +37,7 @@ test "at the start, a file is replaced just if it looks like a screen and has no
     write_file("file", contents)
     outcome = run_command("--options 'yes,From the first lecture' --live --screen file")
     if is_screen {
-      expect read_file("file") == "Poll results\nWaiting for enough answers.\n"
+      expect read_file("file") == wording.waiting
       expect outcome.exit_code == 0
     } else {
       expect read_file("file") == contents

@@ -1,21 +1,12 @@
 // These tests run the real main on input whose last line is still being written.
 import server/scenarios { CommandResult, run_command, write_file }
 import ./helpers { Between, with_tool }
+import ./wording { unsafe }
 
 const six_answers = "yes\nyes\nno\nno\nnot sure\nnot sure\n"
 
 test "the start of \"not sure\" isn't counted as a no" with scenarios {
-  expected = """
-    1: withheld: even a step of 50 could reveal answer 1
-    2: withheld: even a step of 50 could reveal answer 2
-    3: withheld: even a step of 50 could reveal answer 3
-    4: withheld: even a step of 50 could reveal answer 4
-    5: withheld: even a step of 50 could reveal answer 5
-    6: withheld: even a step of 50 could reveal answer 6
-
-    Nothing can be shown yet for 6 answers.
-
-    """
+  expected = unsafe(1, 6, 50) + "\nNothing can be shown yet for 6 answers.\n"
   warning = "poll-protect: line 7 has no line break and may be unfinished, so it was skipped\n"
   with_tool(() => {
     write_file("answers.txt", six_answers + "no")
