@@ -2,7 +2,8 @@
 import server/scenarios { CommandResult, read_file, run_command, start_command, write_file }
 import ./helpers { Run, answers_in, limits, send, with_tool }
 import ./wording {
-  coarsened, gave_up, order_warning, skipped, small_batch, too_many_counts, unsafe, vague, waiting,
+  coarsened, gave_up, order_warning, screen_after, shares_in, skipped, small_batch, too_many_counts,
+  unsafe, vague, waiting,
 }
 
 // Each of the answers ends in a comma.
@@ -195,39 +196,6 @@ test "equal percentages are ranked when their ranges already show the winner" wi
   })
 }
 
-// A display's line has its step, a share for each option, and its reason.
-fn shares_in(line: Str) -> List<Text> {
-  parts = line.cut(';').0.split_text(", ").list()
-  parts[1..].map(share => "{share}")
-}
-
-// Some count is in the ranges of two of these shares, such as "a 50% (3-6)", at one percentage.
-fn has_tie(shares: [Text]) -> Bool {
-  var seen = Set<(Int, Int)>()
-  for share in shares {
-    numbers = share.split_in(ascii_set(" %(-)")).filter_map(word => word.to_int())
-    for votes in numbers[1]..=numbers[numbers.size - 1] {
-      if seen.has((numbers[0], votes)) { return true }
-      seen.add((numbers[0], votes))
-    }
-  }
-
-  false
-}
-
-fn screen_for(line: Str) -> Text {
-  (answers, some(step)) = line.cut(',').0.cut_text(": step ") else panic("the line has a step")
-  var text = "Poll results\n"
-  for share in shares_in(line) {
-    (label, some(digits)) = share.cut('%').0.cut(' ') else panic("a share has a percentage")
-    percent = digits.to_int() else panic("a percentage is a number")
-    text.add("{label}  {digits.pad_start(3)}% {"#".repeat(percent / 5)}".trim_end() + "\n")
-  }
-
-  if has_tie(shares_in(line)) { text.add(order_warning) }
-  text + "From the first {answers} answers, rounded in steps of {step}%.\n"
-}
-
 const labels: List<Text> = ["a", "b", "c"]
 
 test "ranking only moves the options, and the screen follows the line with no bar out of place" (
@@ -240,23 +208,20 @@ test "ranking only moves the options, and the screen follows the line with no ba
   with_tool(() => {
     unranked = run_live(arguments, answers.join(""))
     process = start_command("--live {arguments} --ranked --screen screen.txt")
-    var screen: Text = waiting
     for at, answer in answers {
       send(process, answer.replace(",", "\n"))
       printed = process.stdout()
-      line = printed.lines()[at]
-      if line.contains(": step ") {
-        screen = screen_for(line)
-        expect screen.lines()[1..4].map(row => -row.count("#")).is_sorted()
+      expect printed.lines().size == at + 1
+      screen = read_file("screen.txt") else panic("there's a screen")
+      expect screen == screen_after(printed, is_ranked: true)
+      if not printed.lines()[at].contains(": step ") { continue }
 
-        // Unless it warns, the class can trust the order.
-        up = read_file("screen.txt") else panic("there's a screen")
-        votes = up.lines()[1..4].map(row => answers[..at + 1].count(given => given[0] == row[0]))
-        expect up.contains(order_warning) or votes.reversed().is_sorted()
-      }
+      rows = screen.lines()[1..4]
+      expect rows.map(row => -row.count("#")).is_sorted()
 
-      of_total = if line.contains("withheld") { " of {at + 1}" } else { "" }
-      expect read_file("screen.txt") == screen.replace(" answers,", "{of_total} answers,")
+      // Unless it warns, the class can trust the order.
+      votes = rows.map(row => answers[..at + 1].count(given => given[0] == row[0]))
+      expect screen.contains(order_warning) or votes.reversed().is_sorted()
     }
 
     process.close_input()

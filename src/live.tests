@@ -3,7 +3,9 @@ import server/scenarios {
   CommandResult, main_host, read_file, run_command, start_command, write_file,
 }
 import ./helpers { Between, limits, remove_file, send, with_tool }
-import ./wording { coarsened, gave_up, skipped, small_batch, too_many_counts, unsafe, waiting }
+import ./wording {
+  coarsened, gave_up, screen_after, skipped, small_batch, too_many_counts, unsafe, waiting,
+}
 
 test "a line that isn't an option is skipped, and gets no number" with scenarios {
   first_ten = unsafe(1, 6, 50)
@@ -94,23 +96,6 @@ fn as_live_line(row: Str) -> Text {
   "{cells[0]}: step {cells[1]}, {shares}; {cells[cells.size - 1]}\n"
 }
 
-// The screen that goes with the last display among these live lines, one for each answer.
-fn screen_after(printed: Str) -> Text {
-  line = printed.lines().last_where(line => line.contains(": step ")) else return waiting
-  (answers, some(rest)) = line.cut_text(": step ") else panic("the line has a step")
-  parts = rest.cut(';').0.split_text(", ").list()
-  var text = "Poll results\n"
-  for option, label in ["no      ", "not sure", "sí      "] {
-    digits = parts[option + 1].cut('%').0.words().last() else panic("a share ends in a number")
-    percent = digits.to_int() else panic("a share ends in a number")
-    text.add("{label}  {digits.pad_start(3)}% {"#".repeat(percent / 5)}".trim_end() + "\n")
-  }
-
-  total = printed.lines().size
-  of_total = if answers == "{total}" { "" } else { " of {total}" }
-  text + "From the first {answers}{of_total} answers, rounded in steps of {parts[0]}%.\n"
-}
-
 // The options have the first places, and the rest are blank or mistakes.
 const spellings: List<List<u8>> = [
   concat(["no\n"]),
@@ -148,7 +133,7 @@ test "the lines and the screen follow the table for the accepted answers, howeve
       bytes = List.filled(burst.times, spellings[burst.line]).flat_map(line => line)
       for piece in bytes.chunks(burst.piece) {
         send(process, piece)
-        expect read_file("screen.txt") == screen_after(process.stdout())
+        expect read_file("screen.txt") == screen_after(process.stdout(), is_ranked: false)
       }
     }
 

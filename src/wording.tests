@@ -47,3 +47,50 @@ fn withheld(first: Int, last: Int, reason: fn(Int) -> Text) -> Text {
   for number in first..=last { lines.add("{number}: withheld: {reason(number)}\n") }
   lines
 }
+
+// The shares in a display's live line, such as "not sure 50% (3-6)".
+pub fn shares_in(line: Str) -> List<Text> {
+  parts = line.cut(';').0.split_text(", ").list()
+  parts[1..].map(share => "{share}")
+}
+
+// The screen that goes with these live lines, one for each answer so far.
+pub fn screen_after(printed: Str, is_ranked: Bool) -> Text {
+  line = printed.lines().last_where(line => line.contains(": step ")) else return waiting
+  (counted, some(step)) = line.cut(',').0.cut_text(": step ") else panic("the line has a step")
+  shares = shares_in(line).map(read_share)
+  width = shares.map(share => share.label.char_count()).max() else panic("a poll has options")
+  var text = "Poll results\n"
+  for share in shares {
+    percent = "{share.percent}%".pad_start(4)
+    bar = "#".repeat(share.percent / 5)
+    text.add("{share.label.pad_end(width)}  {percent} {bar}".trim_end() + "\n")
+  }
+
+  if is_ranked and has_tie(shares) { text.add(order_warning) }
+  total = printed.lines().size
+  of_total = if counted == "{total}" { "" } else { " of {total}" }
+  text + "From the first {counted}{of_total} answers, rounded in steps of {step}%.\n"
+}
+
+data Share { label: Text, percent: Int, fewest: Int, most: Int }
+
+// The label mustn't have a digit in it.
+fn read_share(share: Str) -> Share {
+  numbers = share.split_in(ascii_set(" %(-)")).filter_map(word => word.to_int())
+  label = share.cut('%').0.cut_last(' ').0
+  Share { label, percent: numbers[0], fewest: numbers[1], most: numbers[numbers.size - 1] }
+}
+
+// Some count is in the ranges of two of these shares, at one percentage.
+fn has_tie(shares: [Share]) -> Bool {
+  var seen = Set<(Int, Int)>()
+  for share in shares {
+    for votes in share.fewest..=share.most {
+      if seen.has((share.percent, votes)) { return true }
+      seen.add((share.percent, votes))
+    }
+  }
+
+  false
+}
