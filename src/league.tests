@@ -3,7 +3,7 @@ import server/scenarios { CommandResult, read_file, run_command, start_command, 
 import ./helpers { Run, answers_in, limits, send, with_tool }
 import ./wording {
   coarsened, gave_up, order_warning, screen_after, shares_in, skipped, small_batch, too_many_counts,
-  unsafe, vague, waiting,
+  unsafe, vague,
 }
 
 // Each of the answers ends in a comma.
@@ -145,16 +145,6 @@ test "a ranked poll gives up as usual" with scenarios {
   })
 }
 
-test "a screen with the warning is replaced on a restart" with scenarios {
-  arguments = "--options a,b,c --ranked --screen screen.txt"
-  with_tool(() => {
-    expect run_live(arguments, "a,".repeat(each(7, 8))).exit_code == 0
-    expect read_file("screen.txt") is some(screen) and screen.contains(order_warning)
-    expect run_live(arguments, "").exit_code == 0
-    expect read_file("screen.txt") == waiting
-  })
-}
-
 test "--ranked needs --live, and the help describes it" with scenarios {
   with_tool(() => {
     arguments = "--options yes,no --ranked {each("", "--screen screen.txt")}"
@@ -196,6 +186,45 @@ test "equal percentages are ranked when their ranges already show the winner" wi
   })
 }
 
+test "the screen warns when 7 votes are above 27" with scenarios {
+  answers = "cbcbccbcacbcccccccccacccbbcbcccaaaccccac".bytes.map(letter => "{Char(letter)},")
+  expected = unsafe(1, 6, 50)
+    + coarsened(7, "step 50, b 50% (2-5), c 50% (2-5), a 0% (0-1)", 25)
+    + unsafe(8, 12, 50)
+    + coarsened(13, "step 25, c 75% (8-11), b 25% (2-4), a 0% (0-1)", 20)
+    + vague(14, 17, 25)
+    + coarsened(18, "step 50, b 50% (4-9), c 50% (8-13), a 0% (0-4)", 25)
+    + coarsened(19, "step 25, c 75% (12-14), b 25% (4-7), a 0% (0-2)", 20)
+    + vague(20, 21, 25)
+    + coarsened(22, "step 20, c 80% (15-17), b 20% (4-6), a 0% (0-2)", 10)
+    + vague(23, 23, 20)
+    + vague(24, 24, 25)
+    + coarsened(25, "step 20, c 80% (18-20), b 20% (4-7), a 0% (0-2)", 10)
+    + vague(26, 26, 20)
+    + vague(27, 27, 25)
+    + coarsened(28, "step 20, c 80% (19-23), b 20% (4-8), a 0% (0-3)", 10)
+    + vague(29, 29, 20)
+    + vague(30, 34, 25)
+    + vague(35, 36, 25, at_risk: 22)
+    + vague(37, 39, 25)
+    + coarsened(40, "step 50, b 50% (7-20), c 50% (19-30), a 0% (0-10)", 25)
+    + "\n8 displays for 40 answers. The last one counts 40 of them.\n"
+  screen = """
+    Poll results
+    b   50% ##########
+    c   50% ##########
+    a    0%
+    Equal percentages may be in the wrong order.
+    From the first 40 answers, rounded in steps of 50%.
+
+    """
+  with_tool(() => {
+    expect run_live("--options a,b,c --ranked --screen screen.txt", answers.join(""))
+      == CommandResult { stdout: expected }
+    expect read_file("screen.txt") == screen
+  })
+}
+
 const labels: List<Text> = ["a", "b", "c"]
 
 test "ranking only moves the options, and the screen follows the line with no bar out of place" (
@@ -234,44 +263,5 @@ test "ranking only moves the options, and the screen follows the line with no ba
         "{line}"
       }
     }) == unranked.stdout.lines().map(line => "{line}")
-  })
-}
-
-test "the screen warns when 7 votes are above 27" with scenarios {
-  answers = "cbcbccbcacbcccccccccacccbbcbcccaaaccccac".bytes.map(letter => "{Char(letter)},")
-  expected = unsafe(1, 6, 50)
-    + coarsened(7, "step 50, b 50% (2-5), c 50% (2-5), a 0% (0-1)", 25)
-    + unsafe(8, 12, 50)
-    + coarsened(13, "step 25, c 75% (8-11), b 25% (2-4), a 0% (0-1)", 20)
-    + vague(14, 17, 25)
-    + coarsened(18, "step 50, b 50% (4-9), c 50% (8-13), a 0% (0-4)", 25)
-    + coarsened(19, "step 25, c 75% (12-14), b 25% (4-7), a 0% (0-2)", 20)
-    + vague(20, 21, 25)
-    + coarsened(22, "step 20, c 80% (15-17), b 20% (4-6), a 0% (0-2)", 10)
-    + vague(23, 23, 20)
-    + vague(24, 24, 25)
-    + coarsened(25, "step 20, c 80% (18-20), b 20% (4-7), a 0% (0-2)", 10)
-    + vague(26, 26, 20)
-    + vague(27, 27, 25)
-    + coarsened(28, "step 20, c 80% (19-23), b 20% (4-8), a 0% (0-3)", 10)
-    + vague(29, 29, 20)
-    + vague(30, 34, 25)
-    + vague(35, 36, 25, at_risk: 22)
-    + vague(37, 39, 25)
-    + coarsened(40, "step 50, b 50% (7-20), c 50% (19-30), a 0% (0-10)", 25)
-    + "\n8 displays for 40 answers. The last one counts 40 of them.\n"
-  screen = """
-    Poll results
-    b   50% ##########
-    c   50% ##########
-    a    0%
-    Equal percentages may be in the wrong order.
-    From the first 40 answers, rounded in steps of 50%.
-
-    """
-  with_tool(() => {
-    expect run_live("--options a,b,c --ranked --screen screen.txt", answers.join(""))
-      == CommandResult { stdout: expected }
-    expect read_file("screen.txt") == screen
   })
 }

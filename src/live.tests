@@ -3,28 +3,21 @@ import server/scenarios {
   CommandResult, main_host, read_file, run_command, start_command, write_file,
 }
 import ./helpers { Between, limits, remove_file, send, with_tool }
+import ./lecture
 import ./wording {
   coarsened, gave_up, screen_after, skipped, small_batch, too_many_counts, unsafe, waiting,
 }
 
 test "a line that isn't an option is skipped, and gets no number" with scenarios {
-  first_ten = unsafe(1, 6, 50)
+  expected = unsafe(1, 6, 50)
     + coarsened(7, "step 50, yes 50% (2-5), no 0% (0-2), not sure 50% (2-5)", 25)
     + unsafe(8, 10, 50)
-  finished = first_ten
     + coarsened(11, "step 25, yes 50% (4-7), no 25% (2-4), not sure 25% (2-4)", 20)
     + "\n2 displays for 11 answers. The last one counts 11 of them.\n"
-  lines = "yes,not sure,,yse,  no  ,yes,yes,Yes,not sure,yes,not,no,yes,yes,not sure"
-  input = lines.replace(",", "\r\n")
+  lines = "yes,not sure,,yse,  no  ,yes,yes,Yes,not sure,yes,not,no,yes,yes,not sure,"
   with_tool(() => {
-    expect run_command("--options 'yes,no,not sure' --live", input: input + "\r\n")
-      == CommandResult { exit_code: 1, stdout: finished, stderr: skipped([4, 8, 11]) }
-    expect run_command("--options 'yes,no,not sure' --live", input: input) == CommandResult {
-      exit_code: 1,
-      stdout: first_ten + "\n1 display for 10 answers. The last one counts 7 of them.\n",
-      stderr: skipped([4, 8, 11])
-        + "poll-protect: line 15 has no line break and may be unfinished, so it was skipped\n",
-    }
+    expect run_command("--options 'yes,no,not sure' --live", input: lines.replace(",", "\r\n"))
+      == CommandResult { exit_code: 1, stdout: expected, stderr: skipped([4, 8, 11]) }
   })
 }
 
@@ -145,47 +138,41 @@ test "the lines and the screen follow the table for the accepted answers, howeve
   })
 }
 
-const class = "yes\nno\nyes\nyes\nno\nyes\nno\nno\nyes\nyes\nno\nyes\nyes\nyes\nno\n"
-
-const after_class = """
-  Poll results
-  yes   75% ###############
-  no    25% #####
-  From the first 14 of 15 answers, rounded in steps of 25%.
-
-  """
-
 fn even_screen(answers: Str, step: Int) -> Text {
   "Poll results\nyes   50% ##########\nno    50% ##########\n"
     + "From the first {answers} answers, rounded in steps of {step}%.\n"
 }
 
-const class_lines = """
-  1: withheld: even a step of 50 could reveal answer 1
-  2: withheld: even a step of 50 could reveal answer 2
-  3: withheld: even a step of 50 could reveal answer 3
-  4: withheld: even a step of 50 could reveal answer 4
-  5: withheld: even a step of 50 could reveal answer 5
-  6: withheld: even a step of 50 could reveal answer 6
-  7: withheld: even a step of 50 could reveal answer 7
-  8: withheld: even a step of 50 could reveal answer 8
-  9: step 50, yes 50% (3-6), no 50% (3-6); coarsened: a step of 25 could reveal answer 9
-  10: step 50, yes 50% (3-7), no 50% (3-7); coarsened: a step of 25 could reveal answer 10
-  11: step 50, yes 50% (3-8), no 50% (3-8); coarsened: a step of 25 could reveal answer 11
-  12: withheld: even a step of 50 could reveal answer 12
-  13: withheld: even a step of 50 could reveal answer 13
-  14: step 25, yes 75% (9-11), no 25% (3-5); coarsened: a step of 20 could reveal answer 14
-  15: withheld: a step of 25 could reveal answer 15, and coarser is too vague
-
-  4 displays for 15 answers. The last one counts 14 of them.
-
-  """
-
 test "a lecture leaves its last display on the screen" with scenarios {
   with_tool(() => {
-    expect run_command("--options yes,no --live --screen screen.txt", input: class)
-      == CommandResult { stdout: class_lines }
-    expect read_file("screen.txt") == after_class
+    expect run_command("--options yes,no --live --screen screen.txt", input: lecture.answers)
+      == CommandResult { stdout: lecture.lines }
+    expect read_file("screen.txt") == lecture.screen
+  })
+}
+
+test "the screen says that it counts only 17 of 40 answers" with scenarios {
+  answers = "ccaaccacccaabbccacbdbdcdbdbbbcbabdaccbbc".bytes.map(letter => "{Char(letter)}")
+  screen = """
+    Poll results
+    a   40% ########
+    b    0%
+    c   60% ############
+    d    0%
+    From the first 17 of 40 answers, rounded in steps of 20%.
+
+    """
+  with_tool(() => {
+    outcome = run_command("--options a,b,c,d --live --screen screen.txt", input: answers.join("\n"))
+    expect outcome == run_command("--options a,b,c,d --live", input: answers.join("\n"))
+    expect outcome.exit_code == 0
+    expect outcome.stdout.contains(
+      "\n17: step 20, a 40% (5-7), b 0% (1-2), c 60% (8-10), d 0% (0-1); coarsened"
+    )
+    expect outcome.stdout.ends_with(
+      "\n3 displays for 40 answers. The last one counts 17 of them.\n"
+    )
+    expect read_file("screen.txt") == screen
   })
 }
 
@@ -249,18 +236,18 @@ test "a display that can't be saved stops it, before that line is printed" with 
 test "so does a withheld answer whose screen can't be saved" with scenarios {
   with_tool(() => {
     process = start_command("--options yes,no --live --screen screen.txt")
-    send(process, class)
+    send(process, lecture.answers)
     main_host().edit_disk(disk => { disk.free_bytes = 0 })
-    expect run_command("--options yes,no --live", input: class + "no\n").stdout
+    expect run_command("--options yes,no --live", input: lecture.answers + "no\n").stdout
       .contains("\n16: withheld")
     send(process, "no\n")
     expect process.exit_code() == 2 and process.stdout().lines().size == 15
-    expect read_file("screen.txt") == after_class
+    expect read_file("screen.txt") == lecture.screen
   })
 }
 
 test "a kill or a failing disk leaves one whole screen" with scenarios {
-  (before, input) = each((after_class, ""), (waiting, "yes\n".repeat(9)))
+  (before, input) = each((lecture.screen, ""), (waiting, "yes\n".repeat(9)))
   with_tool(() => {
     write_file("screen.txt", before)
     scenarios.check_all_or_nothing(
@@ -269,155 +256,5 @@ test "a kill or a failing disk leaves one whole screen" with scenarios {
       except: [:power_loss],  // The screen isn't synced.
       second_run_lasts: false,
     )
-  })
-}
-
-test "an old screen is replaced" with scenarios {
-  with_tool(() => {
-    write_file("old", each(waiting, "\u{feff}{waiting.replace("\n", "\r\n")}", after_class))
-    expect run_command("--options yes,no --live --screen old").exit_code == 0
-    expect read_file("old") == waiting
-  })
-}
-
-const not_screens: List<Text> = [
-  "no\nyes\nyes\nno\nyes\nyes\nyes\nno\nyes\n",
-  "\n",
-  "\u{feff}",
-  "\nPoll results\n",
-  "Poll result",
-  "Poll results",
-  "\u{feff}Poll results\r\nyes\r\n",
-  "Poll results \n",
-  "Poll results from last week\n",
-]
-
-fn expect_refusal(arguments: Str) {
-  outcome = run_command("--options yes,no --live {arguments}", input: "yes\nno\n")
-  expect outcome.exit_code == 2 and outcome.stdout == ""
-  expect outcome.stderr.contains("isn't a screen") and outcome.stderr.lines().size == 1
-}
-
-test "any other file is left alone" with scenarios {
-  contents = each(not_screens)
-  with_tool(() => {
-    write_file("answers.txt", contents)
-    expect_refusal("--screen answers.txt")
-    expect read_file("answers.txt") == contents
-  })
-}
-
-test "answers that were mistaken for the screen still give their table" with scenarios {
-  expected = """
-    answers  step  yes         no          reason
-          1                                withheld: even a step of 50 could reveal answer 1
-          2                                withheld: even a step of 50 could reveal answer 2
-          3                                withheld: even a step of 50 could reveal answer 3
-          4                                withheld: even a step of 50 could reveal answer 4
-          5                                withheld: even a step of 50 could reveal answer 5
-          6                                withheld: even a step of 50 could reveal answer 6
-          7                                withheld: even a step of 50 could reveal answer 7
-          8                                withheld: even a step of 50 could reveal answer 8
-          9    50   50% (3-6)   50% (3-6)  coarsened: a step of 25 could reveal answer 9
-
-    1 display for 9 answers. The last one counts 9 of them.
-
-    """
-  with_tool(() => {
-    write_file("answers.txt", not_screens[0])
-    expect_refusal("--screen answers.txt")
-    expect run_command("--options yes,no answers.txt") == CommandResult { stdout: expected }
-  })
-}
-
-test "a folder, a device and the file that's being read aren't screens" with scenarios {
-  contents = each("", "Poll results\nyes\n", waiting)
-  with_tool(() => {
-    write_file("polls/answers.txt", contents)
-    expect_refusal(
-      each("--screen polls", "--screen /dev/null", "--screen ./polls/answers.txt polls/answers.txt")
-    )
-    expect read_file("polls/answers.txt") == contents
-  })
-}
-
-table Mistake  | arguments: Str                       | message: Str {
-  not_live     | "--options yes,no"                   | "--screen needs --live"
-  one_option   | "--options yes --live"               | "at least two options"
-  odd_step     | "--options yes,no --live --finest 3" | "has to be 1, 2, 4"
-  missing_file | "--options yes,no --live absent"     | "no such file or folder"
-  folder       | "--options yes,no --live polls"      | "folder"
-}
-
-test "a wrong command line or a FILE that can't be opened leaves the screen" with scenarios {
-  mistake = each(Mistake.all)
-  before = each(none, some(after_class))
-  with_tool(() => {
-    write_file("polls/answers.txt", class)
-    if before is some(text) { write_file("screen.txt", text) }
-    outcome = run_command("--screen screen.txt {mistake.arguments}", input: "yes\nno\n")
-    expect outcome.exit_code == 2 and outcome.stdout == ""
-    expect outcome.stderr.contains(mistake.message)
-    expect read_file("screen.txt") == before
-  })
-}
-
-// The second is an export, and the third is a screen that answers were added to.
-const mistaken_for_screens: List<Text> = ["", "Poll results\n{class}", "{waiting}yes\nno\n"]
-
-test "answers aren't replaced because their file is empty or starts like a screen" with scenarios {
-  contents = each(mistaken_for_screens)
-  with_tool(() => {
-    write_file("answers.txt", contents)
-    expect_refusal("--screen answers.txt")
-    expect read_file("answers.txt") == contents
-  })
-}
-
-test "an export that was mistaken for the screen still gives its lines" with scenarios {
-  with_tool(() => {
-    write_file("export.txt", "Poll results\n{class}")
-    expect_refusal("--screen export.txt")
-    expect run_command("--options yes,no --live export.txt")
-      == CommandResult { exit_code: 1, stdout: class_lines, stderr: skipped([1]) }
-  })
-}
-
-const has_changed = "poll-protect: screen.txt has changed, so it was left alone\n"
-
-test "notes that are saved over the screen stop the poll, and are kept" with scenarios {
-  with_tool(() => {
-    process = start_command("--options yes,no --live --screen screen.txt")
-    send(process, "yes\n".repeat(8))
-    write_file("screen.txt", "My notes\n")
-    send(process, "yes\n")
-    expect read_file("screen.txt") == "My notes\n"
-    expect process.exit_code() == 2 and process.stderr() == has_changed
-    expect process.stdout().lines().size == 8
-  })
-}
-
-test "the screen says that it counts only 17 of 40 answers" with scenarios {
-  answers = "ccaaccacccaabbccacbdbdcdbdbbbcbabdaccbbc".bytes.map(letter => "{Char(letter)}")
-  screen = """
-    Poll results
-    a   40% ########
-    b    0%
-    c   60% ############
-    d    0%
-    From the first 17 of 40 answers, rounded in steps of 20%.
-
-    """
-  with_tool(() => {
-    outcome = run_command("--options a,b,c,d --live --screen screen.txt", input: answers.join("\n"))
-    expect outcome == run_command("--options a,b,c,d --live", input: answers.join("\n"))
-    expect outcome.exit_code == 0
-    expect outcome.stdout.contains(
-      "\n17: step 20, a 40% (5-7), b 0% (1-2), c 60% (8-10), d 0% (0-1); coarsened"
-    )
-    expect outcome.stdout.ends_with(
-      "\n3 displays for 40 answers. The last one counts 17 of them.\n"
-    )
-    expect read_file("screen.txt") == screen
   })
 }

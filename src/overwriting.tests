@@ -1,7 +1,123 @@
 // Whatever is at the screen's path, and whenever it gets there, only a screen is replaced.
 import server/scenarios { CommandResult, read_file, run_command, start_command, write_file }
 import ./helpers { Between, remove_file, send, with_tool }
-import ./wording
+import ./lecture
+import ./wording { order_warning, skipped, waiting }
+
+test "an old screen is replaced" with scenarios {
+  with_tool(() => {
+    write_file("old", each(waiting, "\u{feff}{waiting.replace("\n", "\r\n")}", lecture.screen))
+    expect run_command("--options yes,no --live --screen old").exit_code == 0
+    expect read_file("old") == waiting
+  })
+}
+
+test "a screen with the warning is replaced on a restart" with scenarios {
+  arguments = "--options a,b,c --live --ranked --screen screen.txt"
+  with_tool(() => {
+    expect run_command(arguments, input: "a\n".repeat(each(7, 8))).exit_code == 0
+    expect read_file("screen.txt") is some(screen) and screen.contains(order_warning)
+    expect run_command(arguments).exit_code == 0
+    expect read_file("screen.txt") == waiting
+  })
+}
+
+const nine_answers = "no\nyes\nyes\nno\nyes\nyes\nyes\nno\nyes\n"
+const export = "Poll results\n{lecture.answers}"
+
+const not_screens: List<Text> = [
+  nine_answers,
+  export,
+  "{waiting}yes\nno\n",
+  "",
+  "\n",
+  "\u{feff}",
+  "\nPoll results\n",
+  "Poll result",
+  "Poll results",
+  "\u{feff}Poll results\r\nyes\r\n",
+  "Poll results \n",
+  "Poll results from last week\n",
+]
+
+fn expect_refusal(arguments: Str) {
+  outcome = run_command("--options yes,no --live {arguments}", input: "yes\nno\n")
+  expect outcome.exit_code == 2 and outcome.stdout == ""
+  expect outcome.stderr.contains("isn't a screen") and outcome.stderr.lines().size == 1
+}
+
+test "any other file is left alone" with scenarios {
+  contents = each(not_screens)
+  with_tool(() => {
+    write_file("answers.txt", contents)
+    expect_refusal("--screen answers.txt")
+    expect read_file("answers.txt") == contents
+  })
+}
+
+test "answers that were mistaken for the screen still give their table" with scenarios {
+  expected = """
+    answers  step  yes         no          reason
+          1                                withheld: even a step of 50 could reveal answer 1
+          2                                withheld: even a step of 50 could reveal answer 2
+          3                                withheld: even a step of 50 could reveal answer 3
+          4                                withheld: even a step of 50 could reveal answer 4
+          5                                withheld: even a step of 50 could reveal answer 5
+          6                                withheld: even a step of 50 could reveal answer 6
+          7                                withheld: even a step of 50 could reveal answer 7
+          8                                withheld: even a step of 50 could reveal answer 8
+          9    50   50% (3-6)   50% (3-6)  coarsened: a step of 25 could reveal answer 9
+
+    1 display for 9 answers. The last one counts 9 of them.
+
+    """
+  with_tool(() => {
+    write_file("answers.txt", nine_answers)
+    expect_refusal("--screen answers.txt")
+    expect run_command("--options yes,no answers.txt") == CommandResult { stdout: expected }
+  })
+}
+
+test "an export that was mistaken for the screen still gives its lines" with scenarios {
+  with_tool(() => {
+    write_file("export.txt", export)
+    expect_refusal("--screen export.txt")
+    expect run_command("--options yes,no --live export.txt")
+      == CommandResult { exit_code: 1, stdout: lecture.lines, stderr: skipped([1]) }
+  })
+}
+
+test "a folder, a device and the file that's being read aren't screens" with scenarios {
+  contents = each("", "Poll results\nyes\n", waiting)
+  with_tool(() => {
+    write_file("polls/answers.txt", contents)
+    expect_refusal(
+      each("--screen polls", "--screen /dev/null", "--screen ./polls/answers.txt polls/answers.txt")
+    )
+    expect read_file("polls/answers.txt") == contents
+  })
+}
+
+table Mistake  | arguments: Str                       | message: Str {
+  not_live     | "--options yes,no"                   | "--screen needs --live"
+  one_option   | "--options yes --live"               | "at least two options"
+  odd_step     | "--options yes,no --live --finest 3" | "has to be 1, 2, 4"
+  missing_file | "--options yes,no --live absent"     | "no such file or folder"
+  folder       | "--options yes,no --live polls"      | "folder"
+}
+
+test "a wrong command line or a FILE that can't be opened leaves the screen" with scenarios {
+  mistake = each(Mistake.all)
+  before = each(none, some(lecture.screen))
+  with_tool(() => {
+    write_file("polls/answers.txt", lecture.answers)
+    if before is some(text) { write_file("screen.txt", text) }
+    outcome = run_command("--screen screen.txt {mistake.arguments}", input: "yes\nno\n")
+    expect outcome.exit_code == 2 and outcome.stdout == ""
+    expect outcome.stderr.contains(mistake.message)
+    expect read_file("screen.txt") == before
+  })
+}
 
 table Line    | text: Str                         | ends_screen: Bool {
   heading     | "Poll results"                    | false
@@ -37,7 +153,7 @@ test "at the start, a file is replaced just if it looks like a screen and has no
     write_file("file", contents)
     outcome = run_command("--options 'yes,From the first lecture' --live --screen file")
     if is_screen {
-      expect read_file("file") == wording.waiting
+      expect read_file("file") == waiting
       expect outcome.exit_code == 0
     } else {
       expect read_file("file") == contents
@@ -46,6 +162,20 @@ test "at the start, a file is replaced just if it looks like a screen and has no
         stderr: "poll-protect: file isn't a screen, so it was left alone\n",
       }
     }
+  })
+}
+
+fn has_changed(name: Str) -> Text { "poll-protect: {name} has changed, so it was left alone\n" }
+
+test "notes that are saved over the screen stop the poll, and are kept" with scenarios {
+  with_tool(() => {
+    process = start_command("--options yes,no --live --screen screen.txt")
+    send(process, "yes\n".repeat(8))
+    write_file("screen.txt", "My notes\n")
+    send(process, "yes\n")
+    expect read_file("screen.txt") == "My notes\n"
+    expect process.exit_code() == 2 and process.stderr() == has_changed("screen.txt")
+    expect process.stdout().lines().size == 8
   })
 }
 
@@ -105,7 +235,7 @@ test "later, a file is replaced just if it's missing or is what this run last pu
       } else {
         expect read_file("file") == left
         expect process.exit_code() == 2 and process.stdout().lines().size == at
-        expect process.stderr() == "poll-protect: file has changed, so it was left alone\n"
+        expect process.stderr() == has_changed("file")
         return
       }
     }

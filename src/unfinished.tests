@@ -1,7 +1,7 @@
 // These tests run the real main on input whose last line is still being written.
 import server/scenarios { CommandResult, run_command, write_file }
 import ./helpers { Between, with_tool }
-import ./wording { unsafe }
+import ./wording { coarsened, skipped, unsafe }
 
 const six_answers = "yes\nyes\nno\nno\nnot sure\nnot sure\n"
 
@@ -12,6 +12,21 @@ test "the start of \"not sure\" isn't counted as a no" with scenarios {
     write_file("answers.txt", six_answers + "no")
     expect run_command("--options 'yes,no,not sure' --live answers.txt")
       == CommandResult { exit_code: 1, stdout: expected, stderr: warning }
+  })
+}
+
+test "a live poll skips a last line with no line break, even if it's a whole option"
+    with scenarios {
+  expected = unsafe(1, 6, 50)
+    + coarsened(7, "step 50, yes 50% (2-5), no 0% (0-2), not sure 50% (2-5)", 25)
+    + unsafe(8, 10, 50)
+    + "\n1 display for 10 answers. The last one counts 7 of them.\n"
+  warnings = skipped([4, 8, 11])
+    + "poll-protect: line 15 has no line break and may be unfinished, so it was skipped\n"
+  lines = "yes,not sure,,yse,  no  ,yes,yes,Yes,not sure,yes,not,no,yes,yes,not sure"
+  with_tool(() => {
+    expect run_command("--options 'yes,no,not sure' --live", input: lines.replace(",", "\r\n"))
+      == CommandResult { exit_code: 1, stdout: expected, stderr: warnings }
   })
 }
 
