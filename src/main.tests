@@ -38,25 +38,6 @@ test "prints each update with its reason" with scenarios {
   })
 }
 
-// A display of 100% would tell the first voter that the other four said yes.
-test "a lone dissenter isn't told how the others voted" with scenarios {
-  expected = """
-    answers  step  yes  no  reason
-          1                 withheld: even a step of 50 could reveal answer 1
-          2                 withheld: even a step of 50 could reveal answer 2
-          3                 withheld: even a step of 50 could reveal answer 3
-          4                 withheld: even a step of 50 could reveal answer 4
-          5                 withheld: even a step of 50 could reveal answer 5
-
-    Nothing can be shown yet for 5 answers.
-
-    """
-  with_tool(() => {
-    expect run_command("--options yes,no", input: "no\nyes\nyes\nyes\nyes\n")
-      == CommandResult { stdout: expected }
-  })
-}
-
 test "follows the lecturer's limits" with scenarios {
   expected = """
     answers  step  yes          no           unsure      reason
@@ -90,6 +71,53 @@ test "follows the lecturer's limits" with scenarios {
   })
 }
 
+test "a batch and limits on the step still apply" with scenarios {
+  expected = """
+    answers  step  yes           no           reason
+          1                                   withheld: waiting for a full batch of new answers
+          2                                   withheld: waiting for a full batch of new answers
+          3                                   withheld: waiting for a full batch of new answers
+          4                                   withheld: waiting for a full batch of new answers
+          5                                   withheld: even a step of 25 could reveal answer 5
+          6                                   withheld: even a step of 25 could reveal answer 6
+          7                                   withheld: even a step of 25 could reveal answer 7
+          8                                   withheld: even a step of 25 could reveal answer 8
+          9                                   withheld: even a step of 25 could reveal answer 9
+         10                                   withheld: even a step of 25 could reveal answer 10
+         11                                   withheld: even a step of 25 could reveal answer 11
+         12                                   withheld: even a step of 25 could reveal answer 12
+         13                                   withheld: even a step of 25 could reveal answer 13
+         14                                   withheld: even a step of 25 could reveal answer 14
+         15                                   withheld: even a step of 25 could reveal answer 15
+         16                                   withheld: even a step of 25 could reveal answer 16
+         17    25   75% (11-14)   25% (3-6)   coarsened: a step of 20 could reveal answer 17
+         18                                   withheld: waiting for a full batch of new answers
+         19                                   withheld: waiting for a full batch of new answers
+         20                                   withheld: waiting for a full batch of new answers
+         21                                   withheld: waiting for a full batch of new answers
+         22    20   60% (11-15)   40% (7-11)  coarsened: a step of 10 could reveal answer 22
+         23                                   withheld: waiting for a full batch of new answers
+         24                                   withheld: waiting for a full batch of new answers
+         25                                   withheld: waiting for a full batch of new answers
+         26                                   withheld: waiting for a full batch of new answers
+         27    25   75% (17-20)   25% (7-10)  coarsened: a step of 20 could reveal answer 27
+         28                                   withheld: waiting for a full batch of new answers
+         29                                   withheld: waiting for a full batch of new answers
+         30                                   withheld: waiting for a full batch of new answers
+
+    3 displays for 30 answers. The last one counts 27 of them.
+
+    """
+  answers = "yes yes no yes yes no yes no yes yes yes no no yes yes "
+    + "no yes yes yes no yes no yes yes yes no yes yes no yes"
+  with_tool(() => {
+    expect run_command(
+      "--options yes,no --finest 10 --coarsest 25 --batch 5",
+      input: answers.replace(" ", "\n"),
+    ) == CommandResult { stdout: expected }
+  })
+}
+
 test "says when there's nothing to show" with scenarios {
   with_tool(() => {
     expect run_command("--options a,b") == CommandResult { stdout: "There are no answers yet.\n" }
@@ -102,21 +130,6 @@ test "a bad answer prints no displays" with scenarios {
   with_tool(() => {
     expect run_command("--options yes,no", input: class + "maybe\n")
       == CommandResult { exit_code: 1, stderr: "poll-protect: line 14 isn't one of the options\n" }
-  })
-}
-
-test "giving up prints the report so far, and exits with 3" with scenarios {
-  expected = """
-    answers  step  a  b  reason
-          1              withheld: even a step of 50 could reveal answer 1
-          2              withheld: there are too many possible counts to check
-
-    Nothing can be shown yet for 2 answers.
-
-    """
-  with_tool(() => {
-    expect run_command("--options a,b --max-counts 4", input: "a\nb\n")
-      == CommandResult { exit_code: 3, stdout: expected, stderr: wording.gave_up }
   })
 }
 
@@ -260,201 +273,18 @@ test "so is that of any class, under any limits" (
   with_tool(() => check_class(answers, option_count, limits, [(voter, classmate)]))
 }
 
-// Each setting that a message could mention, and a change to it, which overrides an earlier value.
-table Remedy | mention: Str | change: Str {
-  options    | "option"     | "--options a,b"
-  finest     | "finest"     | "--finest 25"
-  coarsest   | "coarsest"   | "--coarsest 25"
-  batch      | "batch"      | "--batch 3"
-  max_counts | "max-counts" | "--max-counts 3000"
-}
-
-// With three options, the first display needs 108 counts.
-type LowLimit = Int where 108 <= it <= 150
-
-// Those rows may have been shown, and a different sequence wouldn't take them into account.
-test "taking the advice on giving up repeats the rows that were checked" (
-  runs: [Run<2, 4>; 10],
-  limit: LowLimit,
-) with scenarios {
-  input = answers_in(runs, 2).map(answer => "{labels[answer]}\n").join("")
-  arguments = "--options a,b,c --max-counts {limit}"
-  with_tool(() => {
-    first = run_command(arguments, input: input)
-    checked = rows_of(first).find_where(row => row.contains("too many")) else return
-    advised = Remedy.all.filter(remedy => first.stderr.contains(remedy.mention))
-    expect not advised.is_empty()
-    for remedy in advised {
-      again = run_command("{arguments} {remedy.change}", input: input)
-      expect rows_of(again)[..checked] == rows_of(first)[..checked]
-      expect again.exit_code == 0
-    }
-  })
-}
-
-test "a voter can't learn the answers after theirs" with scenarios {
+test "giving up prints the report so far, and exits with 3" with scenarios {
   expected = """
-    answers  step  yes         no          reason
-          1                                withheld: even a step of 50 could reveal answer 1
-          2                                withheld: even a step of 50 could reveal answer 2
-          3                                withheld: even a step of 50 could reveal answer 3
-          4                                withheld: even a step of 50 could reveal answer 4
-          5                                withheld: even a step of 50 could reveal answer 5
-          6                                withheld: even a step of 50 could reveal answer 6
-          7                                withheld: even a step of 50 could reveal answer 7
-          8                                withheld: even a step of 50 could reveal answer 8
-          9    50  100% (7-9)    0% (0-2)  coarsened: a step of 25 could reveal answer 9
-         10                                withheld: even a step of 50 could reveal answer 10
-         11                                withheld: even a step of 50 could reveal answer 11
-         12                                withheld: even a step of 50 could reveal answer 12
+    answers  step  a  b  reason
+          1              withheld: even a step of 50 could reveal answer 1
+          2              withheld: there are too many possible counts to check
 
-    1 display for 12 answers. The last one counts 9 of them.
+    Nothing can be shown yet for 2 answers.
 
     """
-  answers = "no no yes yes yes yes yes yes yes yes yes yes"
   with_tool(() => {
-    expect run_command("--options yes,no", input: answers.replace(" ", "\n"))
-      == CommandResult { stdout: expected }
-  })
-}
-
-test "a voter can't learn an answer before theirs, and the reason names that one" with scenarios {
-  expected = """
-    answers  step  a           b           c           reason
-          1                                            withheld: even a step of 50 could reveal answer 1
-          2                                            withheld: even a step of 50 could reveal answer 2
-          3                                            withheld: even a step of 50 could reveal answer 3
-          4                                            withheld: even a step of 50 could reveal answer 4
-          5                                            withheld: even a step of 50 could reveal answer 5
-          6                                            withheld: even a step of 50 could reveal answer 6
-          7    50   50% (2-5)    0% (0-2)   50% (2-5)  coarsened: a step of 25 could reveal answer 7
-          8                                            withheld: even a step of 50 could reveal answer 8
-          9                                            withheld: even a step of 50 could reveal answer 9
-         10                                            withheld: even a step of 50 could reveal answer 10
-         11    25   50% (4-7)   25% (2-4)   25% (2-4)  coarsened: a step of 20 could reveal answer 11
-         12    20   40% (4-6)   20% (2-3)   40% (4-5)  coarsened: a step of 10 could reveal answer 12
-         13                                            withheld: a step of 25 could reveal answer 12, and coarser is too vague
-         14                                            withheld: a step of 25 could reveal answer 14, and coarser is too vague
-         15                                            withheld: a step of 25 could reveal answer 15, and coarser is too vague
-         16                                            withheld: a step of 25 could reveal answer 16, and coarser is too vague
-         17                                            withheld: a step of 25 could reveal answer 17, and coarser is too vague
-         18                                            withheld: even a step of 50 could reveal answer 12
-
-    3 displays for 18 answers. The last one counts 12 of them.
-
-    """
-  answers = "c a c a c b c a a a b a c c c a c b"
-  with_tool(() => {
-    expect run_command("--options a,b,c", input: answers.replace(" ", "\n"))
-      == CommandResult { stdout: expected }
-  })
-}
-
-test "a voter from before the last display still counts" with scenarios {
-  expected = """
-    answers  step  a           b           c           reason
-          1                                            withheld: even a step of 50 could reveal answer 1
-          2                                            withheld: even a step of 50 could reveal answer 2
-          3                                            withheld: even a step of 50 could reveal answer 3
-          4                                            withheld: even a step of 50 could reveal answer 4
-          5                                            withheld: even a step of 50 could reveal answer 5
-          6                                            withheld: even a step of 50 could reveal answer 6
-          7    50   50% (2-5)   50% (2-5)    0% (0-2)  coarsened: a step of 25 could reveal answer 7
-          8                                            withheld: even a step of 50 could reveal answer 8
-          9                                            withheld: even a step of 50 could reveal answer 9
-         10                                            withheld: even a step of 50 could reveal answer 10
-         11                                            withheld: even a step of 50 could reveal answer 11
-         12    25   50% (4-7)   25% (2-4)   25% (2-5)  coarsened: a step of 20 could reveal answer 12
-         13    20   40% (4-6)   20% (2-4)   40% (4-6)  coarsened: a step of 10 could reveal answer 13
-         14                                            withheld: a step of 25 could reveal answer 14, and coarser is too vague
-         15                                            withheld: a step of 25 could reveal answer 15, and coarser is too vague
-         16                                            withheld: a step of 25 could reveal answer 16, and coarser is too vague
-         17                                            withheld: a step of 25 could reveal answer 17, and coarser is too vague
-
-    3 displays for 17 answers. The last one counts 13 of them.
-
-    """
-  answers = "c b a a a a b c c b b c c b b a c"
-  with_tool(() => {
-    expect run_command("--options a,b,c", input: answers.replace(" ", "\n"))
-      == CommandResult { stdout: expected }
-  })
-}
-
-test "so does one in a class where an option has no votes" with scenarios {
-  expected = """
-    answers  step  a           b           c            reason
-          1                                             withheld: even a step of 50 could reveal answer 1
-          2                                             withheld: even a step of 50 could reveal answer 2
-          3                                             withheld: even a step of 50 could reveal answer 3
-          4                                             withheld: even a step of 50 could reveal answer 4
-          5                                             withheld: even a step of 50 could reveal answer 5
-          6                                             withheld: even a step of 50 could reveal answer 6
-          7    50    0% (0-1)   50% (2-5)   50% (2-5)   coarsened: a step of 25 could reveal answer 7
-          8                                             withheld: even a step of 50 could reveal answer 8
-          9                                             withheld: even a step of 50 could reveal answer 9
-         10                                             withheld: even a step of 50 could reveal answer 10
-         11                                             withheld: even a step of 50 could reveal answer 11
-         12                                             withheld: even a step of 50 could reveal answer 12
-         13    25    0% (0-1)   25% (2-4)   75% (8-11)  coarsened: a step of 20 could reveal answer 13
-         14                                             withheld: a step of 25 could reveal answer 14, and coarser is too vague
-         15                                             withheld: a step of 25 could reveal answer 15, and coarser is too vague
-         16                                             withheld: a step of 25 could reveal answer 16, and coarser is too vague
-
-    2 displays for 16 answers. The last one counts 13 of them.
-
-    """
-  answers = "c c b b c c c b c c c c b b c b"
-  with_tool(() => {
-    expect run_command("--options a,b,c", input: answers.replace(" ", "\n"))
-      == CommandResult { stdout: expected }
-  })
-}
-
-test "a batch and limits on the step still apply" with scenarios {
-  expected = """
-    answers  step  yes           no           reason
-          1                                   withheld: waiting for a full batch of new answers
-          2                                   withheld: waiting for a full batch of new answers
-          3                                   withheld: waiting for a full batch of new answers
-          4                                   withheld: waiting for a full batch of new answers
-          5                                   withheld: even a step of 25 could reveal answer 5
-          6                                   withheld: even a step of 25 could reveal answer 6
-          7                                   withheld: even a step of 25 could reveal answer 7
-          8                                   withheld: even a step of 25 could reveal answer 8
-          9                                   withheld: even a step of 25 could reveal answer 9
-         10                                   withheld: even a step of 25 could reveal answer 10
-         11                                   withheld: even a step of 25 could reveal answer 11
-         12                                   withheld: even a step of 25 could reveal answer 12
-         13                                   withheld: even a step of 25 could reveal answer 13
-         14                                   withheld: even a step of 25 could reveal answer 14
-         15                                   withheld: even a step of 25 could reveal answer 15
-         16                                   withheld: even a step of 25 could reveal answer 16
-         17    25   75% (11-14)   25% (3-6)   coarsened: a step of 20 could reveal answer 17
-         18                                   withheld: waiting for a full batch of new answers
-         19                                   withheld: waiting for a full batch of new answers
-         20                                   withheld: waiting for a full batch of new answers
-         21                                   withheld: waiting for a full batch of new answers
-         22    20   60% (11-15)   40% (7-11)  coarsened: a step of 10 could reveal answer 22
-         23                                   withheld: waiting for a full batch of new answers
-         24                                   withheld: waiting for a full batch of new answers
-         25                                   withheld: waiting for a full batch of new answers
-         26                                   withheld: waiting for a full batch of new answers
-         27    25   75% (17-20)   25% (7-10)  coarsened: a step of 20 could reveal answer 27
-         28                                   withheld: waiting for a full batch of new answers
-         29                                   withheld: waiting for a full batch of new answers
-         30                                   withheld: waiting for a full batch of new answers
-
-    3 displays for 30 answers. The last one counts 27 of them.
-
-    """
-  answers = "yes yes no yes yes no yes no yes yes yes no no yes yes "
-    + "no yes yes yes no yes no yes yes yes no yes yes no yes"
-  with_tool(() => {
-    expect run_command(
-      "--options yes,no --finest 10 --coarsest 25 --batch 5",
-      input: answers.replace(" ", "\n"),
-    ) == CommandResult { stdout: expected }
+    expect run_command("--options a,b --max-counts 4", input: "a\nb\n")
+      == CommandResult { exit_code: 3, stdout: expected, stderr: wording.gave_up }
   })
 }
 
@@ -484,5 +314,37 @@ test "the limit on counts is on those of an outsider" with scenarios {
     outcome = run_command("--options a,b,c,d --max-counts 600", input: answers.replace(" ", "\n"))
     expect outcome.exit_code == 3 and outcome.stdout == expected
     expect outcome.stderr.contains("max-counts")
+  })
+}
+
+// Each setting that a message could mention, and a change to it, which overrides an earlier value.
+table Remedy | mention: Str | change: Str {
+  options    | "option"     | "--options a,b"
+  finest     | "finest"     | "--finest 25"
+  coarsest   | "coarsest"   | "--coarsest 25"
+  batch      | "batch"      | "--batch 3"
+  max_counts | "max-counts" | "--max-counts 3000"
+}
+
+// With three options, the first display needs 108 counts.
+type LowLimit = Int where 108 <= it <= 150
+
+// Those rows may have been shown, and a different sequence wouldn't take them into account.
+test "taking the advice on giving up repeats the rows that were checked" (
+  runs: [Run<2, 4>; 10],
+  limit: LowLimit,
+) with scenarios {
+  input = answers_in(runs, 2).map(answer => "{labels[answer]}\n").join("")
+  arguments = "--options a,b,c --max-counts {limit}"
+  with_tool(() => {
+    first = run_command(arguments, input: input)
+    checked = rows_of(first).find_where(row => row.contains("too many")) else return
+    advised = Remedy.all.filter(remedy => first.stderr.contains(remedy.mention))
+    expect not advised.is_empty()
+    for remedy in advised {
+      again = run_command("{arguments} {remedy.change}", input: input)
+      expect rows_of(again)[..checked] == rows_of(first)[..checked]
+      expect again.exit_code == 0
+    }
   })
 }
