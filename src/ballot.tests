@@ -21,12 +21,12 @@ test "an option has to fit on a line of UTF-8" {
   expect Ballot.parse("yes,\r\nnot\tsure\n").labels == ["yes", "not\tsure"]
 }
 
-test "each line that isn't blank is an answer" {
+test "a line that names an option is an answer, and a blank one is skipped" {
   expect answers_in(["no", "", " not sure\t", "  ", "yes"]) == [1, 2, 0]
   expect answers_in([]) == []
 }
 
-test "any other line is refused" {
+test "a line that's neither an option nor blank is refused, with its number" {
   expect answers_in(["yes", "", each("maybe", "Yes", "yes,no")]) fails BadLine {
     line_number: 3,
     problem: :unknown,

@@ -80,7 +80,7 @@ test "a voter can't learn an answer before theirs, and the reason names that one
   })
 }
 
-test "a voter from before the last display still counts" with scenarios {
+test "a voter from before the last display can't learn an answer either" with scenarios {
   expected = """
     answers  step  a           b           c           reason
           1                                            withheld: even a step of 50 could reveal answer 1
@@ -111,7 +111,8 @@ test "a voter from before the last display still counts" with scenarios {
   })
 }
 
-test "so does one in a class where an option has no votes" with scenarios {
+test "a voter from before the last display can't learn an answer when an option has no votes"
+    with scenarios {
   expected = """
     answers  step  a           b           c            reason
           1                                             withheld: even a step of 50 could reveal answer 1

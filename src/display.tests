@@ -1,4 +1,4 @@
-test "the steps are all those that are allowed" {
+test "the list of steps has exactly the sizes that are allowed" {
   for size in -1..=101 {
     expect steps.any(step => step == size) == (Step.of(size) is not none)
   }

@@ -34,7 +34,7 @@ test "the line and the screen list the most popular option first" with scenarios
   })
 }
 
-test "an option at 0% is still listed, and no screen is needed" with scenarios {
+test "a ranked line lists an option at 0%, and needs no screen" with scenarios {
   answers = "no,no,yes,no,no,no,no,no,no,no,no,no,no,no,no,"
   expected = unsafe(1, 8, 50)
     + coarsened(9, "step 50, no 100% (7-9), yes 0% (0-2)", 25)
@@ -67,7 +67,7 @@ test "an option moves up when it overtakes another, but only with --ranked" with
   })
 }
 
-test "a file with a mistake in it is ranked, with the usual warning" with scenarios {
+test "a file with a mistake in it is ranked, and the mistake gets a warning" with scenarios {
   answers = "disagree,disagree,agree,agree,disagree,agre,disagree,disagree,not sure,,"
     + "disagree,disagree,disagree,not sure,not sure,not sure,disagree,disagree,"
     + "disagree,disagree,not sure,not sure,agree,agree,not sure,not sure,not sure,"
@@ -117,7 +117,7 @@ test "each batch is ranked afresh" with scenarios {
   })
 }
 
-test "a ranked poll gives up as usual" with scenarios {
+test "a ranked poll that gives up says so, and exits with 3" with scenarios {
   answers = "no,no,yes," + "no,".repeat(45)
   expected = unsafe(1, 8, 50)
     + "9: step 50, no 100% (7-9), yes 0% (0-2); safe at the finest step\n"

@@ -6,7 +6,7 @@ test "marked places reach their targets" {
   expect one_more_vote().reached_from([true, false, true]) == [true, true, true, true]
 }
 
-test "one branch reaches fewer" {
+test "a single branch reaches only the targets on that branch" {
   expect one_more_vote().only(1).reached_from([true, false, true]) == [false, true, false, true]
 }
 

@@ -34,7 +34,7 @@ test "giving up is said once, and outranks a skipped line" with scenarios {
   })
 }
 
-test "with no answers, that's all that it prints" with scenarios {
+test "a live poll with no answers prints only that there are none" with scenarios {
   nothing = "There are no answers yet.\n"
   with_tool(() => {
     expect run_command("--options yes,no --live") == CommandResult { stdout: nothing }
@@ -63,7 +63,8 @@ test "each line is dealt with once it's whole, without waiting for more" with sc
   })
 }
 
-test "output that can't be written stops it, while the input is still open" with scenarios {
+test "output that can't be written stops a live poll, while the input is still open"
+    with scenarios {
   with_tool(() => {
     process = start_command("--options yes,no --live")
     process.close_output()
@@ -72,7 +73,7 @@ test "output that can't be written stops it, while the input is still open" with
   })
 }
 
-test "an option's control characters are replaced, as in the table" with scenarios {
+test "an option's control characters are replaced in a live line" with scenarios {
   with_tool(() => {
     expect run_command("--options 'a\tb,c' --live", input: "a\tb\n".repeat(9)).stdout
       .contains("\n9: step 50, a\u{fffd}b 100% (7-9), c 0% (0-2); coarsened")
@@ -151,7 +152,7 @@ test "a lecture leaves its last display on the screen" with scenarios {
   })
 }
 
-test "the screen says that it counts only 17 of 40 answers" with scenarios {
+test "a screen that counts only 17 of 40 answers says so" with scenarios {
   answers = "ccaaccacccaabbccacbdbdcdbdbbbcbabdaccbbc".bytes.map(letter => "{Char(letter)}")
   screen = """
     Poll results
@@ -222,7 +223,7 @@ test "the screen waits from the start, and only answers from the first display o
   })
 }
 
-test "a display that can't be saved stops it, before that line is printed" with scenarios {
+test "a display that can't be saved stops the poll, before its line is printed" with scenarios {
   with_tool(() => {
     process = start_command("--options yes,no --live --screen screen.txt")
     send(process, "yes\n".repeat(8))
@@ -233,7 +234,8 @@ test "a display that can't be saved stops it, before that line is printed" with 
   })
 }
 
-test "so does a withheld answer whose screen can't be saved" with scenarios {
+test "a withheld answer whose screen can't be saved stops the poll, before its line is printed"
+    with scenarios {
   with_tool(() => {
     process = start_command("--options yes,no --live --screen screen.txt")
     send(process, lecture.answers)

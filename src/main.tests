@@ -8,7 +8,7 @@ import ./wording
 
 const class = "yes\nno\nyes\nyes\nno\nyes\nno\nno\nyes\nyes\nno\nyes\nyes\n"
 
-test "prints each update with its reason" with scenarios {
+test "the table has each update with its reason" with scenarios {
   expected = """
     answers  step  yes         no          reason
           1                                withheld: even a step of 50 could reveal answer 1
@@ -38,7 +38,7 @@ test "prints each update with its reason" with scenarios {
   })
 }
 
-test "follows the lecturer's limits" with scenarios {
+test "the table keeps to a batch and a single step" with scenarios {
   expected = """
     answers  step  yes          no           unsure      reason
           1                                              withheld: waiting for a full batch of new answers
@@ -71,7 +71,7 @@ test "follows the lecturer's limits" with scenarios {
   })
 }
 
-test "a batch and limits on the step still apply" with scenarios {
+test "the table keeps to a batch and a range of steps" with scenarios {
   expected = """
     answers  step  yes           no           reason
           1                                   withheld: waiting for a full batch of new answers
@@ -118,7 +118,7 @@ test "a batch and limits on the step still apply" with scenarios {
   })
 }
 
-test "says when there's nothing to show" with scenarios {
+test "the summary says when there's nothing to show" with scenarios {
   with_tool(() => {
     expect run_command("--options a,b") == CommandResult { stdout: "There are no answers yet.\n" }
     expect run_command("--options a,b", input: "a").stdout
@@ -258,7 +258,7 @@ type OptionCount = Size where 2 <= it <= 3
 type Batch = Int where 1 <= it <= 8
 
 // The class has 20 to 40 answers.
-test "so is that of any class, under any limits" (
+test "any class's report, under any limits, is the model's and fits two answers for a voter" (
   runs: [Run<2, 4>; 10],
   option_count: OptionCount,
   steps: (Step, Step),
@@ -288,7 +288,7 @@ test "giving up prints the report so far, and exits with 3" with scenarios {
   })
 }
 
-test "the limit on counts is on those of an outsider" with scenarios {
+test "--max-counts limits the counts that an outsider could work out" with scenarios {
   expected = """
     answers  step  a           b           c           d           reason
           1                                                        withheld: even a step of 50 could reveal answer 1

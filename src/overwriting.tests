@@ -12,7 +12,7 @@ test "an old screen is replaced" with scenarios {
   })
 }
 
-test "a screen with the warning is replaced on a restart" with scenarios {
+test "a screen that warns about its order is replaced on a restart" with scenarios {
   arguments = "--options a,b,c --live --ranked --screen screen.txt"
   with_tool(() => {
     expect run_command(arguments, input: "a\n".repeat(each(7, 8))).exit_code == 0
@@ -46,7 +46,8 @@ fn expect_refusal(arguments: Str) {
   expect outcome.stderr.contains("isn't a screen") and outcome.stderr.lines().size == 1
 }
 
-test "any other file is left alone" with scenarios {
+test "a file that isn't a screen is left alone, even if it's empty or starts like one"
+    with scenarios {
   contents = each(not_screens)
   with_tool(() => {
     write_file("answers.txt", contents)
@@ -211,7 +212,7 @@ fn undisturbed_screens(answers: [Text]) -> List<Text> {
   screens
 }
 
-test "later, a file is replaced just if it's missing or is what this run last put there" (
+test "during a poll, a file is replaced just if it's missing or is what this run last put there" (
   votes: [Bool; 16],
   moment: Between<0, 15>,
   change: Edit,
