@@ -38,6 +38,33 @@ test "the table has each update with its reason" with scenarios {
   })
 }
 
+test "spaces, blank lines, CR LF and a byte-order mark don't change the table" with scenarios {
+  expected = """
+    answers  step  sí          no          not sure    reason
+          1                                            withheld: even a step of 50 could reveal answer 1
+          2                                            withheld: even a step of 50 could reveal answer 2
+          3                                            withheld: even a step of 50 could reveal answer 3
+          4                                            withheld: even a step of 50 could reveal answer 4
+          5                                            withheld: even a step of 50 could reveal answer 5
+          6                                            withheld: even a step of 50 could reveal answer 6
+          7    50   50% (2-5)    0% (0-2)   50% (2-5)  coarsened: a step of 25 could reveal answer 7
+          8                                            withheld: even a step of 50 could reveal answer 8
+          9                                            withheld: even a step of 50 could reveal answer 9
+         10                                            withheld: even a step of 50 could reveal answer 10
+         11    25   50% (4-7)   25% (2-4)   25% (2-4)  coarsened: a step of 20 could reveal answer 11
+         12    20   60% (6-8)   20% (2-3)   20% (2-3)  coarsened: a step of 10 could reveal answer 12
+         13                                            withheld: a step of 25 could reveal answer 13, and coarser is too vague
+
+    3 displays for 13 answers. The last one counts 12 of them.
+
+    """
+  lines = "\u{feff}sí, not sure\t,no,sí,sí, not sure\t,,sí,no,sí, not sure\t,sí,sí,no,  "
+  with_tool(() => {
+    expect run_command("--options ' sí, no ,not sure' -", input: lines.replace(",", "\r\n"))
+      == CommandResult { stdout: expected }
+  })
+}
+
 test "the table keeps to a batch and a single step" with scenarios {
   expected = """
     answers  step  yes          no           unsure      reason
@@ -118,6 +145,30 @@ test "the table keeps to a batch and a range of steps" with scenarios {
   })
 }
 
+test "a large batch in a large class reaches the finest step" with scenarios {
+  letters = "yyyyyynnnyyyyyynnnnyynnnnynnyyyynnyynynnyyyyyynyynyyyyn"
+    + "yyynyynyynyyynnyyyyynnnnnyynnynnnyyyyynyyyynyyynyy"
+  displays = [
+    "  20   60% (13-17)   40% (8-12)   coarsened: a step of 10 could reveal answer 25\n",
+    "  10   60% (28-32)   40% (18-22)  coarsened: a step of 5 could reveal answer 50\n",
+    "  20   60% (38-52)   40% (23-37)  coarsened: a step of 10 could reveal answer 75\n",
+    "   4   64% (62-65)   36% (35-38)  safe at the finest step\n",
+  ]
+  waiting = "withheld: waiting for a full batch of new answers\n"
+  var expected = "answers  step  yes           no            reason\n"
+  for count in 1..=105 {
+    row = if count % 25 == 0 { displays[count / 25 - 1] } else { " ".repeat(34) + waiting }
+    expected.add("{"{count}".pad_start(7)}  {row}")
+  }
+
+  expected.add("\n4 displays for 105 answers. The last one counts 100 of them.\n")
+  with_tool(() => {
+    write_file("answers.txt", letters.replace("n", "no\n").replace("y", "yes\n"))
+    expect run_command("--options yes,no --finest 4 --batch 25 answers.txt")
+      == CommandResult { stdout: expected }
+  })
+}
+
 test "the summary says when there's nothing to show" with scenarios {
   with_tool(() => {
     expect run_command("--options a,b") == CommandResult { stdout: "There are no answers yet.\n" }
@@ -130,12 +181,17 @@ test "a bad answer prints no displays" with scenarios {
   with_tool(() => {
     expect run_command("--options yes,no", input: class + "maybe\n")
       == CommandResult { exit_code: 1, stderr: "poll-protect: line 14 isn't one of the options\n" }
+    expect run_command(
+      "--options yes,no",
+      input: "yes\nno\nyes\nyes\nno\n\nyes\nno\nno\nyes\nYes\nno\n",
+    ) == CommandResult { exit_code: 1, stderr: "poll-protect: line 11 isn't one of the options\n" }
   })
 }
 
 table Mistake   | arguments: Str                        | message: Str {
   no_options    | "class"                               | "--options is needed"
   one_option    | "--options yes class"                 | "--options needs at least two options"
+  repeated      | "--options 'yes,no, yes' class"       | "same option twice"
   odd_step      | "--options yes,no --finest 3 class"   | "has to be 1, 2, 4, 5, 10, 20, 25 or 50"
   zero_step     | "--options yes,no --coarsest 0 class" | "--coarsest: has to be 1, 2, 4"
   crossed_steps | "--options yes,no --finest 10 --coarsest 5 class" | "--finest is above --coarsest"

@@ -2,7 +2,7 @@
 import server/scenarios { CommandResult, read_file, run_command, start_command, write_file }
 import ./helpers { Between, remove_file, send, with_tool }
 import ./lecture
-import ./wording { order_warning, skipped, waiting }
+import ./wording { coarsened, order_warning, skipped, unsafe, waiting }
 
 test "an old screen is replaced" with scenarios {
   with_tool(() => {
@@ -28,6 +28,7 @@ const export = "Poll results\n{lecture.answers}"
 const not_screens: List<Text> = [
   nine_answers,
   export,
+  "Poll results\nyes\nno\nFrom the first lecture\n",
   "{waiting}yes\nno\n",
   "",
   "\n",
@@ -96,6 +97,31 @@ test "a folder, a device and the file that's being read aren't screens" with sce
       each("--screen polls", "--screen /dev/null", "--screen ./polls/answers.txt polls/answers.txt")
     )
     expect read_file("polls/answers.txt") == contents
+  })
+}
+
+test "a ranked poll replaces an old screen, which is then kept if it's given as FILE"
+    with scenarios {
+  answers = "no no no yes yes no no no no yes yes yes ".replace(" ", "\n")
+  expected = unsafe(1, 8, 50)
+    + coarsened(9, "step 50, no 100% (7-9), yes 0% (0-2)", 25)
+    + unsafe(10, 11, 50)
+    + coarsened(12, "step 50, no 50% (7-9), yes 50% (3-5)", 25)
+    + "\n2 displays for 12 answers. The last one counts 12 of them.\n"
+  screen = """
+    Poll results
+    no    50% ##########
+    yes   50% ##########
+    From the first 12 answers, rounded in steps of 50%.
+
+    """
+  with_tool(() => {
+    write_file("screen.txt", "\u{feff}{waiting.replace("\n", "\r\n")}")
+    expect run_command("--options yes,no --live --ranked --screen screen.txt", input: answers)
+      == CommandResult { stdout: expected }
+    expect read_file("screen.txt") == screen
+    expect_refusal("--screen ./screen.txt screen.txt")
+    expect read_file("screen.txt") == screen
   })
 }
 

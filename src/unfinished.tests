@@ -91,7 +91,7 @@ test "wherever the input is cut, the last line is counted as it will be, or else
 test "a blank last line needs no line break" with scenarios {
   arguments = "--options 'yes,no,not sure' {each("", "--live")}"
   with_tool(() => {
-    expect run_command(arguments, input: each("\u{feff}", " \t", "\r", "\n\u{a0}"))
+    expect run_command(arguments, input: each("\u{feff}", " \t", "\r", "\n\u{a0}", "\n \r\n\t"))
       == CommandResult { stdout: "There are no answers yet.\n" }
   })
 }
