@@ -17,37 +17,37 @@ pub data VoteRange { fewest: Size, most: Size }
 pub type Audience {
   pub readonly option_count: Size,
   pub readonly voters: Size = 0,
-  pub readonly screens: ProofOnly<List<Display?>> = proof_only([]),
+  pub readonly sequence: ProofOnly<List<Display?>> = proof_only([]),
   tallies: List<Tally>,
   outsider: Watcher,
   classmates: List<Watcher> = [],
 }
-  claim @screens.size == @voters
-  claim stage_of(@option_count, @screens, @tallies).is_exact()
-  claim stage_of(@option_count, @screens, @tallies).is_outsider(@outsider)
-  claim stage_of(@option_count, @screens, @tallies).are_classmates(@classmates)
+  claim @sequence.size == @voters
+  claim stage_of(@option_count, @sequence, @tallies).is_exact()
+  claim stage_of(@option_count, @sequence, @tallies).is_outsider(@outsider)
+  claim stage_of(@option_count, @sequence, @tallies).are_classmates(@classmates)
 
-spec fn stage_of(option_count: Size, screens: [Display?], tallies: [Tally]) -> Stage {
-  Stage { option_count, screens, tallies }
+spec fn stage_of(option_count: Size, sequence: [Display?], tallies: [Tally]) -> Stage {
+  Stage { option_count, sequence, tallies }
 }
 
-spec fn Audience.stage(self) -> Stage { stage_of(@option_count, @screens, @tallies) }
+spec fn Audience.stage(self) -> Stage { stage_of(@option_count, @sequence, @tallies) }
 
 // Each range runs from the fewest votes that its option has in any poll that fits the displays, to
 // the most.
-pub spec fn are_exact(ranges: [VoteRange], option_count: Size, screens: [Display?]) -> Bool {
+pub spec fn are_exact(ranges: [VoteRange], option_count: Size, sequence: [Display?]) -> Bool {
   ranges.size == option_count and every option, range in ranges {
-    doubt.could_have(option_count, screens, option, range.fewest)
-      and doubt.could_have(option_count, screens, option, range.most)
-      and doubt.must_have(option_count, screens, option, range.fewest, range.most)
+    doubt.could_have(option_count, sequence, option, range.fewest)
+      and doubt.could_have(option_count, sequence, option, range.most)
+      and doubt.must_have(option_count, sequence, option, range.fewest, range.most)
   }
 }
 
 // The display of the latest answer hasn't been chosen yet.
-pub spec fn Audience.is_waiting(self) -> Bool { @voters > 0 and @screens[@voters - 1] is none }
+pub spec fn Audience.is_waiting(self) -> Bool { @voters > 0 and @sequence[@voters - 1] is none }
 
 pub fn Audience.new(option_count: Size) -> Audience {
-  claim result.option_count == option_count and result.screens == []
+  claim result.option_count == option_count and result.sequence == []
 
   Audience { option_count, tallies: [List.filled(option_count, 0)], outsider: Watcher() }
 }
@@ -55,26 +55,26 @@ pub fn Audience.new(option_count: Size) -> Audience {
 // Returns the range of each option's votes, over the tallies that fit everything that has been
 // shown.
 pub fn Audience.vote_ranges(self) -> List<VoteRange> {
-  proved require any poll: Poll { fits(poll.answers, @option_count, @screens) }
+  proved require any poll: Poll { fits(poll.answers, @option_count, @sequence) }
   claim never panics
-  claim are_exact(result, @option_count, @screens)
+  claim are_exact(result, @option_count, @sequence)
 
   List.filled_by(@option_count, option => @vote_range(option))
 }
 
 fn Audience.vote_range(self, option: Size) -> VoteRange {
   require option < @option_count
-  proved require any poll: Poll { fits(poll.answers, @option_count, @screens) }
+  proved require any poll: Poll { fits(poll.answers, @option_count, @sequence) }
   claim never panics
-  claim doubt.could_have(@option_count, @screens, option, result.fewest)
-  claim doubt.could_have(@option_count, @screens, option, result.most)
-  claim doubt.must_have(@option_count, @screens, option, result.fewest, result.most)
+  claim doubt.could_have(@option_count, @sequence, option, result.fewest)
+  claim doubt.could_have(@option_count, @sequence, option, result.most)
+  claim doubt.must_have(@option_count, @sequence, option, result.fewest, result.most)
 
   proof knowledge.tallies_add_up(@stage())
   votes = @tallies.map(tally => tally[option])
   (some(fewest), some(most)) = (votes.min(), votes.max()) else panic("the real tally is possible")
   prove every tally in @tallies {
-    doubt.could_have(@option_count, @screens, option, tally[option])
+    doubt.could_have(@option_count, @sequence, option, tally[option])
   }
 
   prove every tally in @tallies { fewest <= tally[option] <= most }
@@ -87,12 +87,12 @@ pub fn Audience.add_voter(edit self, max_counts: Int) -> Bool {
   proved require @voters < Size.max_items()
   claim never panics
   claim @option_count == old @option_count
-  claim if result { @screens == old @screens + [none] } else { identical(self, old self) }
-  claim result != doubt.has_too_many_counts(@option_count, old @screens + [none], max_counts)
+  claim if result { @sequence == old @sequence + [none] } else { identical(self, old self) }
+  claim result != doubt.has_too_many_counts(@option_count, old @sequence + [none], max_counts)
 
   (tallies, links) = @next_tallies(max_counts) else return false
   spec before = @stage()
-  spec after = stage_of(@option_count, @screens + [none], tallies)
+  spec after = stage_of(@option_count, @sequence + [none], tallies)
   proof knowledge.exact_after_vote(before, after, links)
   proof knowledge.few_enough_listed(after, max_counts)
   var classmates = @classmates.map(classmate => classmate.after_vote(links, @voters, @option_count))
@@ -118,7 +118,7 @@ pub fn Audience.add_voter(edit self, max_counts: Int) -> Bool {
   proof knowledge.classmates_after_merging(after, classmates, @classmates)
   @tallies = tallies
   @voters += 1
-  @screens = proof_only(@screens + [none])
+  @sequence = proof_only(@sequence + [none])
   true
 }
 
@@ -130,16 +130,16 @@ pub fn Audience.voter_at_risk(self, step: Step) -> Size? {
   proved require @is_waiting()
   claim never panics
   claim if result is some(voter) {
-    doubt.is_last_at_risk(@option_count, @screens, step, voter)
+    doubt.is_last_at_risk(@option_count, @sequence, step, voter)
   } else {
-    not doubt.is_risky(@option_count, @screens, step)
+    not doubt.is_risky(@option_count, @sequence, step)
   }
 
   (displays, links) = @links_to_displays(step)
   var last = @outsider.last_exposed(links)
   proof knowledge.exposed_is_revealed(@stage(), displays, links, step, @outsider)
   for classmate in @classmates {
-    invariant if last is some(voter) { doubt.could_reveal(@option_count, @screens, step, voter) }
+    invariant if last is some(voter) { doubt.could_reveal(@option_count, @sequence, step, voter) }
 
     last = classmate.last_exposed(links, last)
     proof knowledge.exposed_is_revealed(@stage(), displays, links, step, classmate)
@@ -162,11 +162,11 @@ pub fn Audience.see(edit self, shown: Display) {
   require @voters > 0
   proved require @is_waiting()
   claim never panics
-  claim @option_count == old @option_count and @screens == showing(old @screens, shown)
+  claim @option_count == old @option_count and @sequence == showing(old @sequence, shown)
 
   (tallies, links) = @tallies_behind(shown)
   spec before = @stage()
-  spec after = stage_of(@option_count, showing(@screens, shown), tallies)
+  spec after = stage_of(@option_count, showing(@sequence, shown), tallies)
   proof knowledge.exact_after_showing(before, after, links, shown)
   outsider = @outsider.following(links)
   proof knowledge.outsider_after_showing(before, after, links, shown, @outsider, outsider)
@@ -175,7 +175,7 @@ pub fn Audience.see(edit self, shown: Display) {
   @outsider = outsider
   @classmates = classmates
   @tallies = tallies
-  @screens = proof_only(showing(@screens, shown))
+  @sequence = proof_only(showing(@sequence, shown))
 }
 
 // Links each tally to those after one more vote, with a branch for each option.
@@ -183,18 +183,18 @@ fn Audience.next_tallies(self, max_counts: Int) -> (List<Tally>, Links)? {
   proved require @voters < Size.max_items()
   claim never panics
   claim if result is some((tallies, links)) {
-    @stage().votes_into(stage_of(@option_count, @screens + [none], tallies), links)
-      and (every tally in tallies { doubt.is_possible(tally, @option_count, @screens + [none]) })
+    @stage().votes_into(stage_of(@option_count, @sequence + [none], tallies), links)
+      and (every tally in tallies { doubt.is_possible(tally, @option_count, @sequence + [none]) })
       and tallies.size * @option_count <= max(max_counts, 0)
   } else {
-    doubt.has_too_many_counts(@option_count, @screens + [none], max_counts)
+    doubt.has_too_many_counts(@option_count, @sequence + [none], max_counts)
   }
 
   var grown = Numbering(), targets = List<List<Size>>()
   for from, tally in @tallies {
     invariant targets.size == from and grown.items().size * @option_count <= max(max_counts, 0)
     invariant every next in grown.items() {
-      doubt.is_possible(next, @option_count, @screens + [none])
+      doubt.is_possible(next, @option_count, @sequence + [none])
     }
 
     invariant every done, row in targets {
@@ -206,7 +206,7 @@ fn Audience.next_tallies(self, max_counts: Int) -> (List<Tally>, Links)? {
       invariant row.size == option and knowledge.lists_successors(row, tally, grown.items())
       invariant grown.items().size * @option_count <= max(max_counts, 0)
 
-      proof doubt.possible_after_vote(tally, @option_count, @screens, option)
+      proof doubt.possible_after_vote(tally, @option_count, @sequence, option)
       var next = copy tally
       next[option] += 1
       row.push(grown.place_of(next))
@@ -242,9 +242,9 @@ fn Audience.tallies_behind(self, shown: Display) -> (List<Tally>, Links) {
   proved require @is_waiting()
   claim never panics
   claim @stage()
-    .narrows_into(stage_of(@option_count, showing(@screens, shown), result.0), result.1, shown)
+    .narrows_into(stage_of(@option_count, showing(@sequence, shown), result.0), result.1, shown)
   claim every tally in result.0 {
-    doubt.is_possible(tally, @option_count, showing(@screens, shown))
+    doubt.is_possible(tally, @option_count, showing(@sequence, shown))
   }
 
   proof knowledge.tallies_add_up(@stage())
@@ -259,7 +259,7 @@ fn Audience.tallies_behind(self, shown: Display) -> (List<Tally>, Links) {
     }
 
     if rounded == shown {
-      proof doubt.possible_after_showing(tally, @option_count, @screens, shown)
+      proof doubt.possible_after_showing(tally, @option_count, @sequence, shown)
       targets.push([kept.size])
       kept.push(tally)
     } else {

@@ -10,14 +10,14 @@ import ./links { Links, is_marked, without }
 import ./watcher { Clue, Watcher }
 
 // The displays so far, and a list of tallies, whose positions are the watchers' places.
-pub spec data Stage { option_count: Size, screens: List<Display?>, tallies: List<Tally> }
+pub spec data Stage { option_count: Size, sequence: List<Display?>, tallies: List<Tally> }
 
 // The tallies are just those of the polls that fit the displays, once each.
 pub spec fn Stage.is_exact(self) -> Bool {
   @tallies.all_distinct(tally => tally)
-    and (every tally in @tallies { doubt.is_possible(tally, @option_count, @screens) })
+    and (every tally in @tallies { doubt.is_possible(tally, @option_count, @sequence) })
     and every poll: Poll {
-      if fits(poll.answers, @option_count, @screens) {
+      if fits(poll.answers, @option_count, @sequence) {
         any tally in @tallies { tally == tally_of(poll.answers, @option_count) }
       }
     }
@@ -30,7 +30,7 @@ pub spec fn agrees(answers: [Int], own: Vote?, denied: Vote?) -> Bool {
 
 pub spec fn Stage.allows(self, tally: [Int], own: Vote?, denied: Vote?) -> Bool {
   any poll: Poll {
-    fits(poll.answers, @option_count, @screens)
+    fits(poll.answers, @option_count, @sequence)
       and tally_of(poll.answers, @option_count) == tally
       and agrees(poll.answers, own, denied)
   }
@@ -47,7 +47,7 @@ pub spec fn Stage.marks(self, own: Vote?, denied: Vote?) -> [Bool] {
 
 pub spec fn Stage.could_cast(self, own: Vote?) -> Bool {
   if own is some(vote) {
-    0 <= vote.voter < @screens.size and 0 <= vote.option < @option_count
+    0 <= vote.voter < @sequence.size and 0 <= vote.option < @option_count
   } else {
     true
   }
@@ -89,7 +89,7 @@ pub spec fn Stage.is_classmate(self, watcher: Watcher) -> Bool {
 
 // The watcher is the newest voter, if they chose this option.
 pub spec fn Stage.is_newcomer(self, watcher: Watcher, option: Int) -> Bool {
-  @is_complete(watcher, Vote { voter: @screens.size - 1, option }) and @is_classmate(watcher)
+  @is_complete(watcher, Vote { voter: @sequence.size - 1, option }) and @is_classmate(watcher)
 }
 
 // No voter is forgotten, whatever they answered, and nothing is made up.
@@ -109,7 +109,7 @@ pub spec fn lists_successors(row: [Size], tally: [Int], grown: [Tally]) -> Bool 
 
 pub spec fn Stage.votes_into(self, after: Stage, links: Links) -> Bool {
   @links_to(after, links)
-    and after.screens == @screens + [none]
+    and after.sequence == @sequence + [none]
     and every from, row in links.targets {
       row.size == @option_count and lists_successors(row, @tallies[from], after.tallies)
     }
@@ -127,7 +127,7 @@ pub spec fn lists_if_shown(row: [Size], tally: [Int], shown: Display, kept: [Tal
 pub spec fn Stage.narrows_into(self, after: Stage, links: Links, shown: Display) -> Bool {
   @is_waiting()
     and @links_to(after, links)
-    and after.screens == showing(@screens, shown)
+    and after.sequence == showing(@sequence, shown)
     and every from, row in links.targets {
       lists_if_shown(row, @tallies[from], shown, after.tallies)
     }
@@ -150,7 +150,7 @@ pub spec fn Stage.rounds_into(self, displays: [List<Size>], links: Links, step: 
 }
 
 pub spec fn Stage.is_waiting(self) -> Bool {
-  @screens.size > 0 and @screens[@screens.size - 1] is none
+  @sequence.size > 0 and @sequence[@sequence.size - 1] is none
 }
 
 spec fn Stage.links_to(self, after: Stage, links: Links) -> Bool {

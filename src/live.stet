@@ -2,7 +2,7 @@
 import io
 import unix { Stderr }
 import ./ballot { Ballot }
-import ./publisher { Policy, Publisher, Update, publish, same_as_publish, screens_of }
+import ./publisher { Policy, Publisher, Update, publish, same_as_publish, sequence_of }
 import ./reading
 import ./report
 import ./schedule
@@ -27,7 +27,7 @@ spec fn lines_for(labels: [Text], updates: [Update], is_ranked: Bool) -> [u8] {
 
 // The text is the latest display, with the number of answers, or the waiting text if there's none.
 spec fn is_screen_for(text: Str, labels: [Text], updates: [Update], is_ranked: Bool) -> Bool {
-  counted = schedule.counted(screens_of(updates))
+  counted = schedule.counted(sequence_of(updates))
   if counted == 0 { return text == screen.waiting }
   updates[counted - 1] is :shown(shown, ranges, _)
     and text == screen.format(labels, counted, updates.size, shown, ranges, is_ranked)

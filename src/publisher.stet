@@ -41,7 +41,7 @@ type Plan = show(step: Step, finer: Risk?) | withhold(Obstacle)
 data Screen { step: Step, voters: Size }
 
 // What the audience sees after each answer.
-pub spec fn screens_of(updates: [Update]) -> [Display?] {
+pub spec fn sequence_of(updates: [Update]) -> [Display?] {
   updates.map(update => if update is :shown(shown, _, _) { some(shown) } else { none })
 }
 
@@ -55,9 +55,9 @@ pub spec fn is_truthful(update: Update, tally: [Int]) -> Bool {
   }
 }
 
-// `screens` ends with this update's.
-pub spec fn has_exact_ranges(update: Update, option_count: Size, screens: [Display?]) -> Bool {
-  if update is :shown(_, ranges, _) { are_exact(ranges, option_count, screens) } else { true }
+// `sequence` ends with this update's.
+pub spec fn has_exact_ranges(update: Update, option_count: Size, sequence: [Display?]) -> Bool {
+  if update is :shown(_, ranges, _) { are_exact(ranges, option_count, sequence) } else { true }
 }
 
 // A poll in progress, with the update that followed each answer so far.
@@ -79,8 +79,8 @@ pub type Publisher {
 
   claim @has_given_up == (@updates.last() is some(latest) and schedule.gives_up(latest))
   claim @tally == tally_of(@answers, @option_count)
-  claim @has_given_up or @audience.screens == screens_of(@updates)
-  claim is_up(@screen, screens_of(@updates), @policy)
+  claim @has_given_up or @audience.sequence == sequence_of(@updates)
+  claim is_up(@screen, sequence_of(@updates), @policy)
 
 // These are the updates that the rules call for, one for each answer, and they give none away.
 pub spec fn are_published(
@@ -89,8 +89,8 @@ pub spec fn are_published(
   option_count: Size,
   policy: Policy,
 ) -> Bool {
-  fits(answers, option_count, screens_of(updates))
-    and hides_every_vote(option_count, screens_of(updates))
+  fits(answers, option_count, sequence_of(updates))
+    and hides_every_vote(option_count, sequence_of(updates))
     and all_keep_rules(updates, option_count, policy)
 }
 
@@ -108,7 +108,7 @@ pub fn Publisher.new(option_count: Size, policy: Policy) -> Publisher {
 
 // The number of answers that the latest display counts, or 0 if there hasn't been one.
 pub fn Publisher.counted(self) -> Size {
-  claim result == schedule.counted(screens_of(@updates))
+  claim result == schedule.counted(sequence_of(@updates))
 
   @screen?.voters else 0
 }
@@ -123,7 +123,7 @@ pub fn Publisher.add(edit self, answer: Size) {
 
   spec earlier = @updates
   proof doubt.tally_grows(@answers, @option_count, answer)
-  proof doubt.hidden_after_withholding(@option_count, screens_of(earlier))
+  proof doubt.hidden_after_withholding(@option_count, sequence_of(earlier))
   @answers = proof_only(@answers + [answer])
   @tally[answer] += 1
 
@@ -145,17 +145,17 @@ pub fn Publisher.add(edit self, answer: Size) {
   match plan(@audience, @screen, @policy) {
     :withhold(obstacle) => {
       @updates.push(:withheld(obstacle))
-      prove screens_of(@updates) == screens_of(earlier) + [none]
+      prove sequence_of(@updates) == sequence_of(earlier) + [none]
     }
     :show(step, finer) => {
       proof doubt.tally_adds_up(@answers, @option_count)
       shown = display.round(@tally, step)
-      proof doubt.hidden_after_showing(@option_count, @audience.screens, shown)
+      proof doubt.hidden_after_showing(@option_count, @audience.sequence, shown)
       @audience.see(shown)
-      proof doubt.is_witness(Poll { answers: @answers }, @option_count, @audience.screens)
+      proof doubt.is_witness(Poll { answers: @answers }, @option_count, @audience.sequence)
       @screen = Screen { step, voters: @audience.voters }
       @updates.push(:shown(shown, @audience.vote_ranges(), finer))
-      prove screens_of(@updates) == @audience.screens
+      prove sequence_of(@updates) == @audience.sequence
     }
   }
 
@@ -177,7 +177,7 @@ pub fn publish(answers: [Size], option_count: Size, policy: Policy) -> List<Upda
   claim result.size == answers.size
 
   // Each display is the rounding of the answers so far.
-  claim fits(answers, option_count, screens_of(result))
+  claim fits(answers, option_count, sequence_of(result))
 
   // No display misleads.
   claim every at, update in result {
@@ -186,12 +186,12 @@ pub fn publish(answers: [Size], option_count: Size, policy: Policy) -> List<Upda
 
   // The ranges of votes are neither wider nor narrower than the displays so far allow.
   claim every at, update in result {
-    has_exact_ranges(update, option_count, screens_of(result)[..at + 1])
+    has_exact_ranges(update, option_count, sequence_of(result)[..at + 1])
   }
 
   // An update is shown whenever it can be, at the finest safe step, and every reason is true.
   claim every at, update in result {
-    schedule.is_justified(update, option_count, screens_of(result)[..at] + [none], policy)
+    schedule.is_justified(update, option_count, sequence_of(result)[..at] + [none], policy)
   }
 
   // It gives up exactly when it reaches the limit on the possible counts.
@@ -199,7 +199,7 @@ pub fn publish(answers: [Size], option_count: Size, policy: Policy) -> List<Upda
     schedule.gives_up(update) == schedule.must_give_up(
       result[..at],
       option_count,
-      screens_of(result)[..at] + [none],
+      sequence_of(result)[..at] + [none],
       policy,
     )
   }
@@ -207,7 +207,7 @@ pub fn publish(answers: [Size], option_count: Size, policy: Policy) -> List<Upda
   // Whatever a voter answered, the class could have produced all the same displays without that.
   claim every voter in 0..answers.size {
     any other: Poll {
-      fits(other.answers, option_count, screens_of(result))
+      fits(other.answers, option_count, sequence_of(result))
         and other.answers[voter] != answers[voter]
     }
   }
@@ -216,7 +216,7 @@ pub fn publish(answers: [Size], option_count: Size, policy: Policy) -> List<Upda
   claim every voter in 0..answers.size {
     every classmate in 0..answers.size {
       classmate == voter or any other: Poll {
-        fits(other.answers, option_count, screens_of(result))
+        fits(other.answers, option_count, sequence_of(result))
           and other.answers[classmate] == answers[classmate]
           and other.answers[voter] != answers[voter]
       }
@@ -231,7 +231,7 @@ pub fn publish(answers: [Size], option_count: Size, policy: Policy) -> List<Upda
     publisher.add(answer)
   }
 
-  proof none_is_exposed(answers, option_count, screens_of(publisher.updates))
+  proof none_is_exposed(answers, option_count, sequence_of(publisher.updates))
   take publisher.updates
 }
 
@@ -287,12 +287,12 @@ pub proof fn tells_only_the_displays(
 ) {
   require option_count >= 2, every answer in answers + other { answer < option_count }
   require answers.size <= Size.max_items()
-  claim if fits(other, option_count, screens_of(publish(answers, option_count, policy))) {
+  claim if fits(other, option_count, sequence_of(publish(answers, option_count, policy))) {
     publish(other, option_count, policy) == publish(answers, option_count, policy)
   }
 
   first = publish(answers, option_count, policy)
-  if fits(other, option_count, screens_of(first)) {
+  if fits(other, option_count, sequence_of(first)) {
     same_updates(
       other,
       first,
@@ -352,13 +352,13 @@ pub proof fn same_as_publish(
 // Chooses the finest step that's safe. It must not be given the real tally: if a step were refused
 // because of the real answers, the refusal would tell the audience what the display would have.
 fn plan(audience: Audience, screen: Screen?, policy: Policy) -> Plan {
-  proved require audience.is_waiting() and is_up(screen, audience.screens, policy)
+  proved require audience.is_waiting() and is_up(screen, audience.sequence, policy)
   claim never panics
   claim match result {
     :show(step, finer) =>
-      schedule.is_right_step(step, finer, audience.option_count, audience.screens, policy)
+      schedule.is_right_step(step, finer, audience.option_count, audience.sequence, policy)
     :withhold(obstacle) => obstacle is not :too_many_counts
-      and schedule.is_real_obstacle(obstacle, audience.option_count, audience.screens, policy)
+      and schedule.is_real_obstacle(obstacle, audience.option_count, audience.sequence, policy)
   }
 
   new_voters = audience.voters - (screen?.voters else 0)
@@ -367,7 +367,7 @@ fn plan(audience: Audience, screen: Screen?, policy: Policy) -> Plan {
   var finer: Risk? = none
   for at, step in display.steps {
     invariant if finer is some(risk) {
-      schedule.rules_out_steps(risk, audience.option_count, audience.screens, policy)
+      schedule.rules_out_steps(risk, audience.option_count, audience.sequence, policy)
         and at > 0
         and risk.step == min(display.steps[at - 1], policy.coarsest)
     } else {
@@ -379,11 +379,11 @@ fn plan(audience: Audience, screen: Screen?, policy: Policy) -> Plan {
     if finer is some(risk)
         and screen is some(up)
         and not is_worth_showing(step, up, audience.voters) {
-      proof coarser_is_vaguer(audience.screens, step)
+      proof coarser_is_vaguer(audience.sequence, step)
       return :withhold(:no_improvement(risk))
     }
 
-    prove not schedule.is_too_vague(audience.screens, step)
+    prove not schedule.is_too_vague(audience.sequence, step)
     voter = audience.voter_at_risk(step) else return :show(step, finer)
     finer = Risk { step, voter }
   }

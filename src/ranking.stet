@@ -7,7 +7,7 @@ part proofs/ranking
 import ./audience { VoteRange }
 import ./display { Display }
 import ./doubt { tally_of }
-import ./publisher { Policy, publish, screens_of }
+import ./publisher { Policy, publish, sequence_of }
 
 spec fn lists_each_once(listed: [Int], option_count: Int) -> Bool {
   listed.size == option_count
@@ -143,9 +143,9 @@ pub proof fn follows_the_votes(answers: [Size], option_count: Size, policy: Poli
   updates = publish(answers, option_count, policy)
   if updates[at] is :shown(shown, ranges, _) {
     votes = tally_of(answers[..at + 1], option_count)
-    screens = screens_of(updates)[..at + 1]
-    prove doubt.fits(answers[..at + 1], option_count, screens)
-    prove audience.are_exact(ranges, option_count, screens)
+    sequence = sequence_of(updates)[..at + 1]
+    prove doubt.fits(answers[..at + 1], option_count, sequence)
+    prove audience.are_exact(ranges, option_count, sequence)
     doubt.tally_adds_up(answers[..at + 1], option_count)
     descends_by_votes(order(shown, ranges, is_ranked: true), votes, shown, ranges)
   }

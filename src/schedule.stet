@@ -1,7 +1,7 @@
 // Says when an update has to be shown, at what step, and which reason it has to give. This is only
 // used by claims and proofs, and shares no code with the publisher that it judges.
 //
-// `screens` ends with a none for the update that's being judged.
+// `sequence` ends with a none for the update that's being judged.
 import ./display { Display, Step }
 import ./doubt { is_last_at_risk, is_risky }
 import ./publisher { Obstacle, Policy, Risk, Update }
@@ -9,12 +9,12 @@ import ./publisher { Obstacle, Policy, Risk, Update }
 pub spec fn is_justified(
   update: Update,
   option_count: Size,
-  screens: [Display?],
+  sequence: [Display?],
   policy: Policy,
 ) -> Bool {
   match update {
-    :shown(shown, _, finer) => is_right_step(shown.step, finer, option_count, screens, policy)
-    :withheld(obstacle) => is_real_obstacle(obstacle, option_count, screens, policy)
+    :shown(shown, _, finer) => is_right_step(shown.step, finer, option_count, sequence, policy)
+    :withheld(obstacle) => is_real_obstacle(obstacle, option_count, sequence, policy)
   }
 }
 
@@ -23,15 +23,15 @@ pub spec fn is_right_step(
   step: Int,
   finer: Risk?,
   option_count: Size,
-  screens: [Display?],
+  sequence: [Display?],
   policy: Policy,
 ) -> Bool {
-  has_full_batch(screens, policy)
+  has_full_batch(sequence, policy)
     and policy.finest <= step <= policy.coarsest
-    and not is_risky(option_count, screens, step)
-    and not is_too_vague(screens, step)
+    and not is_risky(option_count, sequence, step)
+    and not is_too_vague(sequence, step)
     and if finer is some(risk) {
-      rules_out_steps(risk, option_count, screens, policy) and is_next_step(risk.step, step)
+      rules_out_steps(risk, option_count, sequence, policy) and is_next_step(risk.step, step)
     } else {
       step == policy.finest
     }
@@ -40,19 +40,19 @@ pub spec fn is_right_step(
 pub spec fn is_real_obstacle(
   obstacle: Obstacle,
   option_count: Size,
-  screens: [Display?],
+  sequence: [Display?],
   policy: Policy,
 ) -> Bool {
   match obstacle {
-    :small_batch => not has_full_batch(screens, policy)
+    :small_batch => not has_full_batch(sequence, policy)
     :too_many_counts => true  // `must_give_up` judges this one.
-    :unsafe(risk) => has_full_batch(screens, policy)
-      and rules_out_steps(risk, option_count, screens, policy)
+    :unsafe(risk) => has_full_batch(sequence, policy)
+      and rules_out_steps(risk, option_count, sequence, policy)
       and risk.step == policy.coarsest
-    :no_improvement(risk) => has_full_batch(screens, policy)
-      and rules_out_steps(risk, option_count, screens, policy)
+    :no_improvement(risk) => has_full_batch(sequence, policy)
+      and rules_out_steps(risk, option_count, sequence, policy)
       and risk.step < policy.coarsest
-      and every step: Step { step <= risk.step or is_too_vague(screens, step) }
+      and every step: Step { step <= risk.step or is_too_vague(sequence, step) }
   }
 }
 
@@ -60,11 +60,11 @@ pub spec fn is_real_obstacle(
 pub spec fn must_give_up(
   earlier: [Update],
   option_count: Size,
-  screens: [Display?],
+  sequence: [Display?],
   policy: Policy,
 ) -> Bool {
   (earlier.last() is some(previous) and gives_up(previous))
-    or doubt.has_too_many_counts(option_count, screens, policy.max_counts)
+    or doubt.has_too_many_counts(option_count, sequence, policy.max_counts)
 }
 
 pub spec fn gives_up(update: Update) -> Bool { update is :withheld(:too_many_counts) }
@@ -73,14 +73,14 @@ pub spec fn gives_up(update: Update) -> Bool { update is :withheld(:too_many_cou
 pub spec fn rules_out_steps(
   risk: Risk,
   option_count: Size,
-  screens: [Display?],
+  sequence: [Display?],
   policy: Policy,
 ) -> Bool {
   policy.finest <= risk.step <= policy.coarsest
-    and is_last_at_risk(option_count, screens, risk.step, risk.voter)
-    and not is_too_vague(screens, risk.step)
+    and is_last_at_risk(option_count, sequence, risk.step, risk.voter)
+    and not is_too_vague(sequence, risk.step)
     and every step: Step {
-      if policy.finest <= step <= risk.step { is_risky(option_count, screens, step) }
+      if policy.finest <= step <= risk.step { is_risky(option_count, sequence, step) }
     }
 }
 
@@ -88,23 +88,23 @@ pub spec fn is_next_step(finer: Int, coarser: Int) -> Bool {
   finer < coarser and every step: Step { step <= finer or step >= coarser }
 }
 
-pub spec fn has_full_batch(screens: [Display?], policy: Policy) -> Bool {
-  screens.size - counted(screens) >= policy.min_batch
+pub spec fn has_full_batch(sequence: [Display?], policy: Policy) -> Bool {
+  sequence.size - counted(sequence) >= policy.min_batch
 }
 
 // The step is above that of the display that's up, plus the share of the voters who came after it.
-pub spec fn is_too_vague(screens: [Display?], step: Int) -> Bool {
-  latecomers = screens.size - counted(screens)
-  counted(screens) > 0
-    and screens[counted(screens) - 1] is some(up)
-    and step * screens.size > up.step * screens.size + 100 * latecomers
+pub spec fn is_too_vague(sequence: [Display?], step: Int) -> Bool {
+  latecomers = sequence.size - counted(sequence)
+  counted(sequence) > 0
+    and sequence[counted(sequence) - 1] is some(up)
+    and step * sequence.size > up.step * sequence.size + 100 * latecomers
 }
 
 // The number of answers that the latest display counts, or 0 if there hasn't been one.
-pub spec fn counted(screens: [Display?]) -> Int {
-  claim 0 <= result <= screens.size and (result == 0 or screens[result - 1] is not none)
-  claim every at in result..screens.size { screens[at] is none }
+pub spec fn counted(sequence: [Display?]) -> Int {
+  claim 0 <= result <= sequence.size and (result == 0 or sequence[result - 1] is not none)
+  claim every at in result..sequence.size { sequence[at] is none }
 
-  if screens.size == 0 or screens[screens.size - 1] is not none { return screens.size }
-  counted(screens[..screens.size - 1])
+  if sequence.size == 0 or sequence[sequence.size - 1] is not none { return sequence.size }
+  counted(sequence[..sequence.size - 1])
 }

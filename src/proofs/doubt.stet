@@ -6,20 +6,20 @@ pub proof fn tally_grows(answers: [Int], option_count: Size, chosen: Int) {
     == with_vote(tally_of(answers, option_count), chosen)
 }
 
-pub proof fn still_fits(answers: [Int], option_count: Size, screens: [Display?], chosen: Int) {
-  require fits(answers, option_count, screens), 0 <= chosen < option_count
-  claim fits(answers + [chosen], option_count, screens + [none])
+pub proof fn still_fits(answers: [Int], option_count: Size, sequence: [Display?], chosen: Int) {
+  require fits(answers, option_count, sequence), 0 <= chosen < option_count
+  claim fits(answers + [chosen], option_count, sequence + [none])
 }
 
-pub proof fn fitted_before(answers: [Int], option_count: Size, screens: [Display?]) {
-  require fits(answers, option_count, screens + [none])
-  claim fits(answers[..screens.size], option_count, screens)
+pub proof fn fitted_before(answers: [Int], option_count: Size, sequence: [Display?]) {
+  require fits(answers, option_count, sequence + [none])
+  claim fits(answers[..sequence.size], option_count, sequence)
 }
 
-pub proof fn fits_shown(answers: [Int], option_count: Size, screens: [Display?], shown: Display) {
-  require screens.size > 0, screens[screens.size - 1] is none
-  claim fits(answers, option_count, showing(screens, shown))
-    == (fits(answers, option_count, screens) and rounds_to(tally_of(answers, option_count), shown))
+pub proof fn fits_shown(answers: [Int], option_count: Size, sequence: [Display?], shown: Display) {
+  require sequence.size > 0, sequence[sequence.size - 1] is none
+  claim fits(answers, option_count, showing(sequence, shown))
+    == (fits(answers, option_count, sequence) and rounds_to(tally_of(answers, option_count), shown))
 }
 
 pub proof fn tally_adds_up(answers: [Int], option_count: Size) {
@@ -36,51 +36,52 @@ pub proof fn tally_adds_up(answers: [Int], option_count: Size) {
 pub proof fn possible_after_vote(
   tally: [Int],
   option_count: Size,
-  screens: [Display?],
+  sequence: [Display?],
   chosen: Int,
 ) {
-  require is_possible(tally, option_count, screens), 0 <= chosen < option_count
-  claim is_possible(with_vote(tally, chosen), option_count, screens + [none])
+  require is_possible(tally, option_count, sequence), 0 <= chosen < option_count
+  claim is_possible(with_vote(tally, chosen), option_count, sequence + [none])
 
   prove every poll: Poll {
-    if fits(poll.answers, option_count, screens) and tally_of(poll.answers, option_count) == tally {
-      is_possible(with_vote(tally, chosen), option_count, screens + [none])
+    if fits(poll.answers, option_count, sequence)
+        and tally_of(poll.answers, option_count) == tally {
+      is_possible(with_vote(tally, chosen), option_count, sequence + [none])
     }
   } by {
     longer = Poll { answers: poll.answers + [chosen] }
-    still_fits(poll.answers, option_count, screens, chosen)
+    still_fits(poll.answers, option_count, sequence, chosen)
     tally_grows(poll.answers, option_count, chosen)
-    is_witness(longer, option_count, screens + [none])
+    is_witness(longer, option_count, sequence + [none])
   }
 }
 
 pub proof fn possible_after_showing(
   tally: [Int],
   option_count: Size,
-  screens: [Display?],
+  sequence: [Display?],
   shown: Display,
 ) {
-  require screens.size > 0, is_possible(tally, option_count, screens), rounds_to(tally, shown)
-  claim is_possible(tally, option_count, showing(screens, shown))
+  require sequence.size > 0, is_possible(tally, option_count, sequence), rounds_to(tally, shown)
+  claim is_possible(tally, option_count, showing(sequence, shown))
 }
 
-pub proof fn is_witness(poll: Poll, option_count: Size, screens: [Display?]) {
-  require fits(poll.answers, option_count, screens)
-  claim is_possible(tally_of(poll.answers, option_count), option_count, screens)
+pub proof fn is_witness(poll: Poll, option_count: Size, sequence: [Display?]) {
+  require fits(poll.answers, option_count, sequence)
+  claim is_possible(tally_of(poll.answers, option_count), option_count, sequence)
 }
 
 proof fn denies(
   poll: Poll,
   own: Vote,
   option_count: Size,
-  screens: [Display?],
+  sequence: [Display?],
   voter: Int,
   option: Int,
 ) {
-  require fits(poll.answers, option_count, screens), not has_vote(poll.answers, voter, option)
-  claim is_deniable(option_count, screens, voter, option)
+  require fits(poll.answers, option_count, sequence), not has_vote(poll.answers, voter, option)
+  claim is_deniable(option_count, sequence, voter, option)
   claim if has_vote(poll.answers, own.voter, own.option) {
-    is_deniable_to(own, option_count, screens, voter, option)
+    is_deniable_to(own, option_count, sequence, voter, option)
   }
 }
 
@@ -88,77 +89,77 @@ proof fn denies(
 proof fn deniable_after_withholding(
   answers: [Int],
   option_count: Size,
-  screens: [Display?],
+  sequence: [Display?],
   voter: Int,
   own: Vote,
 ) {
   require option_count >= 2,
-    hides_every_vote(option_count, screens),
-    fits(answers, option_count, screens + [none])
+    hides_every_vote(option_count, sequence),
+    fits(answers, option_count, sequence + [none])
   require 0 <= voter < answers.size, has_vote(answers, own.voter, own.option)
-  claim is_deniable(option_count, screens + [none], voter, answers[voter])
+  claim is_deniable(option_count, sequence + [none], voter, answers[voter])
   claim own.voter == voter
-    or is_deniable_to(own, option_count, screens + [none], voter, answers[voter])
+    or is_deniable_to(own, option_count, sequence + [none], voter, answers[voter])
 
-  earlier = Poll { answers: answers[..screens.size] }
-  newest = answers[screens.size]
-  fitted_before(answers, option_count, screens)
-  if voter == screens.size {
+  earlier = Poll { answers: answers[..sequence.size] }
+  newest = answers[sequence.size]
+  fitted_before(answers, option_count, sequence)
+  if voter == sequence.size {
     other = if newest == 0 { 1 } else { 0 }
-    still_fits(earlier.answers, option_count, screens, other)
+    still_fits(earlier.answers, option_count, sequence, other)
     denies(
       Poll { answers: earlier.answers + [other] },
       own,
       option_count,
-      screens + [none],
+      sequence + [none],
       voter,
       newest,
     )
   } else {
-    prove not is_exposed(earlier.answers, option_count, screens, voter)
+    prove not is_exposed(earlier.answers, option_count, sequence, voter)
     prove every poll: Poll {
-      if fits(poll.answers, option_count, screens)
+      if fits(poll.answers, option_count, sequence)
           and not has_vote(poll.answers, voter, answers[voter]) {
-        is_deniable(option_count, screens + [none], voter, answers[voter])
-          and if own.voter == screens.size or has_vote(poll.answers, own.voter, own.option) {
-            is_deniable_to(own, option_count, screens + [none], voter, answers[voter])
+        is_deniable(option_count, sequence + [none], voter, answers[voter])
+          and if own.voter == sequence.size or has_vote(poll.answers, own.voter, own.option) {
+            is_deniable_to(own, option_count, sequence + [none], voter, answers[voter])
           }
       }
     } by {
-      still_fits(poll.answers, option_count, screens, newest)
+      still_fits(poll.answers, option_count, sequence, newest)
       denies(
         Poll { answers: poll.answers + [newest] },
         own,
         option_count,
-        screens + [none],
+        sequence + [none],
         voter,
         answers[voter],
       )
     }
 
-    prove is_deniable(option_count, screens, voter, answers[voter])
-    if own.voter != voter and own.voter < screens.size {
+    prove is_deniable(option_count, sequence, voter, answers[voter])
+    if own.voter != voter and own.voter < sequence.size {
       prove own == Vote { voter: own.voter, option: earlier.answers[own.voter] }
-      prove is_deniable_to(own, option_count, screens, voter, answers[voter])
+      prove is_deniable_to(own, option_count, sequence, voter, answers[voter])
     }
   }
 }
 
-pub proof fn hidden_after_withholding(option_count: Size, screens: [Display?]) {
-  require option_count >= 2, hides_every_vote(option_count, screens)
-  claim hides_every_vote(option_count, screens + [none])
+pub proof fn hidden_after_withholding(option_count: Size, sequence: [Display?]) {
+  require option_count >= 2, hides_every_vote(option_count, sequence)
+  claim hides_every_vote(option_count, sequence + [none])
 
   prove every poll: Poll {
-    if fits(poll.answers, option_count, screens + [none]) {
+    if fits(poll.answers, option_count, sequence + [none]) {
       every voter in 0..poll.answers.size {
-        not is_exposed(poll.answers, option_count, screens + [none], voter)
+        not is_exposed(poll.answers, option_count, sequence + [none], voter)
       }
     }
   } by {
     prove every voter in 0..poll.answers.size {
-      not is_exposed(poll.answers, option_count, screens + [none], voter)
+      not is_exposed(poll.answers, option_count, sequence + [none], voter)
     } by {
-      deniable_after_withholding(poll.answers, option_count, screens, voter, Vote {
+      deniable_after_withholding(poll.answers, option_count, sequence, voter, Vote {
         voter,
         option: poll.answers[voter],
       })
@@ -168,12 +169,12 @@ pub proof fn hidden_after_withholding(option_count: Size, screens: [Display?]) {
           or is_deniable_to(
             Vote { voter: classmate, option: poll.answers[classmate] },
             option_count,
-            screens + [none],
+            sequence + [none],
             voter,
             poll.answers[voter],
           )
       } by {
-        deniable_after_withholding(poll.answers, option_count, screens, voter, Vote {
+        deniable_after_withholding(poll.answers, option_count, sequence, voter, Vote {
           voter: classmate,
           option: poll.answers[classmate],
         })
@@ -182,7 +183,7 @@ pub proof fn hidden_after_withholding(option_count: Size, screens: [Display?]) {
   }
 }
 
-pub proof fn hidden_after_showing(option_count: Size, screens: [Display?], shown: Display) {
-  require screens.size > 0, not is_risky(option_count, screens, shown.step)
-  claim hides_every_vote(option_count, showing(screens, shown))
+pub proof fn hidden_after_showing(option_count: Size, sequence: [Display?], shown: Display) {
+  require sequence.size > 0, not is_risky(option_count, sequence, shown.step)
+  claim hides_every_vote(option_count, showing(sequence, shown))
 }

@@ -3,12 +3,12 @@ part of knowledge
 pub proof fn tallies_add_up(stage: Stage) {
   require stage.is_exact()
   claim every tally in stage.tallies {
-    tally.size == stage.option_count and tally.sum() == stage.screens.size
+    tally.size == stage.option_count and tally.sum() == stage.sequence.size
   }
 
   prove every poll: Poll {
-    if fits(poll.answers, stage.option_count, stage.screens) {
-      tally_of(poll.answers, stage.option_count).sum() == stage.screens.size
+    if fits(poll.answers, stage.option_count, stage.sequence) {
+      tally_of(poll.answers, stage.option_count).sum() == stage.sequence.size
     }
   } by {
     doubt.tally_adds_up(poll.answers, stage.option_count)
@@ -16,7 +16,7 @@ pub proof fn tallies_add_up(stage: Stage) {
 }
 
 proof fn poll_marks(stage: Stage, poll: Poll, own: Vote?, denied: Vote?, place: Int) {
-  require fits(poll.answers, stage.option_count, stage.screens), agrees(poll.answers, own, denied)
+  require fits(poll.answers, stage.option_count, stage.sequence), agrees(poll.answers, own, denied)
   require 0 <= place < stage.tallies.size
   require stage.tallies[place] == tally_of(poll.answers, stage.option_count)
   claim stage.marks(own, denied)[place]
@@ -33,7 +33,7 @@ spec fn may_choose(voter: Int, option: Int, own: Vote?, denied: Vote?) -> Bool {
 }
 
 spec fn Stage.earlier_marks(self, own: Vote?, denied: Vote?) -> [Bool] {
-  @marks(before_voter(own, @screens.size), before_voter(denied, @screens.size))
+  @marks(before_voter(own, @sequence.size), before_voter(denied, @sequence.size))
 }
 
 proof fn vote_leads_on(
@@ -47,12 +47,12 @@ proof fn vote_leads_on(
 ) {
   require before.votes_into(after, links), 0 <= option < before.option_count
   require is_marked(before.earlier_marks(own, denied), from)
-  require may_choose(before.screens.size, option, own, denied)
+  require may_choose(before.sequence.size, option, own, denied)
   claim after.marks(own, denied)[links.targets[from][option]]
 
-  voter = before.screens.size
+  voter = before.sequence.size
   prove every poll: Poll {
-    if fits(poll.answers, before.option_count, before.screens)
+    if fits(poll.answers, before.option_count, before.sequence)
         and tally_of(poll.answers, before.option_count) == before.tallies[from]
         and agrees(poll.answers, before_voter(own, voter), before_voter(denied, voter)) {
       after.marks(own, denied)[links.targets[from][option]]
@@ -72,15 +72,15 @@ proof fn vote_leads_back(
   poll: Poll,
 ) {
   require before.votes_into(after, links)
-  require fits(poll.answers, after.option_count, after.screens), agrees(poll.answers, own, denied)
+  require fits(poll.answers, after.option_count, after.sequence), agrees(poll.answers, own, denied)
   claim any to, row in links.sources {
     after.tallies[to] == tally_of(poll.answers, after.option_count) and any link in row {
-      may_choose(before.screens.size, link.branch, own, denied)
+      may_choose(before.sequence.size, link.branch, own, denied)
         and is_marked(before.earlier_marks(own, denied), link.from)
     }
   }
 
-  voter = before.screens.size
+  voter = before.sequence.size
   earlier = Poll { answers: poll.answers[..voter] }
   option = poll.answers[voter]
   if before.tallies.find_where(tally => tally == tally_of(earlier.answers, before.option_count))
@@ -95,12 +95,12 @@ proof fn marks_after_vote(before: Stage, after: Stage, links: Links, own: Vote?,
   require before.votes_into(after, links)
   claim every to, row in links.sources {
     after.marks(own, denied)[to] == any link in row {
-      may_choose(before.screens.size, link.branch, own, denied)
+      may_choose(before.sequence.size, link.branch, own, denied)
         and is_marked(before.earlier_marks(own, denied), link.from)
     }
   } by {
     prove every link in row {
-      if may_choose(before.screens.size, link.branch, own, denied)
+      if may_choose(before.sequence.size, link.branch, own, denied)
           and is_marked(before.earlier_marks(own, denied), link.from) {
         after.marks(own, denied)[to]
       }
@@ -109,11 +109,11 @@ proof fn marks_after_vote(before: Stage, after: Stage, links: Links, own: Vote?,
     }
 
     prove every poll: Poll {
-      if fits(poll.answers, after.option_count, after.screens)
+      if fits(poll.answers, after.option_count, after.sequence)
           and tally_of(poll.answers, after.option_count) == after.tallies[to]
           and agrees(poll.answers, own, denied) {
         any link in row {
-          may_choose(before.screens.size, link.branch, own, denied)
+          may_choose(before.sequence.size, link.branch, own, denied)
             and is_marked(before.earlier_marks(own, denied), link.from)
         }
       }
@@ -131,7 +131,9 @@ proof fn earlier_votes_carry(before: Stage, after: Stage, links: Links, own: Vot
 }
 
 proof fn new_vote_is_denied(before: Stage, after: Stage, links: Links, own: Vote?, vote: Vote) {
-  require before.votes_into(after, links), before.could_cast(own), vote.voter == before.screens.size
+  require before.votes_into(after, links),
+    before.could_cast(own),
+    vote.voter == before.sequence.size
   claim after.marks(own, vote) == links.image_except(before.marks(own, none), vote.option)
 
   marks_after_vote(before, after, links, own, vote)
@@ -154,7 +156,7 @@ proof fn new_vote_is_known(
   denied: Vote?,
 ) {
   require before.votes_into(after, links), branch.is_branch_of(links, own.option)
-  require own.voter == before.screens.size, before.could_cast(denied)
+  require own.voter == before.sequence.size, before.could_cast(denied)
   claim after.marks(own, denied) == branch.image(before.marks(none, denied))
 
   marks_after_vote(before, after, links, own, denied)
@@ -176,7 +178,7 @@ proof fn marks_after_showing(
     after.marks(own, denied)[to] == links.image(before.marks(own, denied))[to]
   } by {
     prove every poll: Poll {
-      if fits(poll.answers, after.option_count, after.screens)
+      if fits(poll.answers, after.option_count, after.sequence)
           and tally_of(poll.answers, after.option_count) == after.tallies[to]
           and agrees(poll.answers, own, denied) {
         links.image(before.marks(own, denied))[to]
@@ -202,7 +204,7 @@ spec fn Stage.carries(self, after: Stage, links: Links, own: Vote?, now: Vote?) 
 
 proof fn branch_carries(before: Stage, after: Stage, links: Links, branch: Links, own: Vote) {
   require before.votes_into(after, links), branch.is_branch_of(links, own.option)
-  require own.voter == before.screens.size, 0 <= own.option < before.option_count
+  require own.voter == before.sequence.size, 0 <= own.option < before.option_count
   claim before.carries(after, branch, none, own)
 
   new_vote_is_known(before, after, links, branch, own, none)
@@ -238,7 +240,7 @@ proof fn new_clue_is_true(
   require before.votes_into(after, links),
     before.could_cast(own),
     earlier.possible == before.marks(own, none)
-  require clue.is_new(earlier, links, before.screens.size, before.option_count)
+  require clue.is_new(earlier, links, before.sequence.size, before.option_count)
   claim after.is_true(clue, links.image(earlier.possible), own)
 
   earlier_votes_carry(before, after, links, own, none)
@@ -247,7 +249,7 @@ proof fn new_clue_is_true(
       after.is_true(clue, links.image(earlier.possible), own)
     }
   } by {
-    vote = Vote { voter: before.screens.size, option }
+    vote = Vote { voter: before.sequence.size, option }
     new_vote_is_denied(before, after, links, own, vote)
   }
 }
@@ -260,7 +262,7 @@ pub proof fn outsider_after_vote(
   later: Watcher,
 ) {
   require before.votes_into(after, links), before.is_outsider(earlier)
-  require later.is_after_vote(earlier, links, before.screens.size, before.option_count)
+  require later.is_after_vote(earlier, links, before.sequence.size, before.option_count)
   claim after.is_outsider(later)
 
   prove every clue in later.clues { after.is_true(clue, later.possible, none) } by {
@@ -278,7 +280,7 @@ proof fn classmate_after_vote(
   later: Watcher,
 ) {
   require before.votes_into(after, links), before.is_classmate(earlier)
-  require later.is_after_vote(earlier, links, before.screens.size, before.option_count)
+  require later.is_after_vote(earlier, links, before.sequence.size, before.option_count)
   claim after.is_classmate(later)
 
   prove every clue in later.clues {
@@ -310,7 +312,7 @@ pub proof fn newcomer_is_classmate(
   require later.is_carried_over(outsider, branch)
   claim after.is_newcomer(later, option)
 
-  own = Vote { voter: before.screens.size, option }
+  own = Vote { voter: before.sequence.size, option }
   branch_carries(before, after, links, branch, own)
 }
 
@@ -324,7 +326,7 @@ pub proof fn classmates_after_vote(
   require before.votes_into(after, links), before.are_classmates(earlier)
   require later.size == earlier.size + before.option_count
   require every at, watcher in earlier {
-    later[at].is_after_vote(watcher, links, before.screens.size, before.option_count)
+    later[at].is_after_vote(watcher, links, before.sequence.size, before.option_count)
   }
 
   require every option in 0..before.option_count {
@@ -344,7 +346,7 @@ pub proof fn classmates_after_vote(
       any watcher in later { after.is_complete(watcher, own) }
     }
   } by {
-    if own.voter == before.screens.size {
+    if own.voter == before.sequence.size {
       prove after.is_complete(later[earlier.size + own.option], own)
     } else {
       prove every at, watcher in earlier {
@@ -438,13 +440,13 @@ pub proof fn classmates_after_showing(
 pub proof fn exact_after_vote(before: Stage, after: Stage, links: Links) {
   require before.votes_into(after, links)
   require every tally in after.tallies {
-    doubt.is_possible(tally, after.option_count, after.screens)
+    doubt.is_possible(tally, after.option_count, after.sequence)
   }
 
   claim after.is_exact()
 
   prove every poll: Poll {
-    if fits(poll.answers, after.option_count, after.screens) {
+    if fits(poll.answers, after.option_count, after.sequence) {
       any tally in after.tallies { tally == tally_of(poll.answers, after.option_count) }
     }
   } by {
@@ -455,7 +457,7 @@ pub proof fn exact_after_vote(before: Stage, after: Stage, links: Links) {
 pub proof fn exact_after_showing(before: Stage, after: Stage, links: Links, shown: Display) {
   require before.narrows_into(after, links, shown)
   require every tally in after.tallies {
-    doubt.is_possible(tally, after.option_count, after.screens)
+    doubt.is_possible(tally, after.option_count, after.sequence)
   }
 
   claim after.is_exact()
@@ -463,12 +465,12 @@ pub proof fn exact_after_showing(before: Stage, after: Stage, links: Links, show
 
 pub proof fn few_enough_listed(stage: Stage, max_counts: Int) {
   require stage.is_exact(), stage.tallies.size * stage.option_count <= max(max_counts, 0)
-  claim not doubt.has_too_many_counts(stage.option_count, stage.screens, max_counts)
+  claim not doubt.has_too_many_counts(stage.option_count, stage.sequence, max_counts)
 
   prove every possible: List<Tally> {
     if possible.all_distinct(tally => tally)
         and (every tally in possible {
-          doubt.is_possible(tally, stage.option_count, stage.screens)
+          doubt.is_possible(tally, stage.option_count, stage.sequence)
         }) {
       possible.size * stage.option_count <= stage.tallies.size * stage.option_count
     }
@@ -479,8 +481,8 @@ pub proof fn few_enough_listed(stage: Stage, max_counts: Int) {
 
 // Some poll that has `own` and lacks `denied` fits this display, and all those before it.
 spec fn Stage.could_show(self, shown: Display, own: Vote?, denied: Vote?) -> Bool {
-  @screens.size > 0 and any poll: Poll {
-    fits(poll.answers, @option_count, showing(@screens, shown))
+  @sequence.size > 0 and any poll: Poll {
+    fits(poll.answers, @option_count, showing(@sequence, shown))
       and agrees(poll.answers, own, denied)
   }
 }
@@ -495,12 +497,12 @@ proof fn poll_reaches_display(
   denied: Vote?,
 ) {
   require stage.rounds_into(displays, links, shown.step), agrees(poll.answers, own, denied)
-  require fits(poll.answers, stage.option_count, showing(stage.screens, shown))
+  require fits(poll.answers, stage.option_count, showing(stage.sequence, shown))
   claim any to, percents in displays {
     percents == shown.percents and links.image(stage.marks(own, denied))[to]
   }
 
-  doubt.fits_shown(poll.answers, stage.option_count, stage.screens, shown)
+  doubt.fits_shown(poll.answers, stage.option_count, stage.sequence, shown)
   if stage.tallies.find_where(tally => tally == tally_of(poll.answers, stage.option_count))
       is some(from) {
     to = links.targets[from][0]
@@ -526,7 +528,7 @@ proof fn marks_of_displays(
   claim links.image(stage.marks(own, denied))[to] == stage.could_show(shown, own, denied)
 
   prove every poll: Poll {
-    if fits(poll.answers, stage.option_count, showing(stage.screens, shown))
+    if fits(poll.answers, stage.option_count, showing(stage.sequence, shown))
         and agrees(poll.answers, own, denied) {
       links.image(stage.marks(own, denied))[to]
     }
@@ -546,7 +548,7 @@ proof fn certain_is_revealed(stage: Stage, shown: Display, own: Vote?, vote: Vot
   require stage.is_secret(vote, own),
     stage.could_show(shown, own, none),
     not stage.could_show(shown, own, vote)
-  claim doubt.could_reveal(stage.option_count, stage.screens, shown.step, vote.voter)
+  claim doubt.could_reveal(stage.option_count, stage.sequence, shown.step, vote.voter)
 }
 
 proof fn given_away_is_revealed(
@@ -558,11 +560,11 @@ proof fn given_away_is_revealed(
   vote: Vote,
 ) {
   require stage.rounds_into(displays, links, step), stage.gives_away(links, own, vote)
-  claim doubt.could_reveal(stage.option_count, stage.screens, step, vote.voter)
+  claim doubt.could_reveal(stage.option_count, stage.sequence, step, vote.voter)
 
   prove every to in 0..displays.size {
     links.image(stage.marks(own, vote))[to] == links.image(stage.marks(own, none))[to]
-      or doubt.could_reveal(stage.option_count, stage.screens, step, vote.voter)
+      or doubt.could_reveal(stage.option_count, stage.sequence, step, vote.voter)
   } by {
     shown = Display { step, percents: displays[to] }
     marks_of_displays(stage, displays, links, shown, to, own, vote)
@@ -583,7 +585,7 @@ proof fn certain_is_given_away(
   vote: Vote,
 ) {
   require stage.rounds_into(displays, links, shown.step), agrees(poll.answers, own, none)
-  require fits(poll.answers, stage.option_count, showing(stage.screens, shown))
+  require fits(poll.answers, stage.option_count, showing(stage.sequence, shown))
   require stage.could_cast(own), stage.is_secret(vote, own), not stage.could_show(shown, own, vote)
   claim stage.gives_away(links, own, vote)
 
@@ -609,39 +611,39 @@ pub proof fn none_is_missed(
     stage.are_classmates(classmates)
   require outsider.exposes_none_after(links, last)
   require every watcher in classmates { watcher.exposes_none_after(links, last) }
-  claim every voter in 0..stage.screens.size {
-    if doubt.could_reveal(stage.option_count, stage.screens, step, voter) { voter <= last }
+  claim every voter in 0..stage.sequence.size {
+    if doubt.could_reveal(stage.option_count, stage.sequence, step, voter) { voter <= last }
   } by {
     prove every shown: Display {
       every poll: Poll {
         if shown.step == step
-            and fits(poll.answers, stage.option_count, showing(stage.screens, shown))
+            and fits(poll.answers, stage.option_count, showing(stage.sequence, shown))
             and doubt.is_exposed(
               poll.answers,
               stage.option_count,
-              showing(stage.screens, shown),
+              showing(stage.sequence, shown),
               voter,
             ) {
           voter <= last
         }
       }
     } by {
-      screens = showing(stage.screens, shown)
+      sequence = showing(stage.sequence, shown)
       vote = Vote { voter, option: poll.answers[voter] }
-      if not doubt.is_deniable(stage.option_count, screens, voter, vote.option) {
+      if not doubt.is_deniable(stage.option_count, sequence, voter, vote.option) {
         certain_is_given_away(stage, displays, links, shown, poll, none, vote)
       }
 
       prove every classmate in 0..poll.answers.size {
         own = Vote { voter: classmate, option: poll.answers[classmate] }
         if classmate != voter
-            and not doubt.is_deniable_to(own, stage.option_count, screens, voter, vote.option) {
+            and not doubt.is_deniable_to(own, stage.option_count, sequence, voter, vote.option) {
           voter <= last
         }
       } by {
         known = Vote { voter: classmate, option: poll.answers[classmate] }
         if classmate != voter
-            and not doubt.is_deniable_to(known, stage.option_count, screens, voter, vote.option) {
+            and not doubt.is_deniable_to(known, stage.option_count, sequence, voter, vote.option) {
           certain_is_given_away(stage, displays, links, shown, poll, known, vote)
         }
       }
@@ -660,14 +662,14 @@ pub proof fn exposed_is_revealed(
   require stage.is_outsider(watcher) or stage.is_classmate(watcher)
   claim every voter: Size {
     if watcher.exposes(links, voter) {
-      doubt.could_reveal(stage.option_count, stage.screens, step, voter)
+      doubt.could_reveal(stage.option_count, stage.sequence, step, voter)
     }
   }
 
   prove every own: Vote? {
     every vote: Vote {
       if stage.gives_away(links, own, vote) {
-        doubt.could_reveal(stage.option_count, stage.screens, step, vote.voter)
+        doubt.could_reveal(stage.option_count, stage.sequence, step, vote.voter)
       }
     }
   } by {

@@ -10,7 +10,7 @@ proof fn one_more_update(
 ) {
   require are_published(earlier, answers, option_count, policy), 0 <= answer < option_count
   require keeps_rules(update, earlier, option_count, policy)
-  require hides_every_vote(option_count, screens_of(earlier + [update]))
+  require hides_every_vote(option_count, sequence_of(earlier + [update]))
   require if update is :shown(shown, _, _) {
     display.rounds_to(tally_of(answers + [answer], option_count), shown)
   }
@@ -18,18 +18,18 @@ proof fn one_more_update(
   claim are_published(earlier + [update], answers + [answer], option_count, policy)
 }
 
-proof fn none_is_exposed(answers: [Size], option_count: Size, screens: [Display?]) {
-  require fits(answers, option_count, screens), hides_every_vote(option_count, screens)
+proof fn none_is_exposed(answers: [Size], option_count: Size, sequence: [Display?]) {
+  require fits(answers, option_count, sequence), hides_every_vote(option_count, sequence)
   claim every voter in 0..answers.size {
-    not doubt.is_exposed(answers, option_count, screens, voter)
+    not doubt.is_exposed(answers, option_count, sequence, voter)
   }
 }
 
 // `screen` describes the latest of the displays.
-spec fn is_up(screen: Screen?, screens: [Display?], policy: Policy) -> Bool {
-  up = screen else return schedule.counted(screens) == 0
-  up.voters == schedule.counted(screens) > 0
-    and screens[up.voters - 1] is some(shown)
+spec fn is_up(screen: Screen?, sequence: [Display?], policy: Policy) -> Bool {
+  up = screen else return schedule.counted(sequence) == 0
+  up.voters == schedule.counted(sequence) > 0
+    and sequence[up.voters - 1] is some(shown)
     and shown.step == up.step >= policy.finest
 }
 
@@ -42,17 +42,17 @@ proof fn steps_are_in_order(at: Int) {
   }
 }
 
-proof fn coarser_is_vaguer(screens: [Display?], step: Step) {
-  require schedule.is_too_vague(screens, step)
-  claim every coarser: Step { coarser < step or schedule.is_too_vague(screens, coarser) }
+proof fn coarser_is_vaguer(sequence: [Display?], step: Step) {
+  require schedule.is_too_vague(sequence, step)
+  claim every coarser: Step { coarser < step or schedule.is_too_vague(sequence, coarser) }
 }
 
 // What `publish` claims of one update, given those before it.
 spec fn keeps_rules(update: Update, earlier: [Update], option_count: Size, policy: Policy) -> Bool {
-  waiting = screens_of(earlier) + [none]
+  waiting = sequence_of(earlier) + [none]
   schedule.is_justified(update, option_count, waiting, policy)
     and schedule.gives_up(update) == schedule.must_give_up(earlier, option_count, waiting, policy)
-    and has_exact_ranges(update, option_count, screens_of(earlier + [update]))
+    and has_exact_ranges(update, option_count, sequence_of(earlier + [update]))
 }
 
 // The rules leave no choice of update.
@@ -89,7 +89,7 @@ spec fn could_follow(
   policy: Policy,
 ) -> Bool {
   updates.size <= answers.size
-    and fits(answers[..updates.size], option_count, screens_of(updates))
+    and fits(answers[..updates.size], option_count, sequence_of(updates))
     and all_keep_rules(updates, option_count, policy)
 }
 
@@ -127,7 +127,7 @@ proof fn only_the_displays_matter(answers: [Size], option_count: Size, policy: P
   require answers.size <= Size.max_items()
   claim every other: Poll {
     if publish(answers, option_count, policy) returns updates {
-      if fits(other.answers, option_count, screens_of(updates)) {
+      if fits(other.answers, option_count, sequence_of(updates)) {
         if publish(other.answers, option_count, policy) returns same { same == updates }
       }
     }
