@@ -236,7 +236,7 @@ For a live poll, ranked or not (`run_live` in src/main.stet, and `follow` in src
 - Before each later replacement, and after it last waited for input, it has found the file missing,
   or read back exactly what it last put there. The check at the start is only tested.
 
-For the order of a display's options (`order` and `is_in_doubt` in src/ranking.stet):
+For the order of a display's options (`order` and `is_too_close_to_call` in src/ranking.stet):
 - Each option is listed exactly once. Without `--ranked`, they're in their `--options` order.
 - With it, no percentage is higher than the one before.
 - Two options are ranked by their real votes, with a tie in `--options` order, unless they have the

@@ -9,7 +9,7 @@ import ./display { Display, Tally, rounds_to }
 // A voter's answer. Voters and options are both numbered from 0.
 pub spec data Vote { voter: Int, option: Int }
 
-// One way that the class could have answered.
+// One way that the class could have answered. The options on offer are a `Ballot`.
 pub spec data Poll { answers: List<Int> }
 
 pub spec fn tally_of(answers: [Int], option_count: Size) -> [Int] {

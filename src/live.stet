@@ -12,10 +12,10 @@ import ./screen { ScreenFile }
 pub type Outcome = complete | skipped_lines | gave_up
 
 // The answers among the lines that have been read so far.
-spec fn accepted(poll: Ballot) -> [Size] {
+spec fn accepted(ballot: Ballot) -> [Size] {
   reading.next_line.calls.filter_map(call => {
     line = try try call.result
-    if poll.read_entry(line) is :answer(answer) { some(answer) } else { none }
+    if ballot.read_entry(line) is :answer(answer) { some(answer) } else { none }
   })
 }
 
@@ -33,7 +33,12 @@ spec fn is_screen_for(text: Str, labels: [Text], updates: [Update], is_ranked: B
     and text == screen.format(labels, counted, updates.size, shown, ranges, is_ranked)
 }
 
-spec fn is_up(screen_path: Path?, labels: [Text], updates: [Update], is_ranked: Bool) -> Bool {
+spec fn is_screen_current(
+  screen_path: Path?,
+  labels: [Text],
+  updates: [Update],
+  is_ranked: Bool,
+) -> Bool {
   if screen_path is some(path) {
     last screen.put(path, text) returned _ and is_screen_for(text, labels, updates, is_ranked)
   } else {
@@ -44,33 +49,33 @@ spec fn is_up(screen_path: Path?, labels: [Text], updates: [Update], is_ranked: 
 // Announces each answer's update before it reads the next line, until the input ends.
 pub fn follow(
   take input: io.Reader,
-  poll: Ballot,
+  ballot: Ballot,
   policy: Policy,
   is_ranked: Bool,
   screen_path: Path?,
 ) -> Outcome {
   // Whenever it waits for input, it has printed the table's updates and put up the latest display.
   claim before reading.next_line(_) {
-    updates = publish(accepted(poll), poll.labels.size, policy)
-    io.printed() == lines_for(poll.labels, updates, is_ranked)
-      and is_up(screen_path, poll.labels, updates, is_ranked)
+    updates = publish(accepted(ballot), ballot.labels.size, policy)
+    io.printed() == lines_for(ballot.labels, updates, is_ranked)
+      and is_screen_current(screen_path, ballot.labels, updates, is_ranked)
   }
 
   // Nothing else is ever printed, and a display is up before its line is.
   claim never uses Stdout except [io.write_stdout]
   claim never uses Console except [io.write_stdout]
   claim before io.write_stdout(text) {
-    updates = publish(accepted(poll), poll.labels.size, policy)
-    is_up(screen_path, poll.labels, updates, is_ranked)
+    updates = publish(accepted(ballot), ballot.labels.size, policy)
+    is_screen_current(screen_path, ballot.labels, updates, is_ranked)
       and (text == report.ending(updates).bytes
         or (updates.last() is some(update)
-          and text == report.line(poll.labels, updates.size, update, is_ranked).bytes))
+          and text == report.line(ballot.labels, updates.size, update, is_ranked).bytes))
   }
 
   // Nothing else is ever put on the screen.
   claim before screen.put(path, text) {
-    updates = publish(accepted(poll), poll.labels.size, policy)
-    identical(screen_path, some(path)) and is_screen_for(text, poll.labels, updates, is_ranked)
+    updates = publish(accepted(ballot), ballot.labels.size, policy)
+    identical(screen_path, some(path)) and is_screen_for(text, ballot.labels, updates, is_ranked)
   }
 
   // Before each replacement but the first, it has found the file missing or as it left it.
@@ -88,20 +93,21 @@ pub fn follow(
 
   // It reads to the end, and then prints the summary.
   claim if succeeds {
-    updates = publish(accepted(poll), poll.labels.size, policy)
+    updates = publish(accepted(ballot), ballot.labels.size, policy)
     last reading.next_line returned none
-      and io.printed() == lines_for(poll.labels, updates, is_ranked) + report.ending(updates).bytes
+      and io.printed()
+        == lines_for(ballot.labels, updates, is_ranked) + report.ending(updates).bytes
       and (result == :gave_up) == updates.has(:withheld(:too_many_counts))
   }
 
   var screen_file = if screen_path is some(path) { some(screen.start(path)) } else { none }
-  var publisher = Publisher(poll.labels.size, policy), line_number = 0, has_skipped = false
+  var publisher = Publisher(ballot.labels.size, policy), line_number = 0, has_skipped = false
   while reading.next_line(edit input) is some(line) {
-    invariant publisher.option_count == poll.labels.size and publisher.policy == policy
-    invariant publisher.answers == accepted(poll)
-    invariant publisher.updates == publish(publisher.answers, poll.labels.size, policy)
-    invariant io.printed() == lines_for(poll.labels, publisher.updates, is_ranked)
-    invariant is_up(screen_path, poll.labels, publisher.updates, is_ranked)
+    invariant publisher.option_count == ballot.labels.size and publisher.policy == policy
+    invariant publisher.answers == accepted(ballot)
+    invariant publisher.updates == publish(publisher.answers, ballot.labels.size, policy)
+    invariant io.printed() == lines_for(ballot.labels, publisher.updates, is_ranked)
+    invariant is_screen_current(screen_path, ballot.labels, publisher.updates, is_ranked)
     invariant identical(screen_file?.path, screen_path)
     invariant if screen_file is some(file) {
       last screen.put(file.path, text) returned _ and text == file.text
@@ -110,15 +116,15 @@ pub fn follow(
     invariant publisher.has_given_up == publisher.updates.has(:withheld(:too_many_counts))
 
     line_number += 1
-    match poll.read_entry(line) {
+    match ballot.read_entry(line) {
       :answer(answer) => {
         had_given_up = publisher.has_given_up
         spec earlier = publisher.updates
         publisher.add(answer)
         prove publisher.updates[..publisher.updates.size - 1] == earlier
-        proof same_as_publish(publisher.updates, publisher.answers, poll.labels.size, policy)
+        proof same_as_publish(publisher.updates, publisher.answers, ballot.labels.size, policy)
         if publisher.has_given_up and not had_given_up { warn(report.gave_up) }
-        announce(poll.labels, publisher.updates, publisher.counted(), is_ranked, edit screen_file)
+        announce(ballot.labels, publisher.updates, publisher.counted(), is_ranked, edit screen_file)
       }
       :blank => {}
       :bad(problem) => {

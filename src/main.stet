@@ -54,14 +54,14 @@ fn read_lines(file: cli.FileOrDash?) -> List<Line> {
 fn run(arguments: Arguments) {
   // The options and the answers are the lecturer's, as they were given.
   claim before Ballot.parse(options) { options == arguments.options }
-  claim before Ballot.read_answers(poll, lines) {
-    Ballot.parse returned poll and read_lines(arguments.file) returned lines
+  claim before Ballot.read_answers(ballot, lines) {
+    Ballot.parse returned ballot and read_lines(arguments.file) returned lines
   }
 
   // The answers are published under the lecturer's limits.
   claim before publisher.publish(answers, option_count, policy) {
     Ballot.read_answers returned answers
-      and (any Ballot.parse returned poll { option_count == poll.labels.size })
+      and (any Ballot.parse returned ballot { option_count == ballot.labels.size })
       and policy.finest == arguments.finest
       and policy.coarsest == arguments.coarsest
       and policy.min_batch == arguments.batch
@@ -71,9 +71,9 @@ fn run(arguments: Arguments) {
   // What's printed is made from the options and those updates alone, so it tells no more than they
   // do. Nor does the exit code.
   claim if succeeds or fails GaveUp(_) {
-    any Ballot.parse returned poll {
+    any Ballot.parse returned ballot {
       any publisher.publish returned updates {
-        io.printed() == report.format(poll.labels, updates)
+        io.printed() == report.format(ballot.labels, updates)
           and succeeds != updates.has(:withheld(:too_many_counts))
       }
     }
@@ -84,10 +84,10 @@ fn run(arguments: Arguments) {
 
   claim never uses Log
 
-  poll = Ballot.parse(arguments.options)
-  answers = poll.read_answers(read_lines(arguments.file))
-  updates = publisher.publish(answers, poll.labels.size, arguments.policy())
-  io.with_stdout(add => add(report.format(poll.labels, updates)))
+  ballot = Ballot.parse(arguments.options)
+  answers = ballot.read_answers(read_lines(arguments.file))
+  updates = publisher.publish(answers, ballot.labels.size, arguments.policy())
+  io.with_stdout(add => add(report.format(ballot.labels, updates)))
   if updates.has(:withheld(:too_many_counts)) { fail GaveUp {} }
 }
 
@@ -101,8 +101,8 @@ fn open_input(file: Path?) -> io.Reader {
 fn run_live(arguments: Arguments) -> u8 {
   // The poll has the lecturer's options and limits.
   claim before Ballot.parse(options) { options == arguments.options }
-  claim before live.follow(_, poll, policy, is_ranked, _) {
-    Ballot.parse returned poll
+  claim before live.follow(_, ballot, policy, is_ranked, _) {
+    Ballot.parse returned ballot
       and is_ranked == arguments.ranked
       and policy.finest == arguments.finest
       and policy.coarsest == arguments.coarsest
@@ -114,11 +114,11 @@ fn run_live(arguments: Arguments) -> u8 {
   claim before screen.put(path, _) { open_input returned _ and screen.check(path) returned _ }
   claim never uses files except [files.read, screen.put]
 
-  poll = Ballot.parse(arguments.options)
+  ballot = Ballot.parse(arguments.options)
   input = open_input(arguments.file?.path())
   screen_path = arguments.screen?.path()
-  if screen_path is some(path) { screen.check(path, arguments.file?.path(), poll) }
-  match live.follow(input, poll, arguments.policy(), arguments.ranked, screen_path) {
+  if screen_path is some(path) { screen.check(path, arguments.file?.path(), ballot) }
+  match live.follow(input, ballot, arguments.policy(), arguments.ranked, screen_path) {
     :complete => 0
     :skipped_lines => 1
     :gave_up => 3

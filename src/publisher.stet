@@ -80,7 +80,7 @@ pub type Publisher {
   claim @has_given_up == (@updates.last() is some(latest) and schedule.gives_up(latest))
   claim @tally == tally_of(@answers, @option_count)
   claim @has_given_up or @audience.sequence == sequence_of(@updates)
-  claim is_up(@screen, sequence_of(@updates), @policy)
+  claim is_latest(@screen, sequence_of(@updates), @policy)
 
 // These are the updates that the rules call for, one for each answer, and they give none away.
 pub spec fn are_published(
@@ -352,7 +352,7 @@ pub proof fn same_as_publish(
 // Chooses the finest step that's safe. It must not be given the real tally: if a step were refused
 // because of the real answers, the refusal would tell the audience what the display would have.
 fn plan(audience: Audience, screen: Screen?, policy: Policy) -> Plan {
-  proved require audience.is_waiting() and is_up(screen, audience.sequence, policy)
+  proved require audience.is_waiting() and is_latest(screen, audience.sequence, policy)
   claim never panics
   claim match result {
     :show(step, finer) =>

@@ -88,7 +88,7 @@ fn is_ahead(option: Size, other: Size, percents: [Size], ranges: [VoteRange]) ->
 }
 
 // Some two options have the same percentage, and ranges that share a number.
-pub fn is_in_doubt(shown: Display, ranges: [VoteRange]) -> Bool {
+pub fn is_too_close_to_call(shown: Display, ranges: [VoteRange]) -> Bool {
   require ranges.size == shown.percents.size
   claim result == any option in 0..shown.percents.size {
     any other in 0..option {
@@ -151,8 +151,8 @@ pub proof fn follows_the_votes(answers: [Size], option_count: Size, policy: Poli
   }
 }
 
-// Unless a display is in doubt, no option is above one with more votes.
-pub proof fn is_right_unless_in_doubt(
+// Unless a display is too close to call, no option is above one with more votes.
+pub proof fn is_right_unless_too_close(
   answers: [Size],
   option_count: Size,
   policy: Policy,
@@ -161,7 +161,8 @@ pub proof fn is_right_unless_in_doubt(
   require option_count >= 2, every answer in answers { answer < option_count }
   require at < answers.size <= Size.max_items()
   claim if publish(answers, option_count, policy) returns updates {
-    if updates[at] is :shown(shown, ranges, _) and is_in_doubt(shown, ranges) returns false {
+    if updates[at] is :shown(shown, ranges, _)
+        and is_too_close_to_call(shown, ranges) returns false {
       if order(shown, ranges, is_ranked: true) returns listed {
         votes = tally_of(answers[..at + 1], option_count)
         every place, lower in listed {

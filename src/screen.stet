@@ -44,16 +44,21 @@ pub fn format(
     rows.push([labels[option], "{percent}%".pad_start(4) + bar])
   }
 
-  warning = if is_ranked and ranking.is_in_doubt(shown, ranges) { order_warning } else { "" }
+  warning = if is_ranked and ranking.is_too_close_to_call(shown, ranges) {
+    order_warning
+  } else {
+    ""
+  }
+
   of_all = if counted == answers { "" } else { " of {answers.with_commas()}" }
   basis = "{basis_start}{counted.with_commas()}{of_all} answers, rounded in steps of {shown.step}%."
   "{heading}\n{unicode.format_table(rows, [])}{warning}{basis}\n"
 }
 
 // Fails unless the file may be replaced. `input` is the file of answers, if there is one.
-pub fn check(path: Path, input: Path?, poll: Ballot) {
+pub fn check(path: Path, input: Path?, ballot: Ballot) {
   is_input = input is some(answers) and io.is_same_file(path, answers)
-  if is_input or not is_replaceable(path, poll) { fail NotAScreen { name: path.display() } }
+  if is_input or not is_replaceable(path, ballot) { fail NotAScreen { name: path.display() } }
 }
 
 // Puts up the waiting text, in a file that has passed `check`.
@@ -73,7 +78,7 @@ pub fn ScreenFile.show(edit self, take text: Text) {
 // screen again.
 fn put(path: Path, text: Str) { io.save(path, text, durable: false) }
 
-fn is_replaceable(path: Path, poll: Ballot) -> Bool {
+fn is_replaceable(path: Path, ballot: Ballot) -> Bool {
   stat = io.stat(path) else return true
   if stat.kind != :file { return false }
 
@@ -87,7 +92,7 @@ fn is_replaceable(path: Path, poll: Ballot) -> Bool {
   var ends_like_screen = false
   while contents.read_line() is some(line) {
     // An export's last answer, or a note below it, can start like a screen's last line.
-    if poll.read_label(line) is :answer(_) { return false }
+    if ballot.read_label(line) is :answer(_) { return false }
     ends_like_screen = line == waiting_line.bytes or line.starts_with(basis_start)
   }
 

@@ -40,12 +40,12 @@ test "the table refuses a last line with no line break, whatever it says" with s
   })
 }
 
-table Poll     | options: Str        | has_prefix: Bool {
-  shorter_last | "not sure,yes,no"   | true
-  numbers      | "1,2,10"            | true
-  accented     | "sí, sí señor,no"   | true
-  same_start   | "agree,against,nó"  | false
-  same_end     | "sure,not sure,yes" | false
+table OptionList | options: Str        | has_prefix: Bool {
+  shorter_last   | "not sure,yes,no"   | true
+  numbers        | "1,2,10"            | true
+  accented       | "sí, sí señor,no"   | true
+  same_start     | "agree,against,nó"  | false
+  same_end       | "sure,not sure,yes" | false
 }
 
 fn complaint(problem: Str, is_live: Bool) -> Text {
@@ -55,16 +55,16 @@ fn complaint(problem: Str, is_live: Bool) -> Text {
 // The seventh answer gets the first display, so counting it wrongly shows.
 test "wherever the input is cut, the last line is counted as it will be, or else left out" (
   choices: [Between<0, 2>; 7],
-  poll: Poll,
+  offered: OptionList,
   is_live: Bool,
   is_from_windows: Bool,
 ) with scenarios {
   set_time_limit(120s)
-  labels = poll.options.split(',').list()
+  labels = offered.options.split(',').list()
   (mark, ending) = if is_from_windows { ("\u{feff}", "\r\n") } else { ("", "\n") }
   lines = choices.map(choice => "{labels[choice]}{ending}")
   earlier = mark + lines[..6].join("")
-  arguments = "--options '{poll.options}' {if is_live { "--live" } else { "" }}"
+  arguments = "--options '{offered.options}' {if is_live { "--live" } else { "" }}"
   with_tool(() => {
     without = run_command(arguments, input: earlier)
     finished = run_command(arguments, input: earlier + lines[6])
@@ -75,7 +75,7 @@ test "wherever the input is cut, the last line is counted as it will be, or else
       left_out = CommandResult { exit_code: 1, stdout: if is_live { without.stdout } else { "" } }
       if written.trim().is_empty() {
         expect outcome == without
-      } else if poll.has_prefix {
+      } else if offered.has_prefix {
         stderr = complaint("has no line break and may be unfinished", is_live)
         expect outcome == CommandResult { ..left_out, stderr }
       } else if written.trim() == lines[6].bytes.trim() {

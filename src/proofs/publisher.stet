@@ -26,7 +26,7 @@ proof fn none_is_exposed(answers: [Size], option_count: Size, sequence: [Display
 }
 
 // `screen` describes the latest of the displays.
-spec fn is_up(screen: Screen?, sequence: [Display?], policy: Policy) -> Bool {
+spec fn is_latest(screen: Screen?, sequence: [Display?], policy: Policy) -> Bool {
   up = screen else return schedule.counted(sequence) == 0
   up.voters == schedule.counted(sequence) > 0
     and sequence[up.voters - 1] is some(shown)
