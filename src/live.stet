@@ -2,7 +2,9 @@
 import io
 import unix { Stderr }
 import ./ballot { Ballot }
-import ./publisher { Policy, Publisher, Update, publish, same_as_publish, sequence_of }
+import ./publisher {
+  LatestDisplay, Policy, Publisher, Update, publish, same_as_publish, sequence_of,
+}
 import ./reading
 import ./report
 import ./schedule
@@ -29,8 +31,8 @@ spec fn lines_for(labels: [Text], updates: [Update], is_ranked: Bool) -> [u8] {
 spec fn is_screen_for(text: Str, labels: [Text], updates: [Update], is_ranked: Bool) -> Bool {
   counted = schedule.counted(sequence_of(updates))
   if counted == 0 { return text == screen.waiting }
-  updates[counted - 1] is :shown(shown, ranges, _)
-    and text == screen.format(labels, counted, updates.size, shown, ranges, is_ranked)
+  :shown(shown, ranges, _) = updates[counted - 1] else return false
+  text == screen.format(labels, LatestDisplay { shown, ranges, counted }, updates.size, is_ranked)
 }
 
 spec fn is_screen_current(
@@ -124,7 +126,7 @@ pub fn follow(
         prove publisher.updates[..publisher.updates.size - 1] == earlier
         proof same_as_publish(publisher.updates, publisher.answers, ballot.labels.size, policy)
         if publisher.has_given_up and not had_given_up { warn(report.gave_up) }
-        announce(ballot.labels, publisher.updates, publisher.counted(), is_ranked, edit screen_file)
+        announce(publisher, ballot.labels, is_ranked, edit screen_file)
       }
       :blank => {}
       :bad(problem) => {
@@ -138,23 +140,16 @@ pub fn follow(
   if publisher.has_given_up { :gave_up } else if has_skipped { :skipped_lines } else { :complete }
 }
 
-// Announces the last of the updates. The latest display counts `counted` answers.
-fn announce(
-  labels: [Text],
-  updates: [Update],
-  counted: Size,
-  is_ranked: Bool,
-  edit screen_file: ScreenFile?,
-) {
-  require updates.size > 0, counted <= updates.size
+// Puts up the latest display, if there has been one, and then prints the newest answer's line.
+fn announce(publisher: Publisher, labels: [Text], is_ranked: Bool, edit screen_file: ScreenFile?) {
+  require publisher.updates.size > 0
 
-  if edit screen_file is some(file)
-      and counted > 0
-      and updates[counted - 1] is :shown(shown, ranges, _) {
-    file.show(screen.format(labels, counted, updates.size, shown, ranges, is_ranked))
+  answer_count = publisher.updates.size
+  if edit screen_file is some(file) and publisher.latest is some(latest) {
+    file.show(screen.format(labels, latest, answer_count, is_ranked))
   }
 
-  io.write_stdout(report.line(labels, updates.size, updates[updates.size - 1], is_ranked))
+  io.write_stdout(report.line(labels, answer_count, publisher.updates[answer_count - 1], is_ranked))
 }
 
 // Unlike the log, this fails if it can't be written.

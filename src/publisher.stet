@@ -37,8 +37,9 @@ pub type Update =
 // What to do about an update, decided before looking at the answers.
 type Plan = show(step: Step, finer: Risk?) | withhold(Obstacle)
 
-// The display that's up, and the number of answers that it counts.
-data Screen { step: Step, voters: Size }
+// The display that's up, with the ranges of votes behind it and the number of answers that it
+// counts.
+pub data LatestDisplay { shown: Display, ranges: List<VoteRange>, counted: Size }
 
 // What the audience sees after each answer.
 pub spec fn sequence_of(updates: [Update]) -> [Display?] {
@@ -66,10 +67,10 @@ pub type Publisher {
   pub readonly policy: Policy,
   pub readonly answers: ProofOnly<List<Size>> = proof_only([]),
   pub readonly updates: List<Update> = [],
+  pub readonly latest: LatestDisplay? = none,
   pub readonly has_given_up: Bool = false,
   tally: Tally,
   audience: Audience,
-  screen: Screen? = none,
 }
   claim @option_count >= 2 and @audience.option_count == @option_count
   claim are_published(@updates, @answers, @option_count, @policy)
@@ -80,7 +81,10 @@ pub type Publisher {
   claim @has_given_up == (@updates.last() is some(latest) and schedule.gives_up(latest))
   claim @tally == tally_of(@answers, @option_count)
   claim @has_given_up or @audience.sequence == sequence_of(@updates)
-  claim is_latest(@screen, sequence_of(@updates), @policy)
+  claim is_latest(@latest, sequence_of(@updates), @policy)
+  claim if @latest is some(up) {
+    @updates[up.counted - 1] is :shown(_, ranges, _) and ranges == up.ranges
+  }
 
 // These are the updates that the rules call for, one for each answer, and they give none away.
 pub spec fn are_published(
@@ -104,13 +108,6 @@ pub fn Publisher.new(option_count: Size, policy: Policy) -> Publisher {
     tally: List.filled(option_count, 0),
     audience: Audience(option_count),
   }
-}
-
-// The number of answers that the latest display counts, or 0 if there hasn't been one.
-pub fn Publisher.counted(self) -> Size {
-  claim result == schedule.counted(sequence_of(@updates))
-
-  @screen?.voters else 0
 }
 
 // Takes one more answer, and adds its update.
@@ -142,7 +139,7 @@ pub fn Publisher.add(edit self, answer: Size) {
     return
   }
 
-  match plan(@audience, @screen, @policy) {
+  match plan(@audience, @latest, @policy) {
     :withhold(obstacle) => {
       @updates.push(:withheld(obstacle))
       prove sequence_of(@updates) == sequence_of(earlier) + [none]
@@ -153,8 +150,9 @@ pub fn Publisher.add(edit self, answer: Size) {
       proof doubt.hidden_after_showing(@option_count, @audience.sequence, shown)
       @audience.see(shown)
       proof doubt.is_witness(Poll { answers: @answers }, @option_count, @audience.sequence)
-      @screen = Screen { step, voters: @audience.voters }
-      @updates.push(:shown(shown, @audience.vote_ranges(), finer))
+      ranges = @audience.vote_ranges()
+      @latest = LatestDisplay { shown, ranges, counted: @audience.voters }
+      @updates.push(:shown(shown, ranges, finer))
       prove sequence_of(@updates) == @audience.sequence
     }
   }
@@ -351,8 +349,8 @@ pub proof fn same_as_publish(
 
 // Chooses the finest step that's safe. It must not be given the real tally: if a step were refused
 // because of the real answers, the refusal would tell the audience what the display would have.
-fn plan(audience: Audience, screen: Screen?, policy: Policy) -> Plan {
-  proved require audience.is_waiting() and is_latest(screen, audience.sequence, policy)
+fn plan(audience: Audience, latest: LatestDisplay?, policy: Policy) -> Plan {
+  proved require audience.is_waiting() and is_latest(latest, audience.sequence, policy)
   claim never panics
   claim match result {
     :show(step, finer) =>
@@ -361,7 +359,7 @@ fn plan(audience: Audience, screen: Screen?, policy: Policy) -> Plan {
       and schedule.is_real_obstacle(obstacle, audience.option_count, audience.sequence, policy)
   }
 
-  new_voters = audience.voters - (screen?.voters else 0)
+  new_voters = audience.voters - (latest?.counted else 0)
   if new_voters < policy.min_batch { return :withhold(:small_batch) }
 
   var finer: Risk? = none
@@ -377,7 +375,7 @@ fn plan(audience: Audience, screen: Screen?, policy: Policy) -> Plan {
     proof steps_are_in_order(at)
     if step < policy.finest or step > policy.coarsest { continue }
     if finer is some(risk)
-        and screen is some(up)
+        and latest is some(up)
         and not is_worth_showing(step, up, audience.voters) {
       proof coarser_is_vaguer(audience.sequence, step)
       return :withhold(:no_improvement(risk))
@@ -393,6 +391,6 @@ fn plan(audience: Audience, screen: Screen?, policy: Policy) -> Plan {
 
 // The display that's up is off by at most its step, plus the share of the voters who came after it.
 // A coarser step than that would replace it with something vaguer, so it's better to wait.
-fn is_worth_showing(step: Step, screen: Screen, voters: Size) -> Bool {
-  (step - screen.step) * voters <= 100 * (voters - screen.voters)
+fn is_worth_showing(step: Step, up: LatestDisplay, voters: Size) -> Bool {
+  (step - up.shown.step) * voters <= 100 * (voters - up.counted)
 }

@@ -1,9 +1,8 @@
 // Keeps a text file for the projector.
 import io
 import unicode
-import ./audience { VoteRange }
 import ./ballot { Ballot }
-import ./display { Display }
+import ./publisher { LatestDisplay }
 import ./ranking
 
 const heading = "Poll results"
@@ -28,15 +27,9 @@ pub data ScreenChanged { name: Text }
 // The file, and what this run last put there.
 pub type ScreenFile { pub readonly path: Path, pub readonly text: Text }
 
-// The screen for a display that counts the first `counted` of the answers so far.
-pub fn format(
-  labels: [Text],
-  counted: Int,
-  answers: Int,
-  shown: Display,
-  ranges: [VoteRange],
-  is_ranked: Bool,
-) -> Text {
+// The screen for the latest display, once there are this many answers in all.
+pub fn format(labels: [Text], latest: LatestDisplay, answer_count: Int, is_ranked: Bool) -> Text {
+  LatestDisplay { shown, ranges, counted } = latest
   var rows = List<List<Text>>()
   for option in ranking.order(shown, ranges, is_ranked) {
     percent = shown.percents[option]
@@ -44,13 +37,9 @@ pub fn format(
     rows.push([labels[option], "{percent}%".pad_start(4) + bar])
   }
 
-  warning = if is_ranked and ranking.is_too_close_to_call(shown, ranges) {
-    order_warning
-  } else {
-    ""
-  }
-
-  of_all = if counted == answers { "" } else { " of {answers.with_commas()}" }
+  needs_warning = is_ranked and ranking.is_too_close_to_call(shown, ranges)
+  warning = if needs_warning { order_warning } else { "" }
+  of_all = if counted == answer_count { "" } else { " of {answer_count.with_commas()}" }
   basis = "{basis_start}{counted.with_commas()}{of_all} answers, rounded in steps of {shown.step}%."
   "{heading}\n{unicode.format_table(rows, [])}{warning}{basis}\n"
 }

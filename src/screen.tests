@@ -1,3 +1,6 @@
+import ./audience { VoteRange }
+import ./display { Display }
+
 test "a bar has a # for each full five points, and no line ends in a space" {
   expected = """
     Poll results
@@ -10,9 +13,10 @@ test "a bar has a # for each full five points, and no line ends in a space" {
 
     """
   shown = Display { step: 1, percents: [86, 9, 4, 1, 0] }
+  latest = LatestDisplay { shown, ranges: [], counted: 1204 }
   labels: List<Text> = ["yes", "no", "not sure", "x", "y"]
-  expect format(labels, 1204, 1204, shown, [], is_ranked: false) == expected
-  expect format(labels, 1204, 12000, shown, [], is_ranked: false)
+  expect format(labels, latest, 1204, is_ranked: false) == expected
+  expect format(labels, latest, 12000, is_ranked: false)
     == expected.replace("1,204", "1,204 of 12,000")
 }
 
@@ -26,13 +30,15 @@ test "options are padded to their width in a terminal" {
 
     """
   shown = Display { step: 50, percents: [100, 0, 0] }
-  expect format(["はい", "si\u{301}", "a\tb"], 7, 7, shown, [], is_ranked: false) == expected
+  latest = LatestDisplay { shown, ranges: [], counted: 7 }
+  expect format(["はい", "si\u{301}", "a\tb"], latest, 7, is_ranked: false) == expected
 }
 
 test "only a ranked screen warns, and only if equal percentages' ranges share a number" {
   (fewest, is_ranked) = (each(5, 6), each(true, false))
   shown = Display { step: 50, percents: [50, 50] }
   ranges = [VoteRange { fewest: 3, most: 5 }, VoteRange { fewest: Size(fewest), most: 8 }]
-  expect format(["a", "b"], 11, 11, shown, ranges, is_ranked).contains("wrong order")
+  latest = LatestDisplay { shown, ranges, counted: 11 }
+  expect format(["a", "b"], latest, 11, is_ranked).contains("wrong order")
     == (is_ranked and fewest == 5)
 }

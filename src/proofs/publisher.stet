@@ -25,12 +25,12 @@ proof fn none_is_exposed(answers: [Size], option_count: Size, sequence: [Display
   }
 }
 
-// `screen` describes the latest of the displays.
-spec fn is_latest(screen: Screen?, sequence: [Display?], policy: Policy) -> Bool {
-  up = screen else return schedule.counted(sequence) == 0
-  up.voters == schedule.counted(sequence) > 0
-    and sequence[up.voters - 1] is some(shown)
-    and shown.step == up.step >= policy.finest
+// `latest` is the last display in the sequence, or none if it has none.
+spec fn is_latest(latest: LatestDisplay?, sequence: [Display?], policy: Policy) -> Bool {
+  up = latest else return schedule.counted(sequence) == 0
+  up.counted == schedule.counted(sequence) > 0
+    and sequence[up.counted - 1] == some(up.shown)
+    and up.shown.step >= policy.finest
 }
 
 proof fn steps_are_in_order(at: Int) {
