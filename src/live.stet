@@ -48,6 +48,15 @@ spec fn is_screen_current(
   }
 }
 
+spec fn remembers_last_put(screen_file: ScreenFile?, screen_path: Path?) -> Bool {
+  identical(screen_file?.path, screen_path)
+    and if screen_file is some(file) {
+      last screen.put(file.path, text) returned _ and text == file.text
+    } else {
+      true
+    }
+}
+
 // Announces each answer's update before it reads the next line, until the input ends.
 pub fn follow(
   take input: io.Reader,
@@ -103,41 +112,69 @@ pub fn follow(
   }
 
   var screen_file = if screen_path is some(path) { some(screen.start(path)) } else { none }
-  var publisher = Publisher(ballot.labels.size, policy), line_number = 0, has_skipped = false
-  while reading.next_line(edit input) is some(line) {
+  var publisher = Publisher(ballot.labels.size, policy), intake = Intake { input }
+  while intake.next_answer(ballot) is some(answer) {
     invariant publisher.option_count == ballot.labels.size and publisher.policy == policy
     invariant publisher.answers == accepted(ballot)
     invariant publisher.updates == publish(publisher.answers, ballot.labels.size, policy)
+    invariant publisher.has_given_up == publisher.updates.has(:withheld(:too_many_counts))
     invariant io.printed() == lines_for(ballot.labels, publisher.updates, is_ranked)
     invariant is_screen_current(screen_path, ballot.labels, publisher.updates, is_ranked)
-    invariant identical(screen_file?.path, screen_path)
-    invariant if screen_file is some(file) {
-      last screen.put(file.path, text) returned _ and text == file.text
+    invariant remembers_last_put(screen_file, screen_path)
+
+    count_answer(edit publisher, answer)
+    announce(publisher, ballot.labels, is_ranked, edit screen_file)
+  }
+
+  io.write_stdout(report.ending(publisher.updates))
+  if publisher.has_given_up { return :gave_up }
+  if intake.has_skipped { :skipped_lines } else { :complete }
+}
+
+// The input, and what has been read from it so far.
+type Intake { input: io.Reader, line_number: Int = 0, has_skipped: Bool = false }
+
+// Reads as far as the next answer, and warns of each bad line on the way. Returns none at the end.
+fn Intake.next_answer(edit self, ballot: Ballot) -> Size? {
+  claim if succeeds {
+    if result is some(answer) {
+      accepted(ballot) == [answer]
+    } else {
+      accepted(ballot) == [] and last reading.next_line returned none
     }
+  }
 
-    invariant publisher.has_given_up == publisher.updates.has(:withheld(:too_many_counts))
+  while reading.next_line(edit @input) is some(line) {
+    invariant accepted(ballot) == []
 
-    line_number += 1
+    @line_number += 1
     match ballot.read_entry(line) {
-      :answer(answer) => {
-        had_given_up = publisher.has_given_up
-        spec earlier = publisher.updates
-        publisher.add(answer)
-        prove publisher.updates[..publisher.updates.size - 1] == earlier
-        proof same_as_publish(publisher.updates, publisher.answers, ballot.labels.size, policy)
-        if publisher.has_given_up and not had_given_up { warn(report.gave_up) }
-        announce(publisher, ballot.labels, is_ranked, edit screen_file)
-      }
+      :answer(answer) => return answer
       :blank => {}
       :bad(problem) => {
-        has_skipped = true
-        warn("line {line_number} {problem.message}, so it was skipped")
+        @has_skipped = true
+        warn("line {@line_number} {problem.message}, so it was skipped")
       }
     }
   }
 
-  io.write_stdout(report.ending(publisher.updates))
-  if publisher.has_given_up { :gave_up } else if has_skipped { :skipped_lines } else { :complete }
+  none
+}
+
+// Gives the publisher an answer, and warns if that's the one at which it gives up.
+fn count_answer(edit publisher: Publisher, answer: Size) {
+  claim publisher.updates == publish(publisher.answers, publisher.option_count, publisher.policy)
+  claim publisher.answers == old publisher.answers + [answer]
+  claim publisher.option_count == old publisher.option_count
+  claim publisher.policy == old publisher.policy
+  claim publisher.updates[..publisher.updates.size - 1] == old publisher.updates
+
+  had_given_up = publisher.has_given_up
+  publisher.add(answer)
+  proof same_as_publish(
+    publisher.updates, publisher.answers, publisher.option_count, publisher.policy,
+  )
+  if publisher.has_given_up and not had_given_up { warn(report.gave_up) }
 }
 
 // Puts up the latest display, if there has been one, and then prints the newest answer's line.
