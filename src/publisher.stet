@@ -1,5 +1,8 @@
 // Decides, after each answer, whether to update the display and how coarsely.
-part proofs/publisher
+//
+// `publish` gives each answer to `Publisher.add`, which has `plan` choose a step or a delay without
+// seeing the answers. The promises are `publish`'s claims, and those in promises.stet.
+part promises, proofs/publisher
 
 import ./audience { Audience, VoteRange, are_exact }
 import ./display { Display, Step, Tally }
@@ -34,31 +37,74 @@ pub type Update =
   | shown(display: Display, ranges: List<VoteRange>, finer: Risk?)
   | withheld(Obstacle)
 
-// What to do about an update, decided before looking at the answers.
-type Plan = show(step: Step, finer: Risk?) | withhold(Obstacle)
-
 // The display that's up, with the ranges of votes behind it and the number of answers that it
 // counts.
 pub data LatestDisplay { shown: Display, ranges: List<VoteRange>, counted: Size }
 
-// What the audience sees after each answer.
-pub spec fn sequence_of(updates: [Update]) -> [Display?] {
-  updates.map(update => if update is :shown(shown, _, _) { some(shown) } else { none })
-}
+// Returns the update that follows each answer. None of them depends on a later answer.
+pub fn publish(answers: [Size], option_count: Size, policy: Policy) -> List<Update> {
+  require option_count >= 2, every answer in answers { answer < option_count }
+  claim never panics
+  claim terminates
+  claim result.size == answers.size
 
-pub spec fn is_truthful(update: Update, tally: [Int]) -> Bool {
-  if update is :shown(shown, _, _) {
-    shown.percents.sum() == 100
-      and display.is_within_a_step(tally, shown.percents, shown.step)
-      and display.keeps_order(tally, shown.percents)
-  } else {
-    true
+  // Each display is the rounding of the answers so far.
+  claim fits(answers, option_count, sequence_of(result))
+
+  // No display misleads.
+  claim every at, update in result {
+    is_truthful(update, tally_of(answers[..at + 1], option_count))
   }
-}
 
-// `sequence` ends with this update's.
-pub spec fn has_exact_ranges(update: Update, option_count: Size, sequence: [Display?]) -> Bool {
-  if update is :shown(_, ranges, _) { are_exact(ranges, option_count, sequence) } else { true }
+  // The ranges of votes are neither wider nor narrower than the displays so far allow.
+  claim every at, update in result {
+    has_exact_ranges(update, option_count, sequence_of(result)[..at + 1])
+  }
+
+  // An update is shown whenever it can be, at the finest safe step, and every reason is true.
+  claim every at, update in result {
+    schedule.is_justified(update, option_count, sequence_of(result)[..at] + [none], policy)
+  }
+
+  // It gives up exactly when it reaches the limit on the possible counts.
+  claim every at, update in result {
+    schedule.gives_up(update) == schedule.must_give_up(
+      result[..at],
+      option_count,
+      sequence_of(result)[..at] + [none],
+      policy,
+    )
+  }
+
+  // Whatever a voter answered, the class could have produced all the same displays without that.
+  claim every voter in 0..answers.size {
+    any other: Poll {
+      fits(other.answers, option_count, sequence_of(result))
+        and other.answers[voter] != answers[voter]
+    }
+  }
+
+  // That's still so for any one classmate, who knows their own answer.
+  claim every voter in 0..answers.size {
+    every classmate in 0..answers.size {
+      classmate == voter or any other: Poll {
+        fits(other.answers, option_count, sequence_of(result))
+          and other.answers[classmate] == answers[classmate]
+          and other.answers[voter] != answers[voter]
+      }
+    }
+  }
+
+  var publisher = Publisher(option_count, policy)
+  for at, answer in answers {
+    invariant publisher.option_count == option_count and publisher.policy == policy
+    invariant publisher.answers == answers[..at]
+
+    publisher.add(answer)
+  }
+
+  proof none_is_exposed(answers, option_count, sequence_of(publisher.updates))
+  take publisher.updates
 }
 
 // A poll in progress, with the update that followed each answer so far.
@@ -85,18 +131,6 @@ pub type Publisher {
   claim if @latest is some(up) {
     @updates[up.counted - 1] is :shown(_, ranges, _) and ranges == up.ranges
   }
-
-// These are the updates that the rules call for, one for each answer, and they give none away.
-pub spec fn are_published(
-  updates: [Update],
-  answers: [Int],
-  option_count: Size,
-  policy: Policy,
-) -> Bool {
-  fits(answers, option_count, sequence_of(updates))
-    and hides_every_vote(option_count, sequence_of(updates))
-    and all_keep_rules(updates, option_count, policy)
-}
 
 pub fn Publisher.new(option_count: Size, policy: Policy) -> Publisher {
   require option_count >= 2
@@ -167,185 +201,8 @@ pub fn Publisher.add(edit self, answer: Size) {
   )
 }
 
-// Returns the update that follows each answer. None of them depends on a later answer.
-pub fn publish(answers: [Size], option_count: Size, policy: Policy) -> List<Update> {
-  require option_count >= 2, every answer in answers { answer < option_count }
-  claim never panics
-  claim terminates
-  claim result.size == answers.size
-
-  // Each display is the rounding of the answers so far.
-  claim fits(answers, option_count, sequence_of(result))
-
-  // No display misleads.
-  claim every at, update in result {
-    is_truthful(update, tally_of(answers[..at + 1], option_count))
-  }
-
-  // The ranges of votes are neither wider nor narrower than the displays so far allow.
-  claim every at, update in result {
-    has_exact_ranges(update, option_count, sequence_of(result)[..at + 1])
-  }
-
-  // An update is shown whenever it can be, at the finest safe step, and every reason is true.
-  claim every at, update in result {
-    schedule.is_justified(update, option_count, sequence_of(result)[..at] + [none], policy)
-  }
-
-  // It gives up exactly when it reaches the limit on the possible counts.
-  claim every at, update in result {
-    schedule.gives_up(update) == schedule.must_give_up(
-      result[..at],
-      option_count,
-      sequence_of(result)[..at] + [none],
-      policy,
-    )
-  }
-
-  // Whatever a voter answered, the class could have produced all the same displays without that.
-  claim every voter in 0..answers.size {
-    any other: Poll {
-      fits(other.answers, option_count, sequence_of(result))
-        and other.answers[voter] != answers[voter]
-    }
-  }
-
-  // That's still so for any one classmate, who knows their own answer.
-  claim every voter in 0..answers.size {
-    every classmate in 0..answers.size {
-      classmate == voter or any other: Poll {
-        fits(other.answers, option_count, sequence_of(result))
-          and other.answers[classmate] == answers[classmate]
-          and other.answers[voter] != answers[voter]
-      }
-    }
-  }
-
-  var publisher = Publisher(option_count, policy)
-  for at, answer in answers {
-    invariant publisher.option_count == option_count and publisher.policy == policy
-    invariant publisher.answers == answers[..at]
-
-    publisher.add(answer)
-  }
-
-  proof none_is_exposed(answers, option_count, sequence_of(publisher.updates))
-  take publisher.updates
-}
-
-// Whatever a voter answered, the class could have had all the same updates without that: the same
-// displays, steps, ranges, delays and reasons.
-pub proof fn hides_every_answer(answers: [Size], option_count: Size, policy: Policy, voter: Size) {
-  require option_count >= 2, every answer in answers { answer < option_count }
-  require voter < answers.size <= Size.max_items()
-
-  // `publish` returns unless it runs out of memory.
-  claim if publish(answers, option_count, policy) returns updates {
-    any other: Poll {
-      other.answers.size == answers.size
-        and (every answer in other.answers { 0 <= answer < option_count })
-        and other.answers[voter] != answers[voter]
-        and if publish(other.answers, option_count, policy) returns same { same == updates }
-    }
-  }
-
-  only_the_displays_matter(answers, option_count, policy)
-}
-
-// The same, in a class where any one classmate's answer is as it really was. So that classmate
-// can't be certain of the voter's answer, from their own and all the updates.
-pub proof fn hides_from_every_classmate(
-  answers: [Size],
-  option_count: Size,
-  policy: Policy,
-  voter: Size,
-  classmate: Size,
-) {
-  require option_count >= 2, every answer in answers { answer < option_count }
-  require voter < answers.size <= Size.max_items(), classmate < answers.size, classmate != voter
-  claim if publish(answers, option_count, policy) returns updates {
-    any other: Poll {
-      other.answers.size == answers.size
-        and (every answer in other.answers { 0 <= answer < option_count })
-        and other.answers[classmate] == answers[classmate]
-        and other.answers[voter] != answers[voter]
-        and if publish(other.answers, option_count, policy) returns same { same == updates }
-    }
-  }
-
-  only_the_displays_matter(answers, option_count, policy)
-}
-
-// Any class that rounds to the same displays gets all the same updates.
-pub proof fn tells_only_the_displays(
-  answers: [Size],
-  other: [Size],
-  option_count: Size,
-  policy: Policy,
-) {
-  require option_count >= 2, every answer in answers + other { answer < option_count }
-  require answers.size <= Size.max_items()
-  claim if fits(other, option_count, sequence_of(publish(answers, option_count, policy))) {
-    publish(other, option_count, policy) == publish(answers, option_count, policy)
-  }
-
-  first = publish(answers, option_count, policy)
-  if fits(other, option_count, sequence_of(first)) {
-    same_updates(
-      other,
-      first,
-      publish(other, option_count, policy),
-      option_count,
-      policy,
-      other.size,
-    )
-  }
-}
-
-// Running again on a longer file repeats the earlier updates.
-pub proof fn ignores_later_answers(
-  answers: [Size],
-  count: Size,
-  option_count: Size,
-  policy: Policy,
-) {
-  require option_count >= 2, every answer in answers { answer < option_count }
-  require count <= answers.size <= Size.max_items()
-  claim publish(answers[..count], option_count, policy)
-    .is_prefix_of(publish(answers, option_count, policy))
-
-  updates_follow(answers, option_count, policy)
-  earlier = publish(answers[..count], option_count, policy)
-  same_updates(
-    answers,
-    earlier,
-    publish(answers, option_count, policy),
-    option_count,
-    policy,
-    count,
-  )
-}
-
-// A publisher's updates are those of `publish`, so all that's claimed of that holds for them.
-pub proof fn same_as_publish(
-  updates: [Update],
-  answers: [Size],
-  option_count: Size,
-  policy: Policy,
-) {
-  require option_count >= 2, answers.size <= Size.max_items()
-  require are_published(updates, answers, option_count, policy)
-  claim publish(answers, option_count, policy) == updates
-
-  same_updates(
-    answers,
-    updates,
-    publish(answers, option_count, policy),
-    option_count,
-    policy,
-    answers.size,
-  )
-}
+// What to do about an update, decided before looking at the answers.
+type Plan = show(step: Step, finer: Risk?) | withhold(Obstacle)
 
 // Chooses the finest step that's safe. It must not be given the real tally: if a step were refused
 // because of the real answers, the refusal would tell the audience what the display would have.
@@ -393,4 +250,36 @@ fn plan(audience: Audience, latest: LatestDisplay?, policy: Policy) -> Plan {
 // A coarser step than that would replace it with something vaguer, so it's better to wait.
 fn is_worth_showing(step: Step, up: LatestDisplay, voters: Size) -> Bool {
   (step - up.shown.step) * voters <= 100 * (voters - up.counted)
+}
+
+// What the audience sees after each answer.
+pub spec fn sequence_of(updates: [Update]) -> [Display?] {
+  updates.map(update => if update is :shown(shown, _, _) { some(shown) } else { none })
+}
+
+pub spec fn is_truthful(update: Update, tally: [Int]) -> Bool {
+  if update is :shown(shown, _, _) {
+    shown.percents.sum() == 100
+      and display.is_within_a_step(tally, shown.percents, shown.step)
+      and display.keeps_order(tally, shown.percents)
+  } else {
+    true
+  }
+}
+
+// `sequence` ends with this update's.
+pub spec fn has_exact_ranges(update: Update, option_count: Size, sequence: [Display?]) -> Bool {
+  if update is :shown(_, ranges, _) { are_exact(ranges, option_count, sequence) } else { true }
+}
+
+// These are the updates that the rules call for, one for each answer, and they give none away.
+pub spec fn are_published(
+  updates: [Update],
+  answers: [Int],
+  option_count: Size,
+  policy: Policy,
+) -> Bool {
+  fits(answers, option_count, sequence_of(updates))
+    and hides_every_vote(option_count, sequence_of(updates))
+    and all_keep_rules(updates, option_count, policy)
 }

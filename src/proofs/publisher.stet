@@ -1,3 +1,5 @@
+// Steps in the publisher's proofs. What a user may rely on is claimed by `publish`, and in
+// promises.stet.
 part of publisher
 
 proof fn one_more_update(
@@ -114,6 +116,27 @@ proof fn same_updates(
     tally = tally_of(answers[..count], option_count)
     only_one_update(tally, first[at], second[at], first[..at], option_count, policy)
   }
+}
+
+// A publisher's updates are those of `publish`, so all that's claimed of that holds for them.
+pub proof fn same_as_publish(
+  updates: [Update],
+  answers: [Size],
+  option_count: Size,
+  policy: Policy,
+) {
+  require option_count >= 2, answers.size <= Size.max_items()
+  require are_published(updates, answers, option_count, policy)
+  claim publish(answers, option_count, policy) == updates
+
+  same_updates(
+    answers,
+    updates,
+    publish(answers, option_count, policy),
+    option_count,
+    policy,
+    answers.size,
+  )
 }
 
 proof fn updates_follow(answers: [Size], option_count: Size, policy: Policy) {
