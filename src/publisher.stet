@@ -124,7 +124,7 @@ pub type Publisher {
     is_truthful(update, tally_of(@answers[..at + 1], @option_count))
   }
 
-  claim @has_given_up == (@updates.last() is some(latest) and schedule.gives_up(latest))
+  claim @has_given_up == (@updates.last() is some(update) and schedule.gives_up(update))
   claim @tally == tally_of(@answers, @option_count)
   claim @has_given_up or @audience.sequence == sequence_of(@updates)
   claim is_latest(@latest, sequence_of(@updates), @policy)
@@ -159,21 +159,14 @@ pub fn Publisher.add(edit self, answer: Size) {
   @tally[answer] += 1
 
   // Once the audience has missed a voter, nothing more can be checked.
-  if @has_given_up or not @audience.add_voter(@policy.max_counts) {
-    @has_given_up = true
-    @updates.push(:withheld(:too_many_counts))
-    proof one_more_update(
-      earlier,
-      @updates[earlier.size],
-      old @answers,
-      answer,
-      @option_count,
-      @policy,
-    )
-    return
+  @has_given_up = @has_given_up or not @audience.add_voter(@policy.max_counts)
+  decision: Plan = if @has_given_up {
+    :withhold(:too_many_counts)
+  } else {
+    plan(@audience, @latest, @policy)
   }
 
-  match plan(@audience, @latest, @policy) {
+  match decision {
     :withhold(obstacle) => {
       @updates.push(:withheld(obstacle))
       prove sequence_of(@updates) == sequence_of(earlier) + [none]
