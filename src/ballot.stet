@@ -39,7 +39,7 @@ pub fn Ballot.parse(argument: Str) -> Ballot {
     if label.is_empty() { fail BadOptions.blank }
     if label.has('\n') { fail BadOptions.line_break }
 
-    // The reader drops one from the first line.
+    // `reading.next_line` drops one from the first line of input.
     if label.starts_with("\u{feff}") { fail BadOptions.byte_order_mark }
     if labels.has(label) { fail BadOptions.repeated }
     labels.push(label)

@@ -9,6 +9,7 @@ import ./reading
 import ./report
 import ./schedule
 import ./screen { ScreenFile }
+import ./screen_text
 
 // Giving up outranks a skipped line.
 pub type Outcome = complete | skipped_lines | gave_up
@@ -22,17 +23,18 @@ spec fn accepted(ballot: Ballot) -> [Size] {
 }
 
 spec fn lines_for(labels: [Text], updates: [Update], is_ranked: Bool) -> [u8] {
-  latest = updates.last() else return []
+  update = updates.last() else return []
   lines_for(labels, updates[..updates.size - 1], is_ranked)
-    + report.line(labels, updates.size, latest, is_ranked).bytes
+    + report.line(labels, updates.size, update, is_ranked).bytes
 }
 
 // The text is the latest display, with the number of answers, or the waiting text if there's none.
 spec fn is_screen_for(text: Str, labels: [Text], updates: [Update], is_ranked: Bool) -> Bool {
   counted = schedule.counted(sequence_of(updates))
-  if counted == 0 { return text == screen.waiting }
+  if counted == 0 { return text == screen_text.waiting }
   :shown(shown, ranges, _) = updates[counted - 1] else return false
-  text == screen.format(labels, LatestDisplay { shown, ranges, counted }, updates.size, is_ranked)
+  latest = LatestDisplay { shown, ranges, counted }
+  text == screen_text.format(labels, latest, updates.size, is_ranked)
 }
 
 spec fn is_screen_current(
@@ -48,6 +50,7 @@ spec fn is_screen_current(
   }
 }
 
+// There's a ScreenFile just if there's a path, and it has the text that was last put there.
 spec fn remembers_last_put(screen_file: ScreenFile?, screen_path: Path?) -> Bool {
   identical(screen_file?.path, screen_path)
     and if screen_file is some(file) {
@@ -183,7 +186,7 @@ fn announce(publisher: Publisher, labels: [Text], is_ranked: Bool, edit screen_f
 
   answer_count = publisher.updates.size
   if edit screen_file is some(file) and publisher.latest is some(latest) {
-    file.show(screen.format(labels, latest, answer_count, is_ranked))
+    file.show(screen_text.format(labels, latest, answer_count, is_ranked))
   }
 
   io.write_stdout(report.line(labels, answer_count, publisher.updates[answer_count - 1], is_ranked))

@@ -1,22 +1,10 @@
-// Keeps a text file for the projector.
+// Keeps the screen, which is a text file for the projector, and never replaces any other file.
 import io
-import unicode
 import ./ballot { Ballot }
-import ./publisher { LatestDisplay }
-import ./ranking
-
-const heading = "Poll results"
+import ./screen_text { heading, waiting }
 
 // The first line of a screen, with room for a byte-order mark and CR LF.
 const max_heading_bytes = heading.size + 5
-
-// A screen's last line is the first of these, or starts with the second.
-const waiting_line = "Waiting for enough answers."
-const basis_start = "From the first "
-
-const order_warning = "Equal percentages may be in the wrong order.\n"
-
-pub const waiting = "{heading}\n{waiting_line}\n"
 
 // The file might be the lecturer's answers.
 pub data NotAScreen { name: Text }
@@ -26,23 +14,6 @@ pub data ScreenChanged { name: Text }
 
 // The file, and what this run last put there.
 pub type ScreenFile { pub readonly path: Path, pub readonly text: Text }
-
-// The screen for the latest display, once there are this many answers in all.
-pub fn format(labels: [Text], latest: LatestDisplay, answer_count: Int, is_ranked: Bool) -> Text {
-  LatestDisplay { shown, ranges, counted } = latest
-  var rows = List<List<Text>>()
-  for option in ranking.order(shown, ranges, is_ranked) {
-    percent = shown.percents[option]
-    bar = if percent < 5 { "" } else { " " + "#".repeat(percent / 5) }
-    rows.push([labels[option], "{percent}%".pad_start(4) + bar])
-  }
-
-  needs_warning = is_ranked and ranking.is_too_close_to_call(shown, ranges)
-  warning = if needs_warning { order_warning } else { "" }
-  of_all = if counted == answer_count { "" } else { " of {answer_count.with_commas()}" }
-  basis = "{basis_start}{counted.with_commas()}{of_all} answers, rounded in steps of {shown.step}%."
-  "{heading}\n{unicode.format_table(rows, [])}{warning}{basis}\n"
-}
 
 // Fails unless the file may be replaced. `input` is the file of answers, if there is one.
 pub fn check(path: Path, input: Path?, ballot: Ballot) {
@@ -67,10 +38,17 @@ pub fn ScreenFile.show(edit self, take text: Text) {
 // screen again.
 fn put(path: Path, text: Str) { io.save(path, text, durable: false) }
 
+// The file is missing, or it starts and ends like a screen and has no answer in it.
+//
+// This splits lines with `read_line`, and not `reading.next_line`. The first and last lines are
+// compared exactly, so a CR has to go. Nor does it matter here whether a line was finished, since
+// even an answer that wouldn't be counted yet has to be kept.
 fn is_replaceable(path: Path, ballot: Ballot) -> Bool {
   stat = io.stat(path) else return true
   if stat.kind != :file { return false }
 
+  // The path could name a huge file with no line break, and the limit refuses that without reading
+  // it all. The other lines have none, since an option can be of any length.
   var contents = io.reader(path)
   first = contents.read_line(max_heading_bytes) catch io.Error { reason: :too_large, .. } {
     return false
@@ -82,7 +60,7 @@ fn is_replaceable(path: Path, ballot: Ballot) -> Bool {
   while contents.read_line() is some(line) {
     // An export's last answer, or a note below it, can start like a screen's last line.
     if ballot.read_label(line) is :answer(_) { return false }
-    ends_like_screen = line == waiting_line.bytes or line.starts_with(basis_start)
+    ends_like_screen = screen_text.could_be_last(line)
   }
 
   ends_like_screen
