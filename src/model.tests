@@ -1,6 +1,6 @@
-// A plain version of the rules in NOTES.md, which is quick enough for a class of up to 64. With
-// each possible tally, it keeps what everyone could have chosen as far as each watcher knows, and
-// it never merges or forgets a watcher. It uses none of the program's code.
+// A plain version of the rules in README.md and NOTES.md, which is quick enough for a class of up
+// to 64. With each possible tally, it keeps what everyone could have chosen as far as each watcher
+// knows, and it never merges or forgets a watcher. It uses none of the program's code.
 
 pub data Limits { finest: Int = 1, coarsest: Int = 50, batch: Int = 1 }
 
