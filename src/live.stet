@@ -50,16 +50,6 @@ spec fn is_screen_current(
   }
 }
 
-// There's a ScreenFile just if there's a path, and it has the text that was last put there.
-spec fn remembers_last_put(screen_file: ScreenFile?, screen_path: Path?) -> Bool {
-  identical(screen_file?.path, screen_path)
-    and if screen_file is some(file) {
-      last screen.put(file.path, text) returned _ and text == file.text
-    } else {
-      true
-    }
-}
-
 // Announces each answer's update before it reads the next line, until the input ends.
 pub fn follow(
   take input: io.Reader,
@@ -123,7 +113,10 @@ pub fn follow(
     invariant publisher.has_given_up == publisher.updates.has(:withheld(:too_many_counts))
     invariant io.printed() == lines_for(ballot.labels, publisher.updates, is_ranked)
     invariant is_screen_current(screen_path, ballot.labels, publisher.updates, is_ranked)
-    invariant remembers_last_put(screen_file, screen_path)
+    invariant identical(screen_file?.path, screen_path)
+    invariant if screen_file is some(file) {
+      last screen.put(file.path, text) returned _ and text == file.text
+    }
 
     count_answer(edit publisher, answer)
     announce(publisher, ballot.labels, is_ranked, edit screen_file)
