@@ -5,7 +5,7 @@ import ./ballot { Ballot }
 import ./publisher {
   LatestDisplay, Policy, Publisher, Update, publish, same_as_publish, sequence_of,
 }
-import ./reading
+import ./reading { Line }
 import ./report
 import ./schedule
 import ./screen { ScreenFile }
@@ -105,8 +105,8 @@ pub fn follow(
   }
 
   var screen_file = if screen_path is some(path) { some(screen.start(path)) } else { none }
-  var publisher = Publisher(ballot.labels.size, policy), intake = Intake { input }
-  while intake.next_answer(ballot) is some(answer) {
+  var publisher = Publisher(ballot.labels.size, policy), intake = Intake {}
+  while reading.next_line(edit input) is some(line) {
     invariant publisher.option_count == ballot.labels.size and publisher.policy == policy
     invariant publisher.answers == accepted(ballot)
     invariant publisher.updates == publish(publisher.answers, ballot.labels.size, policy)
@@ -118,6 +118,7 @@ pub fn follow(
       last screen.put(file.path, text) returned _ and text == file.text
     }
 
+    answer = intake.answer_in(line, ballot) else continue
     count_answer(edit publisher, answer)
     announce(publisher, ballot.labels, is_ranked, edit screen_file)
   }
@@ -127,34 +128,25 @@ pub fn follow(
   if intake.has_skipped { :skipped_lines } else { :complete }
 }
 
-// The input, and what has been read from it so far.
-type Intake { input: io.Reader, line_number: Int = 0, has_skipped: Bool = false }
+// What has been seen of the input so far.
+type Intake { line_number: Int = 0, has_skipped: Bool = false }
 
-// Reads as far as the next answer, and warns of each bad line on the way. Returns none at the end.
-fn Intake.next_answer(edit self, ballot: Ballot) -> Size? {
+// Takes the next line, and warns if it's neither an answer nor blank.
+fn Intake.answer_in(edit self, line: Line, ballot: Ballot) -> Size? {
   claim if succeeds {
-    if result is some(answer) {
-      accepted(ballot) == [answer]
-    } else {
-      accepted(ballot) == [] and last reading.next_line returned none
-    }
+    if ballot.read_entry(line) is :answer(answer) { result == some(answer) } else { result is none }
   }
 
-  while reading.next_line(edit @input) is some(line) {
-    invariant accepted(ballot) == []
-
-    @line_number += 1
-    match ballot.read_entry(line) {
-      :answer(answer) => return answer
-      :blank => {}
-      :bad(problem) => {
-        @has_skipped = true
-        warn("line {@line_number} {problem.message}, so it was skipped")
-      }
+  @line_number += 1
+  match ballot.read_entry(line) {
+    :answer(answer) => answer
+    :blank => none
+    :bad(problem) => {
+      @has_skipped = true
+      warn("line {@line_number} {problem.message}, so it was skipped")
+      none
     }
   }
-
-  none
 }
 
 // Gives the publisher an answer, and warns if that's the one at which it gives up.
@@ -164,6 +156,7 @@ fn count_answer(edit publisher: Publisher, answer: Size) {
   claim publisher.option_count == old publisher.option_count
   claim publisher.policy == old publisher.policy
   claim publisher.updates[..publisher.updates.size - 1] == old publisher.updates
+  claim if publisher.latest is none { schedule.counted(sequence_of(old publisher.updates)) == 0 }
 
   had_given_up = publisher.has_given_up
   publisher.add(answer)
@@ -179,7 +172,9 @@ fn announce(publisher: Publisher, labels: [Text], is_ranked: Bool, edit screen_f
 
   answer_count = publisher.updates.size
   if edit screen_file is some(file) and publisher.latest is some(latest) {
-    file.show(screen_text.format(labels, latest, answer_count, is_ranked))
+    text = screen_text.format(labels, latest, answer_count, is_ranked)
+    prove is_screen_for(text, labels, publisher.updates, is_ranked)
+    file.show(text)
   }
 
   io.write_stdout(report.line(labels, answer_count, publisher.updates[answer_count - 1], is_ranked))
